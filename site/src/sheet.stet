@@ -1,9 +1,14 @@
 // A sheet of paper and all that's on it. Only this module can change one.
-import ./cell { Cell, is_fair_touch }
+import ./area { has_not_gained, is_fenced, is_no_wetter_than, no_area_gains, units_in }
+import ./cell { Cell, Pressure, Touch, is_fair_touch }
 import ./dab { Dab }
 import ./dye { dye_count }
 import ./paper { Paper, Web }
 import ./point { Point }
+import ./spread { evaporate, spread }
+
+// This is 2^16 divided by the golden ratio, so its multiples are spread evenly over a u16.
+const dither_step = 40_503
 
 // Units of each dye, in the order of `Dye.all`.
 pub type Totals = [Int; dye_count]
@@ -15,6 +20,7 @@ pub type Sheet {
   pub readonly inked: Totals = [0; dye_count],
   pub readonly blotted: Totals = [0; dye_count],
   web: Web,
+  dither: u16 = 0,
 }
   claim @cells.size == @paper.width * @paper.height
   // Every unit of dye that was put on the sheet is still there, unless it has been blotted off.
@@ -23,12 +29,6 @@ pub type Sheet {
   claim every cell in @cells {
     if cell.is_waxed { cell.water == 0 }
   }
-
-pub spec fn units_in(cells: [Cell], d: Int) -> Int {
-  require 0 <= d < dye_count
-
-  cells.sum(cell => Int(cell.dyes[d]))
-}
 
 pub fn Sheet.new(paper: Paper) -> Sheet {
   Sheet { paper, cells: List.filled(paper.cell_count(), Cell {}), web: paper.web() }
@@ -54,11 +54,46 @@ pub fn Sheet.dab(edit self, dab: Dab) {
   }
 }
 
-fn Sheet.touch(edit self, at: Int, touch: cell.Touch, pressure: cell.Pressure) {
+fn Sheet.touch(edit self, at: Int, touch: Touch, pressure: Pressure) {
   before = copy @cells[at]
   @cells[at].touch(touch, pressure)
   for d in 0..dye_count {
     gained = Int(@cells[at].dyes[d]) - before.dyes[d]
     if gained > 0 { @inked[d] += gained } else { @blotted[d] -= gained }
   }
+}
+
+// Lets a moment pass. Each wet cell loses at least `heat` units of its water.
+pub fn Sheet.tick(edit self, heat: u16 = 0) {
+  claim @paper == old @paper and @inked == old @inked and @blotted == old @blotted
+  claim every i in 0..@cells.size { @cells[i].is_waxed == old @cells[i].is_waxed }
+
+  // Time neither makes nor loses any dye.
+  claim every d in 0..dye_count { units_in(@cells, d) == units_in(old @cells, d) }
+
+  // No water or dye gets into an area that wax fences off. The rest of the sheet is such an area
+  // too, so none gets out.
+  claim every area: List<Bool> {
+    if is_fenced(area, old @cells, @paper.width) { has_not_gained(area, old @cells, @cells) }
+  }
+
+  // A dry cell doesn't change unless it gets wet.
+  claim every i in 0..@cells.size {
+    if old @cells[i].water == 0 and @cells[i].water == 0 { @cells[i] == old @cells[i] }
+  }
+
+  // A dry island inside wax stays dry, however wet it is outside.
+  claim every area: List<Bool> {
+    if is_fenced(area, old @cells, @paper.width) and is_no_wetter_than(0, area, old @cells) {
+      is_no_wetter_than(0, area, @cells)
+    }
+  }
+
+  evaporate(edit @cells, heat)
+  prove every area: List<Bool> { has_not_gained(area, old @cells, @cells) } by {
+    no_area_gains(area, old @cells, @cells)
+  }
+
+  @dither +%= dither_step
+  spread(edit @cells, @web, @paper.width, @dither)
 }

@@ -34,3 +34,73 @@ test "the sheet counts the dye that's put on and blotted off" {
   expect sheet.blotted == [2750, 0, 4950, 0, 3850]
   expect sheet.counted() == [22_250, 0, 40_050, 0, 31_150]
 }
+
+fn Sheet.wait(edit self, ticks: Int) {
+  for _ in 0..ticks { @tick() }
+}
+
+// How far from a point the average unit of a dye is.
+fn Sheet.reach(self, d: Int, center: Point) -> F64 {
+  var distance = 0.0
+  for i, cell in @cells {
+    place = Point(F64(i % @paper.width) + 0.5, F64(i / @paper.width) + 0.5)
+    distance += center.distance_to(place) * F64(cell.dyes[d])
+  }
+
+  distance / F64(@counted()[d])
+}
+
+test "on wet paper each dye gets further than the one before it, and none is lost" {
+  var sheet = Sheet(Paper { ..scrap, kind: each(:cotton, :mulberry, :filter) })
+  sheet.dab(dab_at(:water(5000), 20.0, 15.0, 50.0))
+  sheet.dab(dab_at(:ink(20_000, [6000; dye_count]), 20.0, 15.0, 2.0))
+  sheet.wait(80)
+  reaches = List.filled_by(dye_count, d => sheet.reach(d, Point(20.0, 15.0)))
+  for d in 1..dye_count { expect reaches[d] > reaches[d - 1] * 1.1 }
+  expect sheet.counted() == List.filled(dye_count, 12 * 6000)
+}
+
+test "water spreads in all four directions, as far as the last row and column" {
+  var sheet = Sheet(Paper { ..scrap, width: each(8, 9), height: each(8, 9) })
+  sheet.dab(dab_at(:water(60_000), 4.0, 4.0, 3.0))
+  sheet.wait(60)
+  expect sheet.cells.all(cell => not cell.is_dry())
+}
+
+test "a slanting line of wax that's one cell thick holds back a flood" {
+  var sheet = Sheet(Paper { ..scrap, width: 20, height: 20 })
+  for i in 0..20 { sheet.dab(dab_at(:wax, F64(i) + 0.5, F64(i) + 0.5, 0.4)) }
+  sheet.dab(dab_at(:ink(65_535, [65_535; dye_count]), 15.0, 5.0, 6.0))
+  sheet.wait(500)
+  for i, cell in sheet.cells {
+    (column, row) = (i % 20, i / 20)
+    if column < row { expect cell == Cell {} }
+    if column > row { expect not cell.is_dry() }
+  }
+}
+
+test "a sheet dries by itself and then stays as it is, until water wakes the ink" {
+  var sheet = Sheet(Paper { ..scrap, width: 16, height: 16 })
+  sheet.dab(dab_at(:ink(2500, [6000; dye_count]), 8.0, 8.0, 2.0))
+  sheet.wait(700)
+  expect sheet.cells.all(cell => cell.is_dry())
+  dried = copy sheet.cells
+  sheet.wait(50)
+  expect sheet.cells == dried
+
+  reach = sheet.reach(4, Point(8.0, 8.0))
+  sheet.dab(dab_at(:water(5000), 8.0, 8.0, 20.0))
+  sheet.wait(50)
+  expect sheet.reach(4, Point(8.0, 8.0)) > reach * 1.5
+}
+
+data Move { touch: Touch, x: u8, y: u8, radius: u8, heat: u8 }
+
+test "whatever is done to a sheet, its count of the dye is right" (moves: List<Move>) {
+  var sheet = Sheet(Paper { ..scrap, width: 8, height: 6 })
+  for move in moves {
+    sheet.dab(dab_at(move.touch, F64(move.x % 10), F64(move.y % 8), F64(move.radius % 5)))
+    sheet.tick(heat: move.heat)
+    expect sheet.counted() == List.filled_by(dye_count, d => sheet.inked[d] - sheet.blotted[d])
+  }
+}

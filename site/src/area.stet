@@ -1,0 +1,110 @@
+// The terms in which claims speak of parts of a sheet. None of this is built into the page.
+//
+// An area is a list with a Bool for each cell, which is true for those that are in it. So it can
+// have any shape at all.
+import ./cell { Cell }
+import ./dye { dye_count }
+
+pub type Stuff = water | dye(Int)
+
+pub spec fn units_in(cells: [Cell], d: Int) -> Int {
+  require 0 <= d < dye_count
+
+  cells.sum(cell => Int(cell.dyes[d]))
+}
+
+// Whether cell `j` is just to the right of cell `i`, or just below it.
+pub spec fn are_neighbors(i: Int, j: Int, width: Int) -> Bool {
+  width > 0 and ((j == i + 1 and j % width != 0) or j == i + width)
+}
+
+// Whether there's wax at every step that leads out of the area.
+pub spec fn is_fenced(area: [Bool], cells: [Cell], width: Int) -> Bool {
+  area.size == cells.size and every i in 0..cells.size {
+    every j in 0..cells.size {
+      if are_neighbors(i, j, width) and area[i] != area[j] {
+        cells[i].is_waxed or cells[j].is_waxed
+      }
+    }
+  }
+}
+
+pub spec fn is_no_wetter_than(level: Int, area: [Bool], cells: [Cell]) -> Bool {
+  every i in 0..min(area.size, cells.size) {
+    if area[i] { cells[i].water <= level }
+  }
+}
+
+pub spec fn amount_in(stuff: Stuff, area: [Bool], cells: [Cell]) -> Int {
+  range_list(0, cells.size).sum(i => amount_at(stuff, area, cells, i))
+}
+
+spec fn amount_at(stuff: Stuff, area: [Bool], cells: [Cell], i: Int) -> Int {
+  if 0 <= i < min(area.size, cells.size) and area[i] { amount_of(stuff, cells[i]) } else { 0 }
+}
+
+pub spec fn amount_of(stuff: Stuff, cell: Cell) -> Int {
+  match stuff {
+    :water => cell.water
+    :dye(d) => if 0 <= d < dye_count { cell.dyes[d] } else { 0 }
+  }
+}
+
+// Whether the area has no more water than it had, and no more of any dye.
+pub spec fn has_not_gained(area: [Bool], before: [Cell], after: [Cell]) -> Bool {
+  every stuff: Stuff {
+    amount_in(stuff, area, after) <= amount_in(stuff, area, before)
+  }
+}
+
+// A trade between two cells on the same side of an area's edge doesn't change what the area holds.
+pub proof fn trade_keeps_amount(
+  stuff: Stuff,
+  area: [Bool],
+  before: [Cell],
+  after: [Cell],
+  i: Int,
+  j: Int,
+) {
+  require area.size == before.size == after.size and 0 <= i < j < before.size
+  require every k in 0..before.size { k == i or k == j or after[k] == before[k] }
+  require amount_of(stuff, after[i]) + amount_of(stuff, after[j])
+    == amount_of(stuff, before[i]) + amount_of(stuff, before[j])
+  require area[i] == area[j] or (after[i] == before[i] and after[j] == before[j])
+  claim amount_in(stuff, area, after) == amount_in(stuff, area, before)
+
+  halfway = before.with_item_at(i, after[i])
+  indexes = range_list(0, before.size)
+  sum_differs_at(
+    indexes,
+    i,
+    k => amount_at(stuff, area, before, k),
+    k => amount_at(stuff, area, halfway, k),
+  )
+  sum_differs_at(
+    indexes,
+    j,
+    k => amount_at(stuff, area, halfway, k),
+    k => amount_at(stuff, area, after, k),
+  )
+}
+
+// If no cell has gained anything, then nor has any area.
+pub proof fn no_area_gains(area: [Bool], before: [Cell], after: [Cell]) {
+  require before.size == after.size
+  require every i in 0..before.size {
+    after[i].water <= before[i].water and after[i].dyes == before[i].dyes
+  }
+
+  claim has_not_gained(area, before, after)
+
+  prove every stuff: Stuff {
+    amount_in(stuff, area, after) <= amount_in(stuff, area, before)
+  } by {
+    sum_le(
+      range_list(0, before.size),
+      i => amount_at(stuff, area, after, i),
+      i => amount_at(stuff, area, before, i),
+    )
+  }
+}

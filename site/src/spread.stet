@@ -1,0 +1,89 @@
+// What a moment of time does to a whole grid of cells.
+import ./area {
+  Stuff, amount_in, are_neighbors, is_fenced, is_no_wetter_than, trade_keeps_amount, units_in,
+}
+import ./cell { Cell, damp }
+import ./dye { dye_count }
+import ./paper { Web }
+import ./seep { seep }
+
+// What any amount of seeping may do.
+pub spec fn is_fair_spread(before: [Cell], after: [Cell], width: Int) -> Bool {
+  after.size == before.size
+    and (every d in 0..dye_count { units_in(after, d) == units_in(before, d) })
+    and (every i in 0..after.size { after[i].is_waxed == before[i].is_waxed })
+    // Only wet cells have changed.
+    and (every i in 0..after.size {
+      if after[i].is_waxed or after[i].water == 0 { after[i] == before[i] }
+    })
+    // Neither water nor dye has crossed a fence of wax.
+    and (every area: List<Bool> {
+      every stuff: Stuff {
+        if is_fenced(area, before, width) {
+          amount_in(stuff, area, after) == amount_in(stuff, area, before)
+        }
+      }
+    })
+    // Water hasn't piled up higher than it was.
+    and (every area: List<Bool> {
+      every level: Int {
+        if is_fenced(area, before, width) and is_no_wetter_than(level, area, before) {
+          is_no_wetter_than(level, area, after)
+        }
+      }
+    })
+}
+
+// Lets each pair of neighbors seep once. No two pairs in a pass share a cell, so the order of the
+// loops doesn't push the ink toward one corner.
+pub fn spread(edit cells: List<Cell>, web: Web, width: Int, dither: u16) {
+  require width > 0
+  claim is_fair_spread(old cells, cells, width)
+
+  height = cells.size / width
+  for first in 0..2 {
+    for row in 0..height {
+      for column in first..width - 1 by 2 {
+        at = row * width + column
+        seep_pair(edit cells, at, at + 1, width, web.across[at], dither)
+      }
+    }
+
+    for row in first..height - 1 by 2 {
+      for at in row * width..(row + 1) * width {
+        seep_pair(edit cells, at, at + width, width, web.down[at], dither)
+      }
+    }
+  }
+}
+
+inline fn seep_pair(edit cells: List<Cell>, i: Int, j: Int, width: Int, link: u8, dither: u16) {
+  proved require are_neighbors(i, j, width)
+  claim is_fair_spread(old cells, cells, width)
+
+  cells.edit_two(i, j, (edit a, edit b) => seep(edit a, edit b, link, dither))
+  prove every area: List<Bool> {
+    every stuff: Stuff {
+      if is_fenced(area, old cells, width) {
+        amount_in(stuff, area, cells) == amount_in(stuff, area, old cells)
+      }
+    }
+  } by {
+    trade_keeps_amount(stuff, area, old cells, cells, i, j)
+  }
+}
+
+// A puddle loses more than a film does. Damp paper has nothing left to show, so it's hurried along.
+pub fn evaporate(edit cells: List<Cell>, heat: u16) {
+  claim cells.size == old cells.size
+  claim every d in 0..dye_count { units_in(cells, d) == units_in(old cells, d) }
+  claim every i in 0..cells.size {
+    cells[i].water <= old cells[i].water
+      and cells[i] == Cell { ..old cells[i], water: cells[i].water }
+  }
+
+  for edit cell in cells {
+    if cell.is_dry() { continue }
+    cell.lose_water(max(heat, if cell.water <= damp { 6 } else { 2 + cell.water / 16_384 }))
+  }
+}
