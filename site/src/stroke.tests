@@ -1,0 +1,61 @@
+import ./paper { Paper }
+import ./tool { ToolSize }
+
+const scrap = Paper { kind: :cotton, seed: 7, width: 60, height: 40 }
+const middle = Point(30.5, 20.5)
+
+fn draw_line(edit sheet: Sheet, grip: Grip, from: Point, to: Point) {
+  var stroke = Stroke.start(edit sheet, grip, from)
+  stroke.drag(edit sheet, to)
+}
+
+fn wet_sheet(level: u16) -> Sheet {
+  var sheet = Sheet(scrap)
+  sheet.dab(Dab { touch: :water(level), center: middle, radius: 100.0 })
+  sheet
+}
+
+fn water_in_middle(sheet: Sheet) -> Int { sheet.cells[20 * 60 + 30].water }
+
+test "one flick of wax leaves no gap for water" (size: ToolSize, top: u8, bottom: u8) {
+  var sheet = Sheet(Paper { ..scrap, height: 8 })
+  (from, to) = (Point(26.0 + F64(top) / 32.0, -3.0), Point(26.0 + F64(bottom) / 32.0, 11.0))
+  draw_line(edit sheet, Grip { tool: :wax, size }, from, to)
+  for row in 1..8 {
+    expect List
+      .filled_by(60, column => row * 60 + column)
+      .any(at => sheet.cells[at].is_waxed and sheet.cells[at - 60].is_waxed)
+  }
+}
+
+test "a line stays thin on dry paper, and bleeds further the wetter the paper is" {
+  var widths = List<Int>()
+  for level in [0, 2800, wash_water] {
+    var sheet = wet_sheet(u16(level))
+    draw_line(edit sheet, Grip { tool: :ink, size: 3 }, Point(-5.0, 20.0), Point(65.0, 20.0))
+    for _ in 0..100 { sheet.tick() }
+    widths.push(sheet.cells.count(cell => cell.dyes[4] > 100) / 60)
+  }
+
+  expect widths[0] <= 5 and widths[1] > widths[0] * 2 and widths[2] > widths[1]
+}
+
+test "a brush that's held still makes a puddle, and one that moves on leaves a wash again" {
+  var sheet = Sheet(scrap)
+  var stroke = Stroke.start(edit sheet, Grip { tool: :water, size: 1 }, middle)
+  expect water_in_middle(sheet) == wash_water
+  for _ in 0..200 { stroke.hold(edit sheet) }
+  expect water_in_middle(sheet) == puddle_water
+  stroke.drag(edit sheet, Point(55.0, 20.0))
+  expect sheet.cell_at(Point(50.0, 20.0))?.water == wash_water
+}
+
+test "the dryer and the blotter both dry a line, but only the blotter takes dye" {
+  var sheet = wet_sheet(wash_water)
+  draw_line(edit sheet, Grip { tool: :ink }, Point(20.0, 20.0), Point(40.0, 20.0))
+  grip = Grip { tool: each(:dryer, :blotter) }
+  var stroke = Stroke.start(edit sheet, grip, middle)
+  for _ in 0..70 { stroke.hold(edit sheet) }
+  expect water_in_middle(sheet) == 0
+  expect (sheet.blotted[4] > 0) == (grip.tool == :blotter)
+}

@@ -1,0 +1,25 @@
+// The things that a painter can pick up.
+import ./ink { Ink, Mix }
+
+// The radii are in cells. `softness` is the share of the radius over which the pressure fades.
+pub table Tool | least_radius: F64 | most_radius: F64 | softness: F64 {
+  water        | 6.0               | 60.0             | 0.2
+  ink          | 1.2               | 9.0              | 0.3
+  wax          | 2.0               | 18.0             | 0.0
+  blotter      | 8.0               | 50.0             | 0.6
+  dryer        | 25.0              | 110.0            | 0.7
+}
+
+pub type ToolSize = Int where 1 <= it <= 9
+
+// A tool as it's held. Only ink uses the mix.
+pub data Grip { tool: Tool, size: ToolSize = 5, mix: Mix = Ink.black.mix }
+
+// Each size is larger than the last by the same factor.
+pub fn Grip.radius(self) -> F64 {
+  @tool.least_radius * (@tool.most_radius / @tool.least_radius).pow(F64(@size - 1) / 8.0)
+}
+
+expect Grip { tool: :wax, size: 1 }.radius() == 2.0
+expect Grip { tool: :wax, size: 5 }.radius() == 6.0
+expect Grip { tool: :wax, size: 9 }.radius() == 18.0
