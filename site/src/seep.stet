@@ -1,6 +1,6 @@
 // How water and dye pass between two cells that touch. Nothing moves on the sheet in any other way.
 import ./cell { Cell, damp }
-import ./dye { Dye, dye_count }
+import ./dye { Dye, dye_count, no_dyes }
 
 // This much of each dye stains the fibers, and stays behind when the rest moves on.
 const stain = 40
@@ -35,51 +35,55 @@ pub inline fn seep(edit a: Cell, edit b: Cell, link: u8, dither: u16) {
   // Dye only moves between cells that both end up wet.
   claim if a.water == 0 or b.water == 0 { a == old a and b == old b }
 
-  if max(a.water, b.water) <= damp or a.is_waxed or b.is_waxed { return }
-  if a.water >= b.water {
-    flow(edit a, edit b, link, dither)
-  } else {
-    flow(edit b, edit a, link, dither)
+  (wetter, drier) = (max(a.water, b.water), min(a.water, b.water))
+  if wetter <= damp or a.is_waxed or b.is_waxed { return }
+
+  // One of these is 0. Which one is too hard for a processor to guess, so there's no branch on it.
+  (from_a, from_b) = (outflow(a.water, drier, link), outflow(b.water, drier, link))
+  if drier == 0 and (wetter < breakthrough(link) or from_a + from_b == 0) { return }
+  if a.dyes != no_dyes or b.dyes != no_dyes {
+    (riding, drifting) = (riding_share(from_a + from_b, wetter), drifting_share(drier, link))
+    for d in 0..dye_count {
+      if (a.dyes[d] | b.dyes[d]) == 0 { continue }
+      a_share = dye_share(d, riding * u16(from_a > 0), drifting)
+      b_share = dye_share(d, riding * u16(from_b > 0), drifting)
+      trade(edit a.dyes[d], edit b.dyes[d], a_share, b_share, dither)
+    }
   }
+
+  a.water = a.water - from_a + from_b
+  b.water = b.water - from_b + from_a
 }
 
-inline fn flow(edit wetter: Cell, edit drier: Cell, link: u8, dither: u16) {
-  require wetter.water > damp and wetter.water >= drier.water
+// At most half of the difference flows, which would leave the two cells level.
+inline fn outflow(water: u16, drier: u16, link: u8) -> u16 {
+  u16(u32(water - min(water, max(drier, damp))) * link / 512)
+}
 
-  if drier.is_dry() and wetter.water < breakthrough(link) { return }
-  poured = u32(wetter.water - max(drier.water, damp)) * link / 512
-  if drier.is_dry() and poured == 0 { return }
+// The water that the fibers hold carries little dye, so what's poured takes more than its own
+// share. That's what flushes a fast dye out of the middle of a blot.
+inline fn riding_share(poured: u16, water: u16) -> u16 {
+  u16(u32(poured) * whole / (water - damp / 2))
+}
 
-  // The water that the fibers hold carries little dye, so the water that leaves takes more than its
-  // share. That's what flushes a fast dye out of the middle of a blot.
-  riding = Int(poured * whole / u32(wetter.water - damp / 2))
-  drifting = (Int(drier.water) - damp).clamp(0, open_water) * link / 16
-  for d in 0..dye_count {
-    back = drifting * drifts[d] / 256
-    forward = min(back + riding * rides[d] / 256, whole)
-    trade(edit wetter.dyes[d], edit drier.dyes[d], forward, back, dither)
-  }
+inline fn drifting_share(drier: u16, link: u8) -> u16 {
+  u16(u32(min(max(drier, damp) - damp, open_water)) * link / 16)
+}
 
-  wetter.water -= u16(poured)
-  drier.water += u16(poured)
+inline fn dye_share(d: Int, riding: u16, drifting: u16) -> u16 {
+  u16(min((u32(riding) * rides[d] + u32(drifting) * drifts[d]) / 256, whole - 1))
 }
 
 // Each side gives the other a share of its loose dye, as far as there's room for it.
-inline fn trade(edit from: u16, edit to: u16, forward: Int, back: Int, dither: u16) {
-  claim from + to == old from + old to
-
-  if from <= stain and to <= stain { return }
-  offered = loose_share(from, forward, dither) - loose_share(to, back, dither)
-  moved = offered.clamp(-room_in(from), room_in(to))
-  from = u16(Int(from) - moved)
-  to = u16(Int(to) + moved)
+inline fn trade(edit a: u16, edit b: u16, a_share: u16, b_share: u16, dither: u16) {
+  from_a = min(leaving(a, a_share, dither), u16.max_value() - b)
+  from_b = min(leaving(b, b_share, dither), u16.max_value() - a)
+  (a, b) = (a - from_a + from_b, b - from_b + from_a)
 }
 
-inline fn loose_share(units: u16, share: Int, dither: u16) -> Int {
-  (max(Int(units) - stain, 0) * share + dither) / whole
+inline fn leaving(units: u16, share: u16, dither: u16) -> u16 {
+  u16((u32(max(units, stain) - stain) * share + dither) / whole)
 }
-
-inline fn room_in(units: u16) -> Int { Int(u16.max_value() - units) }
 
 // The water that it takes to enter a dry cell. It's least along a fiber, so wet edges feather.
 fn breakthrough(link: u8) -> Int {
