@@ -1,0 +1,35 @@
+// The sheet as it lies on the desk, with the outline of the tool over it.
+import browser
+import ./hand
+import ./kit
+import ./point { Point }
+import ./studio
+import ./tool { Grip }
+
+pub view Desk() {
+  live paper = studio.report.paper
+
+  <div class="desk">
+    <div class="sheet">
+      <canvas
+        id="sheet"
+        role="img"
+        aria-label="The sheet"
+        on.mount={await studio.run(element)}
+        on.pointerdown={hand.press(event)}
+        on.pointermove={hand.move(event)}
+        on.pointerup={hand.release(event)}
+        on.pointercancel={hand.release(event)}
+        on.pointerleave={hand.leave()}
+      ></canvas>
+      <svg viewBox="0 0 {@paper.width} {@paper.height}" aria-hidden="true">
+        if hand.place is some(place) { <Outline grip={kit.grip} place={place}/> }
+      </svg>
+    </div>
+  </div>
+}
+
+view Outline(grip: Grip, place: Point) {
+  <circle class="halo" cx={place.x} cy={place.y} r={grip.radius()}/>
+  <circle class="outline" cx={place.x} cy={place.y} r={grip.radius()}/>
+}

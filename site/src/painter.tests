@@ -1,0 +1,57 @@
+// Steps that the page tests share. Places are in cells, on a sheet that's 540 by 360.
+import test_tabs { BrowserTab, TestColor, css, open_tab, wait }
+
+pub fn the_sheet() -> Text { css("#sheet") }
+
+pub fn open_studio() -> BrowserTab {
+  tab = open_tab("/")
+  tab.set_frame_rate(5)
+  tab
+}
+
+// Long enough for the next frame to show what has been done.
+pub fn glance() { wait(250ms) }
+
+pub fn pixels(tab: BrowserTab, cells: Int) -> F64 {
+  F64(cells) * tab.bounding_box(the_sheet()).width / 540.0
+}
+
+pub fn point(tab: BrowserTab, x: Int, y: Int) {
+  tab.point_at(the_sheet(), pixels(tab, x), pixels(tab, y))
+}
+
+pub fn paint(tab: BrowserTab, tool: Str, path: [(Int, Int)], hold: Duration = 0s) {
+  tab.click(tool)
+  for i, (x, y) in path {
+    point(tab, x, y)
+    if i == 0 { tab.pointer_down() }
+  }
+
+  wait(hold)
+  tab.pointer_up()
+  glance()
+}
+
+pub fn color(tab: BrowserTab, x: Int, y: Int) -> TestColor {
+  tab.color_at(the_sheet(), pixels(tab, x), pixels(tab, y))
+}
+
+// The colors of every other cell, going down from a place.
+pub fn colors_below(tab: BrowserTab, x: Int, y: Int) -> List<TestColor> {
+  cell = pixels(tab, 1)
+  List.filled_by(20, i => tab.color_at(the_sheet(), F64(x) * cell, F64(y + 2 * i) * cell))
+}
+
+pub fn is_bare(seen: TestColor) -> Bool { seen.r >= 248 and seen.g >= 243 and seen.b >= 230 }
+
+pub fn is_clear_water(seen: TestColor) -> Bool {
+  205 < seen.r < 245 and (seen.r - seen.b).abs() < 10
+}
+
+pub fn is_waxy(seen: TestColor) -> Bool { seen.r >= 245 and seen.g >= 230 and 185 < seen.b < 225 }
+
+pub fn is_black(seen: TestColor) -> Bool { max(seen.r, max(seen.g, seen.b)) < 50 }
+
+pub fn is_blue(seen: TestColor) -> Bool { seen.b > seen.r + 40 and seen.b > seen.g }
+
+pub fn is_orange(seen: TestColor) -> Bool { seen.r > seen.g + 20 and seen.g > seen.b + 20 }

@@ -1,0 +1,25 @@
+.toolbox {
+  grid-area: tools;
+  display: grid;
+  align-content: center;
+  gap: 6px;
+}
+
+.tool {
+  display: grid;
+  justify-items: center;
+  justify-content: center;
+  gap: 5px;
+  padding: 12px 2px 9px;
+  border-radius: 12px;
+  color: var(--muted-foreground);
+  font-size: 13px;
+  white-space: nowrap;
+}
+
+.tool:hover { background: #ffffff12; color: var(--foreground) }
+.tool[aria-pressed=true] { background: var(--paper); color: #221e1b }
+.symbol { width: 24px; height: 24px }
+
+.size { margin-top: 10px; color: var(--muted-foreground); font-size: 13px; text-align: center }
+.size input { width: 100%; min-width: 0 }

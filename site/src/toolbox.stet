@@ -1,0 +1,43 @@
+// The buttons that pick a tool, and what each tool is for.
+import icons { Drawing, Icon }
+import ./kit
+import ./tool { Tool }
+
+pub table name_of(tool: Tool) -> Str {
+  :water   => "Water"
+  :ink     => "Ink"
+  :wax     => "Wax"
+  :blotter => "Blotter"
+  :dryer   => "Hair dryer"
+}
+
+pub table advice_on(tool: Tool) -> Str {
+  :water   => "Brush on clear water where you want ink to bleed. Hold still to make a puddle."
+  :ink     => "Ink keeps its line on dry paper, and comes apart on wet. Hold still to feed a bloom."
+  :wax     => "Water can't cross wax, so a closed loop keeps an island dry. It only sticks to dry paper."
+  :blotter => "Press on wet ink to stop it and lift some of its color. Dry ink stays put."
+  :dryer   => "Hold it over a bleed to stop it there, with all of its color."
+}
+
+table icon_of(tool: Tool) -> Drawing {
+  :water   => icons.brush
+  :ink     => icons.pen_tool
+  :wax     => icons.pencil
+  :blotter => icons.stamp
+  :dryer   => icons.wind
+}
+
+pub view Toolbox() {
+  <div class="toolbox" role="group" aria-label="Tools">
+    for tool in Tool.all {
+      <button class="plain tool" aria-pressed={kit.tool == tool} on.click={kit.pick_tool(tool)}>
+        <Icon class="symbol" name={icon_of(tool)}/>
+        {name_of(tool)}
+      </button>
+    }
+    <label class="size">
+      "Size"
+      <input type="range" min="1" max="9" value={Int(kit.grip.size)} on.input={kit.resize(value)}/>
+    </label>
+  </div>
+}
