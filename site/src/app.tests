@@ -1,19 +1,21 @@
 import test_tabs { css, role, wait }
 import ./painter {
-  color, colors_below, glance, is_bare, is_black, is_blue, is_clear_water, is_waxy, open_studio,
-  paint, pixels, point, the_sheet,
+  color, colors_below, glance, is_bare, is_black, is_blue, is_clear_water, is_orange, is_waxy,
+  open_studio, paint, pixels, point, the_sheet,
 }
 
 with test_tabs
 
-test "one line stays sharp on dry paper, and grows a fringe where it crosses water" {
+test "one line stays sharp on dry paper, and grows orange and then blue fringes in water" {
   tab = open_studio()
   paint(tab, "Water", [(150, 80), (150, 160)])
   expect is_clear_water(color(tab, 150, 120)) and is_bare(color(tab, 300, 120))
   paint(tab, "Ink", [(60, 100), (400, 100)])
   wait(2s)
   expect is_black(color(tab, 300, 100)) and colors_below(tab, 300, 107).all(is_bare)
-  expect colors_below(tab, 150, 107).any(is_blue)
+  fringe = colors_below(tab, 150, 104)
+  orange = fringe.find_where(is_orange) else panic("there's no orange")
+  expect fringe[orange..].any(is_blue) and not fringe[..orange].any(is_blue)
 }
 
 test "a loop of wax keeps the ink out of its island" {
@@ -33,7 +35,7 @@ test "the hair dryer stops a bleed as it is, and the blotter stops it paler" {
   paint(tab, "Blotter", [(350, 100)])
   paint(tab, "Hair dryer", [(150, 100)], hold: 1s)
   (dried, blotted) = (color(tab, 150, 100), color(tab, 350, 100))
-  expect blotted.r > dried.r
+  expect blotted.r > dried.r + 40
   wait(500ms)
   expect color(tab, 150, 100) == dried
 }

@@ -5,7 +5,7 @@ import ./dye { Dyes, dye_count, no_dyes }
 pub const damp = 2000
 
 // The share of a cell's dye that a blotter takes if it takes all of the water.
-const blotted_percent = 55
+const blotted_percent = 90
 
 pub const full_pressure = 256
 
@@ -56,10 +56,10 @@ pub fn Cell.lose_water(edit self, amount: u16) { @water -= min(@water, amount) }
 fn Cell.take_ink(edit self, level: u16, dyes: Dyes, pressure: Pressure) {
   // Even the faintest touch of ink is wet, so that dye never arrives without water.
   @water = max(@water, max(pressed(level, pressure), 1))
-  for d in 0..dye_count {
-    // A little ink already looks black, so it has to fade faster than the water for a smooth edge.
-    @dyes[d] = max(@dyes[d], pressed(pressed(dyes[d], pressure), pressure))
-  }
+
+  // A little ink already looks black, so it has to fade faster than the water for a smooth edge.
+  faded = pressure.pow(3) / full_pressure.pow(2)
+  for d in 0..dye_count { @dyes[d] = max(@dyes[d], pressed(dyes[d], faded)) }
 }
 
 fn Cell.blot(edit self, pressure: Pressure) {

@@ -27,7 +27,7 @@ test "no tool gets through wax" (dyes: Dyes, touch: Touch, pressure: Pressure) {
 
 test "a blotter takes the water and some dye, but nothing from dry paper" {
   dyes: Dyes = [1000, 0, 200, 1, 0]
-  expect touched(Cell { water: 9000, dyes }, :blot) == Cell { dyes: [450, 0, 90, 1, 0] }
+  expect touched(Cell { water: 9000, dyes }, :blot) == Cell { dyes: [100, 0, 20, 1, 0] }
   expect touched(Cell { dyes }, :blot) == Cell { dyes }
 }
 

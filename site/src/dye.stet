@@ -1,13 +1,13 @@
 // The dyes that inks are mixed from. They part company on wet paper because each has its own pace.
 
 // `ride` is how well a dye keeps up with moving water, and `drift` is how freely it wanders through
-// still water. Both are in 256ths. The dyes are listed from the slowest to the fastest.
+// still water. The dyes are listed from the slowest to the fastest.
 pub table Dye | label: Str | ride: u8 | drift: u8 {
-  soot        | "Soot"     | 14       | 1
-  rose        | "Rose"     | 60       | 4
-  orange      | "Orange"   | 115      | 8
-  yellow      | "Yellow"   | 170      | 24
-  blue        | "Blue"     | 240      | 64
+  soot        | "Soot"     | 19       | 1
+  rose        | "Rose"     | 52       | 7
+  orange      | "Orange"   | 80       | 14
+  yellow      | "Yellow"   | 150      | 30
+  blue        | "Blue"     | 250      | 56
 }
 
 pub const dye_count = 5

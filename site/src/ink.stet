@@ -4,7 +4,7 @@ import ./dye { Dyes, dye_count, no_dyes }
 pub const max_drops = 9
 
 // How many units of a dye each drop in the mix leaves in a cell.
-const units_per_drop = 1500
+const units_per_drop = 1200
 
 pub type Drops = Int where 0 <= it <= max_drops
 
@@ -12,7 +12,7 @@ pub type Drops = Int where 0 <= it <= max_drops
 pub type Mix = [Drops; dye_count]
 
 pub table Ink | label: Str | mix: Mix {
-  black       | "Black"    | [3, 0, 7, 0, 6]
+  black       | "Black"    | [4, 0, 9, 0, 6]
   sepia       | "Sepia"    | [2, 3, 4, 8, 0]
   wine        | "Wine"     | [1, 8, 2, 0, 2]
   midnight    | "Midnight" | [2, 4, 0, 0, 9]
@@ -28,4 +28,4 @@ pub fn dyes_of(mix: Mix) -> Dyes {
 
 // Every ink has colors to hide.
 expect Ink.all.all(ink => ink.mix.count(drops => drops > 0) >= 3)
-expect dyes_of([1, 0, 2, 0, 9]) == [1500, 0, 3000, 0, 13_500]
+expect dyes_of([1, 0, 2, 0, 9]) == [1200, 0, 2400, 0, 10_800]

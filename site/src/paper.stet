@@ -6,7 +6,7 @@ import ./point { Point }
 // `pulp` is how well two cells are joined where no fiber runs between them. `fiber_length` is in
 // cells, and there's one fiber for every `cells_per_fiber`.
 pub table Kind | label: Str | pulp: Int | fiber_length: Int | cells_per_fiber: Int {
-  cotton       | "Cotton"   | 88        | 18                | 26
+  cotton       | "Cotton"   | 72        | 20                | 28
   mulberry     | "Mulberry" | 36        | 46                | 44
   filter       | "Filter"   | 170       | 6                 | 14
 }

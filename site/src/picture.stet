@@ -24,9 +24,9 @@ const transmitted: List<u16> = List.filled_by(darkest + 1, density => {
 table absorbs(dye: Dye) -> Light {
   :soot   => [190, 190, 180]
   :rose   => [12, 190, 85]
-  :orange => [2, 82, 215]
+  :orange => [0, 88, 215]
   :yellow => [0, 16, 190]
-  :blue   => [245, 105, 16]
+  :blue   => [250, 104, 30]
 }
 
 const absorbances: List<Light> = Dye.all.map(absorbs)

@@ -5,7 +5,8 @@ import ./dye { Dye, dye_count, no_dyes }
 // This much of each dye stains the fibers, and stays behind when the rest moves on.
 const stain = 40
 
-// Dye drifts most freely where the drier cell has at least this much water that can flow.
+// Dye moves freely where both cells have this much water that can flow. It lags in a thinner film,
+// so it gathers in a band behind the wet edge.
 const open_water = 2048
 
 // How hard it is for water to break into dry paper where there's no fiber to lead it.
@@ -41,14 +42,8 @@ pub inline fn seep(edit a: Cell, edit b: Cell, link: u8, dither: u16) {
   // One of these is 0. Which one is too hard for a processor to guess, so there's no branch on it.
   (from_a, from_b) = (outflow(a.water, drier, link), outflow(b.water, drier, link))
   if drier == 0 and (wetter < breakthrough(link) or from_a + from_b == 0) { return }
-  if a.dyes != no_dyes or b.dyes != no_dyes {
-    (riding, drifting) = (riding_share(from_a + from_b, wetter), drifting_share(drier, link))
-    for d in 0..dye_count {
-      if (a.dyes[d] | b.dyes[d]) == 0 { continue }
-      a_share = dye_share(d, riding * u16(from_a > 0), drifting)
-      b_share = dye_share(d, riding * u16(from_b > 0), drifting)
-      trade(edit a.dyes[d], edit b.dyes[d], a_share, b_share, dither)
-    }
+  if drier > damp and (a.dyes != no_dyes or b.dyes != no_dyes) {
+    carry_dyes(edit a, edit b, from_a + from_b, link, dither)
   }
 
   a.water = a.water - from_a + from_b
@@ -60,18 +55,21 @@ inline fn outflow(water: u16, drier: u16, link: u8) -> u16 {
   u16(u32(water - min(water, max(drier, damp))) * link / 512)
 }
 
-// The water that the fibers hold carries little dye, so what's poured takes more than its own
-// share. That's what flushes a fast dye out of the middle of a blot.
-inline fn riding_share(poured: u16, water: u16) -> u16 {
-  u16(u32(poured) * whole / (water - damp / 2))
-}
-
-inline fn drifting_share(drier: u16, link: u8) -> u16 {
-  u16(u32(min(max(drier, damp) - damp, open_water)) * link / 16)
+// Dye rides with the water that's `poured` from the wetter cell, and also drifts both ways.
+inline fn carry_dyes(edit a: Cell, edit b: Cell, poured: u16, link: u8, dither: u16) {
+  film = u32(min(min(a.water, b.water) - damp, open_water))
+  riding = u16(u32(poured) * film * (whole / open_water) / max(a.water, b.water))
+  drifting = u16(film * link / 16)
+  (a_riding, b_riding) = (riding * u16(a.water > b.water), riding * u16(b.water > a.water))
+  for d in 0..dye_count {
+    if (a.dyes[d] | b.dyes[d]) == 0 { continue }
+    (a_share, b_share) = (dye_share(d, a_riding, drifting), dye_share(d, b_riding, drifting))
+    trade(edit a.dyes[d], edit b.dyes[d], a_share, b_share, dither)
+  }
 }
 
 inline fn dye_share(d: Int, riding: u16, drifting: u16) -> u16 {
-  u16(min((u32(riding) * rides[d] + u32(drifting) * drifts[d]) / 256, whole - 1))
+  u16(min((u32(riding) * rides[d] * 2 + u32(drifting) * drifts[d]) / 256, whole - 1))
 }
 
 // Each side gives the other a share of its loose dye, as far as there's room for it.

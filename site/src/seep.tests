@@ -20,9 +20,14 @@ test "a fiber leads water into dry paper that would otherwise hold it back" {
 }
 
 test "moving water carries more of each faster dye" {
-  (_, reached) = seeped(Cell { water: 9000, dyes: [5000; dye_count] }, Cell {})
+  (_, reached) = seeped(Cell { water: 9000, dyes: [5000; dye_count] }, Cell { water: 5000 })
   expect reached.dyes[0] > 0
   for d in 1..dye_count { expect reached.dyes[d] > reached.dyes[d - 1] }
+}
+
+test "clear water runs ahead of the dye" {
+  (_, reached) = seeped(Cell { water: 9000, dyes: [5000; dye_count] }, Cell {})
+  expect reached == Cell { water: 1750 }
 }
 
 test "dyes drift through still water, in both directions" {
@@ -34,8 +39,9 @@ test "dyes drift through still water, in both directions" {
 
 test "a cell that's full of dye takes no more" {
   full = [u16.max_value(); dye_count]
-  (from, to) = seeped(Cell { water: 60_000, dyes: full }, Cell { dyes: full }, link: 255)
-  expect to.water > 0 and from.dyes == full and to.dyes == full
+  (from, to) =
+    seeped(Cell { water: 60_000, dyes: full }, Cell { water: 5000, dyes: full }, link: 255)
+  expect to.water > 5000 and from.dyes == full and to.dyes == full
 }
 
 test "any two cells can meet, and keep their dye" (a: Cell, b: Cell, link: u8, dither: u16) {

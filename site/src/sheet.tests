@@ -31,8 +31,8 @@ test "the sheet counts the dye that's put on and blotted off" {
   sheet.dab(dab_at(ink, 30.5, 4.5, 1.2))
   sheet.dab(dab_at(:blot, 30.5, 4.5, 0.5))
   expect sheet.inked == [25_000, 0, 45_000, 0, 35_000]
-  expect sheet.blotted == [2750, 0, 4950, 0, 3850]
-  expect sheet.counted() == [22_250, 0, 40_050, 0, 31_150]
+  expect sheet.blotted == [4500, 0, 8100, 0, 6300]
+  expect sheet.counted() == [20_500, 0, 36_900, 0, 28_700]
 }
 
 fn Sheet.wait(edit self, ticks: Int) {

@@ -8,17 +8,17 @@ import ./sheet { Sheet }
 import ./tool { Grip }
 
 // The water that a pen leaves on dry paper, that a moving brush leaves, and that a puddle holds.
-const line_water = 2300
-pub const wash_water = 5200
-const puddle_water = 28_000
+const line_water = 2700
+pub const wash_water = 5800
+const puddle_water = 44_000
 
 // How fast a puddle deepens under a brush that's held still.
-const puddle_water_per_tick = 250
+const puddle_water_per_tick = 400
 
 // A brush that pauses for fewer ticks than this is only between two movements of the pointer.
 const pause_ticks = 25
 
-const dryer_water_per_dab = 450
+const dryer_water_per_dab = 800
 
 // A tool that's on the paper. `at` is where it last dabbed.
 pub type Stroke { grip: Grip, at: Point, resting_ticks: Int = 0 }
@@ -47,7 +47,7 @@ pub fn Stroke.hold(edit self, edit sheet: Sheet) {
 
 fn Stroke.dab(self, edit sheet: Sheet) {
   radius = @grip.radius()
-  rim = max(radius * @grip.tool.softness, 1.5)
+  rim = max(radius * @grip.tool.softness, 2.0)
   sheet.dab(Dab { touch: @touch(sheet), center: @at, radius, rim })
 }
 
@@ -67,7 +67,7 @@ fn Stroke.brush_water(self) -> u16 {
 
 // Wet paper pulls ink out of a pen, and the wetter it is the harder it pulls.
 fn Stroke.pen_water(self, sheet: Sheet) -> u16 {
-  u16(min(line_water + max(@water_around(sheet) - line_water, 0) * 12, puddle_water))
+  u16(min(line_water + max(@water_around(sheet) - line_water, 0) * 22, puddle_water))
 }
 
 // How wet the paper is just outside the tool. It's the lower median of a ring of places, so that

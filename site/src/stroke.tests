@@ -32,7 +32,7 @@ test "a line stays thin on dry paper, and bleeds further the wetter the paper is
   var widths = List<Int>()
   for level in [0, 2800, wash_water] {
     var sheet = wet_sheet(u16(level))
-    draw_line(edit sheet, Grip { tool: :ink, size: 3 }, Point(-5.0, 20.0), Point(65.0, 20.0))
+    draw_line(edit sheet, Grip { tool: :ink, size: 1 }, Point(-5.0, 20.0), Point(65.0, 20.0))
     for _ in 0..100 { sheet.tick() }
     widths.push(sheet.cells.count(cell => cell.dyes[4] > 100) / 60)
   }

@@ -4,7 +4,7 @@ import ./ink { Ink, Mix }
 // The radii are in cells. `softness` is the share of the radius over which the pressure fades.
 pub table Tool | least_radius: F64 | most_radius: F64 | softness: F64 {
   water        | 6.0               | 60.0             | 0.2
-  ink          | 1.2               | 9.0              | 0.3
+  ink          | 2.0               | 12.0             | 0.45
   wax          | 2.0               | 18.0             | 0.0
   blotter      | 8.0               | 50.0             | 0.6
   dryer        | 25.0              | 110.0            | 0.7
