@@ -8,19 +8,18 @@
   --font-heading: "Iowan Old Style", "Palatino Linotype", Palatino, Georgia, "Liberation Serif", serif;
 }
 
-body { background: radial-gradient(ellipse at 45% 40%, #38322d, #1c1917 85%) #1c1917 }
-
 .studio {
   display: grid;
   grid-template:
-    "top   top"    auto
-    "tools desk"   minmax(0, 1fr)
-    "tools advice" auto
-    / 80px minmax(0, 1fr);
+    "top   top    top"  auto
+    "tools desk   side" minmax(0, 1fr)
+    "tools advice side" auto
+    / 80px minmax(0, 1fr) 256px;
   gap: 14px 22px;
   height: 100dvh;
   min-height: 560px;
   padding: 14px 22px;
+  background: radial-gradient(ellipse at 45% 40%, #3a342e, #1c1917 85%);
 }
 
 .studio > header { grid-area: top; display: flex; align-items: center; gap: 6px }
@@ -30,9 +29,26 @@ body { background: radial-gradient(ellipse at 45% 40%, #38322d, #1c1917 85%) #1c
   grid-area: advice;
   display: flex;
   align-items: center;
-  justify-content: center;
+  justify-content: space-between;
   gap: 14px;
   height: 52px;
 }
 
-.studio > footer p { font: italic 18px/1.35 var(--font-heading); text-align: center }
+.studio > footer p { font: italic 18px/1.35 var(--font-heading) }
+
+.studio > aside {
+  grid-area: side;
+  display: grid;
+  grid-template-columns: minmax(0, 1fr);
+  align-content: safe center;
+  gap: 20px;
+  margin: -4px;
+  padding: 4px;
+  overflow-y: auto;
+}
+
+.studio > aside h2 { margin-bottom: 8px; font-size: 19px; font-style: italic; font-weight: 400 }
+
+.tally table { width: 100%; table-layout: fixed; font-size: 12px }
+.tally table :is(th, td) { height: auto; padding: 4px 0; background: none }
+.tally table th:first-child { width: 28% }

@@ -1,7 +1,9 @@
 import site
 import ./desk { Desk }
 import ./kit
+import ./tally { Tally }
 import ./toolbox { Toolbox, advice_on }
+import ./wetness { Wetness }
 
 const config = site.Config { base: "./", wasm: ["site/src/easel"] }
 
@@ -10,6 +12,7 @@ view Page() {
     <header><h1>"Ink on Wet Paper"</h1></header>
     <Toolbox/>
     <Desk/>
-    <footer><p role="status">{advice_on(kit.tool)}</p></footer>
+    <footer><p role="status">{advice_on(kit.tool)}</p><Wetness/></footer>
+    <aside><Tally/></aside>
   </main>
 }

@@ -45,7 +45,7 @@ test "the outline follows the pointer, and each tool keeps its own size" {
   tab.click("Wax")
   tab.type("Size", "9")
   tab.click("Water")
-  expect tab.value("Size") == "7" and tab.has_text(role(:status), "Brush on clear water")
+  expect tab.value("Size") == "8" and tab.has_text(role(:status), "Brush on clear water")
   paint(tab, "Wax", [(200, 100)])
   expect tab.attribute(css(".outline"), "r") == "18"
   expect tab.attribute(css(".outline"), "cx")?.to_float()?.round() == 200.0

@@ -1,9 +1,14 @@
 // One round print of a tool. A stroke is a row of these.
 import ./cell { Pressure, Touch, full_pressure }
+import ./paper { Paper }
 import ./point { Point }
 
 // The pressure fades to nothing over the outermost `rim` cells of the radius.
 pub data Dab { touch: Touch, center: Point, radius: F64, rim: F64 = 1.0 }
+
+pub fn Dab.all_over(paper: Paper, touch: Touch) -> Dab {
+  Dab { touch, center: paper.center(), radius: F64(paper.width + paper.height) }
+}
 
 pub fn Dab.pressure_at(self, column: Int, row: Int) -> Pressure {
   depth = @radius - @center.distance_to(Point(F64(column) + 0.5, F64(row) + 0.5))

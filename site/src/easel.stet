@@ -1,19 +1,31 @@
 // The sheet and the tool that's on it. This module runs as Wasm, and the page holds an Easel as a
 // handle, so that only commands and pictures are copied between them.
+import ./area { units_in }
+import ./dab { Dab }
+import ./dye { dye_count }
 import ./paper { Paper }
 import ./picture { Picture, grain_of, picture_of }
 import ./point { Point }
-import ./sheet { Sheet }
-import ./stroke { Stroke }
+import ./sheet { Sheet, Totals }
+import ./stroke { Stroke, wash_water }
 import ./tool { Grip }
 
-pub type Command = press(Grip, Point) | drag(Point) | lift | tick
+pub type Command = press(Grip, Point) | drag(Point) | lift | tick | soak | dry
 
 // What the page needs to know about the easel, besides how it looks.
-pub data Report { paper: Paper, wet_cells: Int = 0, is_pressed: Bool = false }
+pub data Report {
+  paper: Paper,
+  wet_cells: Int = 0,
+  is_pressed: Bool = false,
+  on_sheet: Totals = [0; dye_count],
+  blotted: Totals = [0; dye_count],
+}
 
 // Whether time would pass without changing anything.
 pub fn Report.is_still(self) -> Bool { @wet_cells == 0 and not @is_pressed }
+
+// It's rounded up, so that only a dry sheet has 0.
+pub fn Report.wet_percent(self) -> Int { (@wet_cells * 100).ceil_div(@paper.cell_count()) }
 
 pub unique type Easel { sheet: Sheet, stroke: Stroke? = none }
 
@@ -25,6 +37,8 @@ export fn Easel.run(edit self, command: Command) {
     :drag(to) => if edit @stroke is some(stroke) { stroke.drag(edit @sheet, to) }
     :lift => @stroke = none
     :tick => @tick()
+    :soak => @sheet.dab(Dab.all_over(@sheet.paper, :water(wash_water)))
+    :dry => @sheet.tick(heat: u16.max_value())
   }
 }
 
@@ -34,10 +48,17 @@ fn Easel.tick(edit self) {
 }
 
 export fn Easel.report(self) -> Report {
+  // The figures that the page shows are what a count of every cell would give.
+  claim every d in 0..dye_count { result.on_sheet[d] == units_in(@sheet.cells, d) }
+
+  var on_sheet = @sheet.inked
+  for d in 0..dye_count { on_sheet[d] -= @sheet.blotted[d] }
   Report {
     paper: @sheet.paper,
     wet_cells: @sheet.cells.count(cell => not cell.is_dry()),
     is_pressed: @stroke is not none,
+    on_sheet,
+    blotted: @sheet.blotted,
   }
 }
 

@@ -4,7 +4,7 @@ import ./tool { Grip, Tool, ToolSize }
 pub var tool = Tool.water
 
 // Each tool keeps its own size.
-var sizes: List<ToolSize> = [7, 4, 4, 7, 6]
+var sizes: List<ToolSize> = [8, 4, 4, 7, 6]
 
 pub live grip = Grip { tool: @tool, size: @sizes[Int(@tool)] }
 

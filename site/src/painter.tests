@@ -55,3 +55,8 @@ pub fn is_black(seen: TestColor) -> Bool { max(seen.r, max(seen.g, seen.b)) < 50
 pub fn is_blue(seen: TestColor) -> Bool { seen.b > seen.r + 40 and seen.b > seen.g }
 
 pub fn is_orange(seen: TestColor) -> Bool { seen.r > seen.g + 20 and seen.g > seen.b + 20 }
+
+pub fn wetness(tab: BrowserTab) -> Text { tab.texts(css("#wetness")).join("") }
+
+// A line for each dye, with its name, the units on the sheet and the units blotted off.
+pub fn tally(tab: BrowserTab) -> List<Text> { tab.texts(css(".tally tbody tr")) }

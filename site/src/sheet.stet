@@ -82,11 +82,19 @@ pub fn Sheet.tick(edit self, heat: u16 = 0) {
     if old @cells[i].water == 0 and @cells[i].water == 0 { @cells[i] == old @cells[i] }
   }
 
+  // A dry sheet doesn't change at all.
+  claim if every cell in old @cells { cell.water == 0 } { @cells == old @cells }
+
   // A dry island inside wax stays dry, however wet it is outside.
   claim every area: List<Bool> {
     if is_fenced(area, old @cells, @paper.width) and is_no_wetter_than(0, area, old @cells) {
       is_no_wetter_than(0, area, @cells)
     }
+  }
+
+  // Full heat stops everything at once: the sheet is left dry, with all its dye just where it was.
+  claim if heat == u16.max_value() {
+    every i in 0..@cells.size { @cells[i] == Cell { ..old @cells[i], water: 0 } }
   }
 
   evaporate(edit @cells, heat)

@@ -16,6 +16,8 @@ pub spec fn is_fair_spread(before: [Cell], after: [Cell], width: Int) -> Bool {
     and (every i in 0..after.size {
       if after[i].is_waxed or after[i].water == 0 { after[i] == before[i] }
     })
+    // Water doesn't come from nowhere.
+    and (if every cell in before { cell.water == 0 } { after == before })
     // Neither water nor dye has crossed a fence of wax.
     and (every area: List<Bool> {
       every stuff: Stuff {
@@ -78,7 +80,7 @@ pub fn evaporate(edit cells: List<Cell>, heat: u16) {
   claim cells.size == old cells.size
   claim every d in 0..dye_count { units_in(cells, d) == units_in(old cells, d) }
   claim every i in 0..cells.size {
-    cells[i].water <= old cells[i].water
+    cells[i].water <= max(old cells[i].water - heat, 0)
       and cells[i] == Cell { ..old cells[i], water: cells[i].water }
   }
 

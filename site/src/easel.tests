@@ -1,0 +1,22 @@
+const scrap = Paper { kind: :cotton, seed: 7, width: 30, height: 20 }
+const pen = Grip { tool: :ink, size: 1 }
+
+fn easel_after(commands: [Command]) -> Easel {
+  var easel = Easel(scrap)
+  for command in commands { easel.run(command) }
+  easel
+}
+
+test "a tool that has been lifted leaves no more marks" {
+  dot: List<Command> = [:press(pen, Point(5.0, 5.0)), :lift]
+  expect easel_after(dot + [:drag(Point(20.0, 5.0))]).picture() == easel_after(dot).picture()
+}
+
+test "soaking wets every cell, and drying leaves the easel still" {
+  expect easel_after([:soak]).report().wet_cells == 600
+  expect not easel_after([:soak]).report().is_still()
+  expect easel_after([:soak, :dry]).report().is_still()
+}
+
+expect Report { paper: scrap, wet_cells: 1 }.wet_percent() == 1
+expect Report { paper: scrap, wet_cells: 150 }.wet_percent() == 25

@@ -1,0 +1,38 @@
+import test_tabs { wait }
+import ./painter {
+  color, colors_below, glance, is_bare, is_blue, is_clear_water, open_studio, paint, wetness,
+}
+
+with test_tabs
+
+test "the page says how much of the sheet is wet" {
+  tab = open_studio()
+  expect wetness(tab) == "Dry" and tab.is_disabled("Dry it now")
+
+  // A brush with a radius of 45 covers 3.3% of the sheet.
+  paint(tab, "Water", [(270, 180)])
+  expect wetness(tab) == "4% wet"
+  tab.click("Wet it all")
+  glance()
+  expect wetness(tab) == "100% wet" and is_clear_water(color(tab, 538, 358))
+}
+
+test "a dried bleed stays as it is, until it's wetted again" {
+  tab = open_studio()
+  paint(tab, "Water", [(150, 100)])
+  paint(tab, "Ink", [(120, 100), (180, 100)])
+  tab.click("Dry it now")
+  glance()
+  dried = colors_below(tab, 150, 100)
+  expect wetness(tab) == "Dry" and dried.any(is_blue)
+
+  // Time goes on passing for this puddle.
+  paint(tab, "Water", [(400, 250)])
+  wait(1s)
+  expect colors_below(tab, 150, 100) == dried
+  paint(tab, "Water", [(150, 100)])
+  wait(2s)
+  tab.click("Dry it now")
+  glance()
+  expect colors_below(tab, 150, 100).count(is_bare) < dried.count(is_bare)
+}
