@@ -47,8 +47,8 @@
   overflow-y: auto;
 }
 
-.studio > aside h2 { margin-bottom: 8px; font-size: 19px; font-style: italic; font-weight: 400 }
+.studio > aside h2 { margin-bottom: 8px; font: italic 20px/1.2 var(--font-heading) }
 
 .tally table { width: 100%; table-layout: fixed; font-size: 12px }
-.tally table :is(th, td) { height: auto; padding: 4px 0; background: none }
+.tally table :is(th, td) { height: auto; padding: 4px 1px; background: none }
 .tally table th:first-child { width: 28% }

@@ -1,5 +1,6 @@
 import site
 import ./desk { Desk }
+import ./inkwell { Inkwell }
 import ./kit
 import ./tally { Tally }
 import ./toolbox { Toolbox, advice_on }
@@ -13,6 +14,6 @@ view Page() {
     <Toolbox/>
     <Desk/>
     <footer><p role="status">{advice_on(kit.tool)}</p><Wetness/></footer>
-    <aside><Tally/></aside>
+    <aside><Inkwell/><Tally/></aside>
   </main>
 }

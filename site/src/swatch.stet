@@ -1,6 +1,7 @@
 // Spots of color for the controls. They're worked out just as the sheet's are, so the two agree.
 import ./cell { Cell }
 import ./dye { Dye, Dyes, no_dyes }
+import ./ink { Mix, dyes_of }
 import ./picture { color_of }
 
 // Enough of a dye to show its color well.
@@ -13,6 +14,10 @@ pub view DyeName(dye: Dye) {
   </span>
 }
 
+pub view InkDrop(mix: Mix) {
+  <svg class="drop" viewBox="0 0 2 2" aria-hidden="true"><Spot dyes={thinned(dyes_of(mix))}/></svg>
+}
+
 view Spot(dyes: Dyes) {
   color = color_of(Cell { dyes })
 
@@ -22,5 +27,11 @@ view Spot(dyes: Dyes) {
 fn sample_of(dye: Dye) -> Dyes {
   var dyes = no_dyes
   dyes[Int(dye)] = sample_units
+  dyes
+}
+
+// At full strength most inks look black.
+fn thinned(take dyes: Dyes) -> Dyes {
+  for edit units in dyes { units /= 3 }
   dyes
 }
