@@ -22,9 +22,6 @@
   background: radial-gradient(ellipse at 45% 40%, #3a342e, #1c1917 85%);
 }
 
-.studio > header { grid-area: top; display: flex; align-items: center; gap: 6px }
-.studio > header h1 { margin-inline-end: auto; font-size: 27px; font-style: italic; font-weight: 400 }
-
 .studio > footer {
   grid-area: advice;
   display: flex;

@@ -4,13 +4,14 @@ import ./inkwell { Inkwell }
 import ./kit
 import ./tally { Tally }
 import ./toolbox { Toolbox, advice_on }
+import ./top_bar { TopBar }
 import ./wetness { Wetness }
 
 const config = site.Config { base: "./", wasm: ["site/src/easel"] }
 
 view Page() {
   <main class="studio dark">
-    <header><h1>"Ink on Wet Paper"</h1></header>
+    <TopBar/>
     <Toolbox/>
     <Desk/>
     <footer><p role="status">{advice_on(kit.tool)}</p><Wetness/></footer>

@@ -1,5 +1,6 @@
 // The sheet and the tool that's on it. This module runs as Wasm, and the page holds an Easel as a
 // handle, so that only commands and pictures are copied between them.
+import extra/undo
 import ./area { units_in }
 import ./dab { Dab }
 import ./dye { dye_count }
@@ -10,13 +11,29 @@ import ./sheet { Sheet, Totals }
 import ./stroke { Stroke, wash_water }
 import ./tool { Grip }
 
-pub type Command = press(Grip, Point) | drag(Point) | lift | tick | soak | dry
+// Each step is a whole sheet, of about 3 MB.
+const undo_steps = 20
+
+// `remember` marks the moment that the next `undo` goes back to.
+pub type Command =
+  | press(Grip, Point)
+  | drag(Point)
+  | lift
+  | tick
+  | soak
+  | dry
+  | new_sheet(Paper)
+  | remember
+  | undo
+  | redo
 
 // What the page needs to know about the easel, besides how it looks.
 pub data Report {
   paper: Paper,
   wet_cells: Int = 0,
   is_pressed: Bool = false,
+  can_undo: Bool = false,
+  can_redo: Bool = false,
   on_sheet: Totals = [0; dye_count],
   blotted: Totals = [0; dye_count],
 }
@@ -27,11 +44,17 @@ pub fn Report.is_still(self) -> Bool { @wet_cells == 0 and not @is_pressed }
 // It's rounded up, so that only a dry sheet has 0.
 pub fn Report.wet_percent(self) -> Int { (@wet_cells * 100).ceil_div(@paper.cell_count()) }
 
-pub unique type Easel { sheet: Sheet, stroke: Stroke? = none }
+pub unique type Easel {
+  sheet: Sheet,
+  stroke: Stroke? = none,
+  history: undo.History<Sheet> = undo.History<Sheet>.new(max_steps: undo_steps),
+}
 
 export fn Easel.new(paper: Paper) -> Easel { Easel { sheet: Sheet(paper) } }
 
 export fn Easel.run(edit self, command: Command) {
+  // A stroke doesn't carry over to another sheet.
+  if command is :new_sheet(_) | :undo | :redo { @stroke = none }
   match command {
     :press(grip, at) => @stroke = Stroke.start(edit @sheet, grip, at)
     :drag(to) => if edit @stroke is some(stroke) { stroke.drag(edit @sheet, to) }
@@ -39,6 +62,10 @@ export fn Easel.run(edit self, command: Command) {
     :tick => @tick()
     :soak => @sheet.dab(Dab.all_over(@sheet.paper, :water(wash_water)))
     :dry => @sheet.tick(heat: u16.max_value())
+    :new_sheet(paper) => @sheet = Sheet(paper)
+    :remember => @history.record(@sheet)
+    :undo => @history.undo(edit @sheet)
+    :redo => @history.redo(edit @sheet)
   }
 }
 
@@ -57,6 +84,8 @@ export fn Easel.report(self) -> Report {
     paper: @sheet.paper,
     wet_cells: @sheet.cells.count(cell => not cell.is_dry()),
     is_pressed: @stroke is not none,
+    can_undo: @history.can_undo(),
+    can_redo: @history.can_redo(),
     on_sheet,
     blotted: @sheet.blotted,
   }

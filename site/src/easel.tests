@@ -20,3 +20,9 @@ test "soaking wets every cell, and drying leaves the easel still" {
 
 expect Report { paper: scrap, wet_cells: 1 }.wet_percent() == 1
 expect Report { paper: scrap, wet_cells: 150 }.wet_percent() == 25
+
+test "undo brings back the sheet as it was, water and all" {
+  wet: List<Command> = [:soak, :press(pen, Point(5.0, 5.0)), :lift, :tick]
+  undone = easel_after(wet + [:remember, :dry, :tick, :undo, :tick])
+  expect undone.sheet == easel_after(wet + [:tick]).sheet
+}

@@ -13,7 +13,7 @@ pub fn press(event: PointerEvent) {
   if event.button != 0 or is_bystander(event) { return }
   @holder = event.id
   @place = place_of(event)
-  studio.send(:press(kit.grip, place_of(event)))
+  studio.change(:press(kit.grip, place_of(event)))
 }
 
 pub fn move(event: PointerEvent) {

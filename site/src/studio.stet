@@ -19,12 +19,19 @@ var pending: List<Command> = []
 
 pub fn send(command: Command) { @pending.push(command) }
 
+// Sends a command that Undo can take back.
+pub fn change(command: Command) {
+  send(:remember)
+  send(command)
+}
+
 pub fn run(canvas: HTMLCanvasElement) {
   var easel = Easel(@report.paper)
-  layers = Layers(canvas, easel.grain())
+  var layers = Layers(canvas, easel.grain())
   var sheet_time = 0.0
   loop {
-    @report = easel.report()
+    before = replace(edit @report, easel.report())
+    if @report.paper != before.paper { layers = Layers(canvas, easel.grain()) }
     layers.show(easel.picture())
     was_still = @report.is_still()
     await until not @report.is_still() or not @pending.is_empty()

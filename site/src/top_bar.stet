@@ -1,0 +1,32 @@
+// The page's title, and the buttons that act on the whole painting.
+import icons { Icon }
+import ./paper_shop { PaperShop }
+import ./studio
+
+pub view TopBar() {
+  var is_choosing_paper = false
+
+  <header>
+    <h1>"Ink on Wet Paper"</h1>
+    <button
+      class="ghost icon"
+      aria-label="Undo"
+      disabled={not studio.report.can_undo}
+      on.click={studio.send(:undo)}
+    >
+      <Icon name={icons.undo_2}/>
+    </button>
+    <button
+      class="ghost icon"
+      aria-label="Redo"
+      disabled={not studio.report.can_redo}
+      on.click={studio.send(:redo)}
+    >
+      <Icon name={icons.redo_2}/>
+    </button>
+    <button class="ghost" on.click={@is_choosing_paper = true}>
+      <Icon name={icons.file_plus}/>"New sheet"
+    </button>
+    if @is_choosing_paper { <PaperShop on.close={@is_choosing_paper = false}/> }
+  </header>
+}
