@@ -1,4 +1,5 @@
 import site
+import widgets/toasts
 import ./desk { Desk }
 import ./inkwell { Inkwell }
 import ./kit
@@ -16,5 +17,6 @@ view Page() {
     <Desk/>
     <footer><p role="status">{advice_on(kit.tool)}</p><Wetness/></footer>
     <aside><Inkwell/><Tally/></aside>
+    <toasts.ToastList/>
   </main>
 }

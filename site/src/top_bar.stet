@@ -1,6 +1,7 @@
 // The page's title, and the buttons that act on the whole painting.
 import icons { Icon }
 import ./paper_shop { PaperShop }
+import ./saving
 import ./studio
 
 pub view TopBar() {
@@ -26,6 +27,9 @@ pub view TopBar() {
     </button>
     <button class="ghost" on.click={@is_choosing_paper = true}>
       <Icon name={icons.file_plus}/>"New sheet"
+    </button>
+    <button class="primary" on.click={saving.save_picture()}>
+      <Icon name={icons.download}/>"Save picture"
     </button>
     if @is_choosing_paper { <PaperShop on.close={@is_choosing_paper = false}/> }
   </header>
