@@ -31,7 +31,7 @@
   height: 52px;
 }
 
-.studio > footer p { font: italic 18px/1.35 var(--font-heading) }
+.studio > footer p { margin: 0; font: italic 18px/1.35 var(--font-heading) }
 
 .studio > aside {
   grid-area: side;

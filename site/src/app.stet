@@ -4,6 +4,7 @@ import ./desk { Desk }
 import ./inkwell { Inkwell }
 import ./kit
 import ./tally { Tally }
+import ./teacher
 import ./toolbox { Toolbox, advice_on }
 import ./top_bar { TopBar }
 import ./wetness { Wetness }
@@ -15,7 +16,7 @@ view Page() {
     <TopBar/>
     <Toolbox/>
     <Desk/>
-    <footer><p role="status">{advice_on(kit.tool)}</p><Wetness/></footer>
+    <footer><p role="status">{teacher.caption else advice_on(kit.tool)}</p><Wetness/></footer>
     <aside><Inkwell/><Tally/></aside>
     <toasts.ToastList/>
   </main>

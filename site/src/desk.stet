@@ -4,6 +4,7 @@ import ./hand
 import ./kit
 import ./point { Point }
 import ./studio
+import ./teacher
 import ./tool { Grip }
 
 pub view Desk() {
@@ -24,7 +25,14 @@ pub view Desk() {
       ></canvas>
       <svg viewBox="0 0 {@paper.width} {@paper.height}" aria-hidden="true">
         if hand.place is some(place) { <Outline grip={kit.grip} place={place}/> }
+        if teacher.tool is some((grip, place)) { <Outline grip={grip} place={place}/> }
       </svg>
+      if teacher.has_the_sheet {
+        <p class="invitation">
+          "Join in on this one, or"
+          <button class="small primary" on.click={studio.send(:undo)}>"Use your own sheet"</button>
+        </p>
+      }
     </div>
   </div>
 }

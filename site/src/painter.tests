@@ -1,10 +1,13 @@
 // Steps that the page tests share. Places are in cells, on a sheet that's 540 by 360.
-import test_tabs { BrowserTab, TestColor, css, open_tab, wait }
+import test_tabs { BrowserTab, TestColor, css, open_blank_tab, wait }
 
 pub fn the_sheet() -> Text { css("#sheet") }
 
-pub fn open_studio() -> BrowserTab {
-  tab = open_tab("/")
+// The page opens with a lesson, except for someone who has asked for less motion.
+pub fn open_studio(with_lesson: Bool = false) -> BrowserTab {
+  tab = open_blank_tab()
+  tab.set_reduced_motion(not with_lesson)
+  tab.visit("/")
   tab.set_frame_rate(5)
   tab
 }

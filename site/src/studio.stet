@@ -3,7 +3,9 @@
 import browser
 import ./canvas { Layers }
 import ./easel { Command, Easel, Report }
+import ./lesson { Lesson }
 import ./paper { Paper }
+import ./teacher
 
 const tick_milliseconds = 10.0
 
@@ -13,11 +15,23 @@ const longest_gap_milliseconds = 250.0
 // On a slow device the ink slows down, so that the brush can still keep up with the hand.
 const time_for_ticks = 8ms
 
-pub var report = Report { paper: Paper { kind: :cotton, seed: 1, width: 540, height: 360 } }
+pub var report = Report {
+  paper: Paper { kind: :cotton, seed: 1 + Random.below(9999), width: 540, height: 360 },
+}
 
 var pending: List<Command> = []
 
-pub fn send(command: Command) { @pending.push(command) }
+live is_still = @report.is_still() and not teacher.is_painting
+
+// Whatever the painter does to the sheet ends a lesson.
+pub fn send(command: Command) {
+  if teacher.has_the_sheet {
+    teacher.stop()
+    @pending.push(:lift)
+  }
+
+  @pending.push(command)
+}
 
 // Sends a command that Undo can take back.
 pub fn change(command: Command) {
@@ -25,16 +39,25 @@ pub fn change(command: Command) {
   send(command)
 }
 
+// However many lessons are watched in a row, one Undo brings back the painter's own sheet.
+pub fn start_lesson(lesson: Lesson) {
+  paper = Paper { ..@report.paper, kind: lesson.kind }
+  if not teacher.has_the_sheet { send(:remember) }
+  send(:new_sheet(paper))
+  teacher.start(lesson.script(paper))
+}
+
 pub fn run(canvas: HTMLCanvasElement) {
   var easel = Easel(@report.paper)
   var layers = Layers(canvas, easel.grain())
   var sheet_time = 0.0
+  if not Window.matches_media("(prefers-reduced-motion: reduce)") { start_lesson(:butterfly) }
   loop {
     before = replace(edit @report, easel.report())
     if @report.paper != before.paper { layers = Layers(canvas, easel.grain()) }
     layers.show(easel.picture())
-    was_still = @report.is_still()
-    await until not @report.is_still() or not @pending.is_empty()
+    was_still = @is_still
+    await until not @is_still or not @pending.is_empty()
 
     now = await Window.next_frame()
     for command in replace(edit @pending, []) { easel.run(command) }
@@ -48,6 +71,7 @@ fn catch_up(edit easel: Easel, since: F64, now: F64) -> F64 {
   var time = max(since, now - longest_gap_milliseconds)
   while time + tick_milliseconds <= now {
     if Clock.monotonic() - started > time_for_ticks { return now }
+    for command in teacher.next_commands() { easel.run(command) }
     easel.run(:tick)
     time += tick_milliseconds
   }

@@ -1,5 +1,7 @@
 // The page's title, and the buttons that act on the whole painting.
 import icons { Icon }
+import widgets/menus
+import ./lesson { Lesson }
 import ./paper_shop { PaperShop }
 import ./saving
 import ./studio
@@ -25,6 +27,12 @@ pub view TopBar() {
     >
       <Icon name={icons.redo_2}/>
     </button>
+    <menus.Menu class="ghost">
+      view label() { <Icon name={icons.circle_play}/>"Show me" }
+      for lesson in Lesson.all {
+        <menus.MenuItem on.click={studio.start_lesson(lesson)}>{lesson.title}</menus.MenuItem>
+      }
+    </menus.Menu>
     <button class="ghost" on.click={@is_choosing_paper = true}>
       <Icon name={icons.file_plus}/>"New sheet"
     </button>
