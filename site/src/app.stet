@@ -2,6 +2,7 @@ import site
 import widgets/toasts
 import ./desk { Desk }
 import ./inkwell { Inkwell }
+import ./keys
 import ./kit
 import ./tally { Tally }
 import ./teacher
@@ -12,7 +13,7 @@ import ./wetness { Wetness }
 const config = site.Config { base: "./", wasm: ["site/src/easel"] }
 
 view Page() {
-  <main class="studio dark">
+  <main class="studio dark" on.keydown={keys.hear(event)}>
     <TopBar/>
     <Toolbox/>
     <Desk/>

@@ -14,14 +14,18 @@ pub view Desk() {
     <div class="sheet">
       <canvas
         id="sheet"
-        role="img"
-        aria-label="The sheet"
+        role="application"
+        tabindex="0"
+        aria-label="The sheet. The arrow keys move the tool, and Space holds it down."
         on.mount={await studio.run(element)}
-        on.pointerdown={hand.press(event)}
-        on.pointermove={hand.move(event)}
-        on.pointerup={hand.release(event)}
-        on.pointercancel={hand.release(event)}
-        on.pointerleave={hand.leave()}
+        on.pointerdown={hand.pointer_down(event)}
+        on.pointermove={hand.pointer_move(event)}
+        on.pointerup={hand.pointer_up(event)}
+        on.pointercancel={hand.pointer_up(event)}
+        on.pointerleave={hand.pointer_leave()}
+        on.keydown={hand.key_down(event)}
+        on.keyup={if event.key == " " { hand.release_space_bar() }}
+        on.blur={hand.release_space_bar()}
       ></canvas>
       <svg viewBox="0 0 {@paper.width} {@paper.height}" aria-hidden="true">
         if hand.place is some(place) { <Outline grip={kit.grip} place={place}/> }

@@ -1,50 +1,85 @@
-// Follows the painter's pointer over the sheet.
+// Follows the painter's hand over the sheet, whether that's a pointer or the arrow keys.
 import ./kit
 import ./point { Point }
 import ./studio
 
+const cells_per_key = 5.0
+
+type Holder = pointer(id: Int) | space_bar
+
 // Where the tool is, if it's over the sheet.
 pub var place: Point? = none
 
-// The id of the pointer that's painting. Any other, such as a palm on the screen, is ignored.
-var holder: Int? = none
+// What's holding the tool down. Anything else, such as a palm on the screen, is ignored meanwhile.
+var holder: Holder? = none
 
-pub fn press(event: PointerEvent) {
-  if event.button != 0 or is_bystander(event) { return }
-  @holder = event.id
-  @place = place_of(event)
-  studio.change(:press(kit.grip, place_of(event)))
+pub fn pointer_down(event: PointerEvent) {
+  if event.button == 0 { press(:pointer(event.id), place_of(event)) }
 }
 
-pub fn move(event: PointerEvent) {
-  if is_bystander(event) { return }
-  @place = place_of(event)
-  if @holder is not none { studio.send(:drag(place_of(event))) }
-}
+pub fn pointer_move(event: PointerEvent) { move(:pointer(event.id), place_of(event)) }
 
-pub fn release(event: PointerEvent) {
-  if not is_bystander(event) { lift() }
-}
+pub fn pointer_up(event: PointerEvent) { release(:pointer(event.id)) }
 
-pub fn leave() {
+pub fn pointer_leave() {
   if @holder is none { @place = none }
 }
 
-fn lift() {
-  if @holder.take() is not none { studio.send(:lift) }
+pub fn key_down(event: KeyEvent) {
+  if event.ctrl or event.alt or event.meta { return }
+  match event.key {
+    " " => if not event.repeat { press(:space_bar, nudged(0.0, 0.0)) }
+    "ArrowLeft" => move(:space_bar, nudged(-cells_per_key, 0.0))
+    "ArrowRight" => move(:space_bar, nudged(cells_per_key, 0.0))
+    "ArrowUp" => move(:space_bar, nudged(0.0, -cells_per_key))
+    "ArrowDown" => move(:space_bar, nudged(0.0, cells_per_key))
+    else => return
+  }
+
+  event.prevent_default()
 }
 
+pub fn release_space_bar() { release(:space_bar) }
+
 // A button that's let go in another window is never reported.
-task lift_when_away {
+task release_when_away {
   loop {
     await Window.wait_for(["blur"])
-    lift()
+    if @holder is some(holder) { release(holder) }
   }
 }
 
-fn is_bystander(event: PointerEvent) -> Bool { @holder is some(id) and id != event.id }
+fn press(by: Holder, at: Point) {
+  if is_bystander(by) { return }
+  @holder = by
+  @place = at
+  studio.change(:press(kit.grip, at))
+}
+
+fn move(by: Holder, to: Point) {
+  if is_bystander(by) { return }
+  @place = to
+  if @holder == by { studio.send(:drag(to)) }
+}
+
+fn release(by: Holder) {
+  if @holder != by { return }
+  @holder = none
+  studio.send(:lift)
+}
+
+fn is_bystander(other: Holder) -> Bool { @holder is not none and @holder != other }
 
 fn place_of(event: PointerEvent) -> Point {
   cells_per_pixel = F64(studio.report.paper.width) / max(event.width, 1.0)
   Point(event.x * cells_per_pixel, event.y * cells_per_pixel)
+}
+
+fn nudged(right: F64, down: F64) -> Point {
+  paper = studio.report.paper
+  from = @place else paper.center()
+  Point(
+    (from.x + right).clamp(0.0, F64(paper.width)),
+    (from.y + down).clamp(0.0, F64(paper.height)),
+  )
 }

@@ -1,6 +1,7 @@
 // The page's title, and the buttons that act on the whole painting.
 import icons { Icon }
 import widgets/menus
+import ./keys { KeyHelp }
 import ./lesson { Lesson }
 import ./paper_shop { PaperShop }
 import ./saving
@@ -27,6 +28,7 @@ pub view TopBar() {
     >
       <Icon name={icons.redo_2}/>
     </button>
+    <KeyHelp/>
     <menus.Menu class="ghost">
       view label() { <Icon name={icons.circle_play}/>"Show me" }
       for lesson in Lesson.all {

@@ -1,0 +1,51 @@
+// The keyboard shortcuts, and the popover that lists them.
+import icons { Icon }
+import widgets/menus
+import widgets/shortcuts { Command }
+import ./kit
+import ./saving
+import ./studio
+import ./tool { Tool }
+
+type Shortcut = pick(Tool) | resize(by: Int) | soak | dry | undo | redo | save
+
+const commands: List<Command<Shortcut>> = [
+  Command { id: :pick(:water), label: "Water", keys: "w" },
+  Command { id: :pick(:ink), label: "Ink", keys: "i" },
+  Command { id: :pick(:wax), label: "Wax", keys: "x" },
+  Command { id: :pick(:blotter), label: "Blotter", keys: "b" },
+  Command { id: :pick(:dryer), label: "Hair dryer", keys: "h" },
+  Command { id: :resize(-1), label: "Smaller", keys: "[" },
+  Command { id: :resize(1), label: "Larger", keys: "]" },
+  Command { id: :soak, label: "Wet it all", keys: "a" },
+  Command { id: :dry, label: "Dry it now", keys: "d" },
+  Command { id: :undo, label: "Undo", keys: "mod+z" },
+  Command { id: :redo, label: "Redo", keys: "mod+shift+z" },
+  Command { id: :save, label: "Save picture", keys: "mod+s" },
+]
+
+var listener = shortcuts.Listener()
+
+pub fn hear(event: KeyEvent) {
+  shortcut = @listener.press(event, commands) else return
+
+  // A key that's held down mustn't fill the history, or the folder of downloads.
+  if event.repeat and shortcut is :soak | :dry | :save { return }
+  match shortcut {
+    :pick(tool) => kit.pick_tool(tool)
+    :resize(by) => kit.resize(kit.grip.size + by)
+    :soak => studio.change(:soak)
+    :dry => if studio.report.wet_cells > 0 { studio.change(:dry) }
+    :undo => if studio.report.can_undo { studio.send(:undo) }
+    :redo => if studio.report.can_redo { studio.send(:redo) }
+    :save => saving.save_picture()
+  }
+}
+
+pub view KeyHelp() {
+  <menus.Popover class="ghost icon key-help" aria-label="Keys" popup_label="Keys">
+    view label() { <Icon name={icons.keyboard}/> }
+    <shortcuts.Sheet commands={commands}/>
+    <p class="muted">"On the sheet, the arrow keys move the tool, and Space holds it down."</p>
+  </menus.Popover>
+}

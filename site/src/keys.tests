@@ -1,0 +1,50 @@
+import test_tabs { css }
+import ./painter { color, glance, is_bare, is_black, open_studio, point, tally, the_sheet, wetness }
+
+with test_tabs
+
+test "the shortcuts do what their list says" {
+  tab = open_studio()
+  for (key, tool) in [
+    ("i", "Ink"), ("x", "Wax"), ("b", "Blotter"), ("h", "Hair dryer"), ("w", "Water"),
+  ] {
+    tab.press(key)
+    expect tab.texts(css(".tool[aria-pressed=true]")) == [tool]
+  }
+
+  for key in ["]", "]", "]", "[", "["] { tab.press(key) }
+  expect tab.value("Size") == "7"
+  for (key, shown) in [
+    ("a", "100% wet"), ("d", "Dry"), ("ctrl+z", "100% wet"), ("ctrl+shift+z", "Dry"),
+  ] {
+    tab.press(key)
+    glance()
+    expect wetness(tab) == shown
+  }
+}
+
+test "the arrows and the space bar paint, until the focus leaves the sheet" {
+  tab = open_studio()
+  tab.press_in(the_sheet(), "i")
+  tab.key_down("space")
+  for _ in 0..4 { tab.press("right") }
+  tab.focus("Wax")
+  tab.focus(the_sheet())
+  for _ in 0..4 { tab.press("down") }
+  tab.key_up("space")
+  glance()
+  expect is_black(color(tab, 285, 180)) and is_bare(color(tab, 290, 195))
+}
+
+test "undo in the middle of a stroke takes all of it back" {
+  tab = open_studio()
+  tab.click("Ink")
+  point(tab, 100, 100)
+  tab.pointer_down()
+  glance()
+  tab.press("ctrl+z")
+  point(tab, 200, 100)
+  tab.pointer_up()
+  glance()
+  expect tally(tab)[0] == "Soot 0 0"
+}
