@@ -31,10 +31,11 @@
   height: 52px;
 }
 
-.studio > footer p { margin: 0; font: italic 18px/1.35 var(--font-heading) }
+.studio > footer p { margin: 0; font: italic clamp(16px, 1.4vw, 19px)/1.3 var(--font-heading) }
 
 .studio > aside {
   grid-area: side;
+  position: relative;
   display: grid;
   grid-template-columns: minmax(0, 1fr);
   align-content: safe center;
@@ -49,3 +50,17 @@
 .tally table { width: 100%; table-layout: fixed; font-size: 12px }
 .tally table :is(th, td) { height: auto; padding: 4px 1px; background: none }
 .tally table th:first-child { width: 28% }
+
+@media (width < 1000px) {
+  .studio {
+    grid-template: "top" "desk" "tools" "advice" "side" 1fr / minmax(0, 1fr);
+    gap: 10px;
+    height: auto;
+    min-height: 100dvh;
+    padding: 10px 12px 24px;
+  }
+
+  .studio > footer { flex-direction: column; gap: 6px; height: auto; margin-bottom: 12px }
+  .studio > footer p { min-height: 2.6em; text-align: center }
+  .studio > aside { grid-template-columns: repeat(auto-fit, minmax(230px, 1fr)); align-content: start }
+}

@@ -1,4 +1,4 @@
-import test_tabs { css, role, wait }
+import test_tabs { css, open_blank_tab, role, wait }
 import ./painter {
   color, colors_below, glance, is_bare, is_black, is_blue, is_clear_water, is_orange, is_waxy,
   open_studio, paint, pixels, point, the_sheet,
@@ -79,4 +79,23 @@ test "a second finger neither paints nor ends the first one's stroke" {
   tab.finger_up()
   glance()
   expect is_black(color(tab, 150, 100)) and is_bare(color(tab, 320, 200))
+}
+
+test "on a phone the page fits, and a finger paints where it touches until it's interrupted" {
+  tab = open_blank_tab()
+  tab.add_touch_screen()
+  tab.set_reduced_motion(true)
+  tab.resize(360, 740)
+  tab.visit("/")
+  tab.set_frame_rate(5)
+  box = tab.bounding_box(the_sheet())
+  expect not tab.overflows_horizontally(css("html")) and box.height > box.width
+  tab.tap("Wax")
+  tab.finger_down(the_sheet(), 300.0, 320.0)
+  tab.cancel_touch()
+  tab.finger_down(the_sheet(), 100.0, 320.0, finger: 2)
+  tab.finger_up(finger: 2)
+  glance()
+  expect [100.0, 200.0, 300.0].map(x => is_waxy(tab.color_at(the_sheet(), x, 320.0)))
+    == [true, false, true]
 }

@@ -6,7 +6,6 @@
 }
 
 .sheet {
-  --shape: 1.5;
   position: relative;
   width: min(100cqw, 100cqh * var(--shape));
   aspect-ratio: var(--shape);
@@ -45,3 +44,9 @@ circle { fill: none; vector-effect: non-scaling-stroke }
 }
 
 .invitation button { border-radius: 99px }
+
+@media (width < 1000px) {
+  .desk { container-type: inline-size }
+  .sheet { width: min(100cqw, 76svh * var(--shape)) }
+  .invitation { translate: -50% -25% }
+}

@@ -11,7 +11,7 @@ pub view Desk() {
   live paper = studio.report.paper
 
   <div class="desk">
-    <div class="sheet">
+    <div class="sheet" style.--shape={F64(@paper.width) / F64(@paper.height)}>
       <canvas
         id="sheet"
         role="application"

@@ -15,13 +15,17 @@ const longest_gap_milliseconds = 250.0
 // On a slow device the ink slows down, so that the brush can still keep up with the hand.
 const time_for_ticks = 8ms
 
-pub var report = Report {
-  paper: Paper { kind: :cotton, seed: 1 + Random.below(9999), width: 540, height: 360 },
-}
+pub var report = Report { paper: first_paper() }
 
 var pending: List<Command> = []
 
 live is_still = @report.is_still() and not teacher.is_painting
+
+// A phone that's held upright gets a narrower sheet, so that the ink isn't too small to see.
+fn first_paper() -> Paper {
+  wide = Paper { kind: :cotton, seed: 1 + Random.below(9999), width: 540, height: 360 }
+  if Window.size().0 < 600 { Paper { ..wide, width: 400, height: 420 } } else { wide }
+}
 
 // Whatever the painter does to the sheet ends a lesson.
 pub fn send(command: Command) {

@@ -1,5 +1,6 @@
 .toolbox {
   grid-area: tools;
+  z-index: 1;
   display: grid;
   align-content: center;
   gap: 6px;
@@ -23,3 +24,9 @@
 
 .size { margin-top: 10px; color: var(--muted-foreground); font-size: 13px; text-align: center }
 .size input { width: 100%; min-width: 0 }
+
+@media (width < 1000px) {
+  .toolbox { grid-template-columns: repeat(5, 1fr); gap: 4px }
+  .tool { padding: 8px 0 5px }
+  .size { grid-column: 1 / -1; display: flex; align-items: center; gap: 12px; margin: 0 }
+}

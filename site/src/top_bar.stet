@@ -29,17 +29,19 @@ pub view TopBar() {
       <Icon name={icons.redo_2}/>
     </button>
     <KeyHelp/>
-    <menus.Menu class="ghost">
-      view label() { <Icon name={icons.circle_play}/>"Show me" }
+    <menus.Menu class="ghost" aria-label="Show me">
+      view label() {
+        <Icon name={icons.circle_play}/><span class="words">"Show me"</span>
+      }
       for lesson in Lesson.all {
         <menus.MenuItem on.click={studio.start_lesson(lesson)}>{lesson.title}</menus.MenuItem>
       }
     </menus.Menu>
-    <button class="ghost" on.click={@is_choosing_paper = true}>
-      <Icon name={icons.file_plus}/>"New sheet"
+    <button class="ghost" aria-label="New sheet" on.click={@is_choosing_paper = true}>
+      <Icon name={icons.file_plus}/><span class="words">"New sheet"</span>
     </button>
-    <button class="primary" on.click={saving.save_picture()}>
-      <Icon name={icons.download}/>"Save picture"
+    <button class="primary" aria-label="Save picture" on.click={saving.save_picture()}>
+      <Icon name={icons.download}/><span class="words">"Save picture"</span>
     </button>
     if @is_choosing_paper { <PaperShop on.close={@is_choosing_paper = false}/> }
   </header>
