@@ -91,6 +91,10 @@ export fn Easel.report(self) -> Report {
   }
 }
 
+export fn Easel.is_wet_at(self, point: Point) -> Bool {
+  @sheet.cell_at(point) is some(cell) and not cell.is_dry()
+}
+
 export fn Easel.picture(self) -> Picture { picture_of(@sheet.paper, @sheet.cells) }
 
 export fn Easel.grain(self) -> Picture { grain_of(@sheet.paper) }

@@ -26,7 +26,13 @@ pub view Inkwell() {
     <h2>"What's hiding in it"</h2>
     <Strip kind={studio.report.paper.kind} seed={studio.report.paper.seed} mix={kit.mix}/>
     for dye in Dye.all { <Dropper dye={dye}/> }
-    <p class="note">"Mix your own. The lower dyes run further."</p>
+    <p class="note">
+      if kit.mix.all(drops => drops == 0) {
+        "With no dye in it, this ink is only water."
+      } else {
+        "Mix your own. The lower dyes run further."
+      }
+    </p>
   </section>
 }
 

@@ -27,3 +27,13 @@ test "the test strip follows the mix, and a changed mix is no longer a named ink
   expect not strip_colors(tab).any(is_blue) and strip_colors(tab).any(is_orange)
   expect tab.texts(css("[aria-pressed=true]")) == ["Ink"]
 }
+
+test "an ink with no dye says so" {
+  tab = open_studio()
+  for dye in ["soot", "orange", "blue"] {
+    expect not tab.is_visible("With no dye in it, this ink is only water.")
+    tab.type("Drops of {dye}", "0")
+  }
+
+  expect tab.is_visible("With no dye in it, this ink is only water.")
+}

@@ -1,6 +1,7 @@
 // Runs the easel. A var can't hold an Easel, so it lives in `run`, and the rest of the page sends
 // it commands and reads its report.
 import browser
+import widgets/toasts
 import ./canvas { Layers }
 import ./easel { Command, Easel, Report }
 import ./lesson { Lesson }
@@ -64,9 +65,17 @@ pub fn run(canvas: HTMLCanvasElement) {
     await until not @is_still or not @pending.is_empty()
 
     now = await Window.next_frame()
-    for command in replace(edit @pending, []) { easel.run(command) }
+    for command in replace(edit @pending, []) { obey(edit easel, command) }
     sheet_time = if was_still { now } else { catch_up(edit easel, sheet_time, now) }
   }
+}
+
+fn obey(edit easel: Easel, command: Command) {
+  if command is :press(grip, at) and grip.tool == :wax and easel.is_wet_at(at) {
+    toasts.show("Wax slides off wet paper. Dry it first.")
+  }
+
+  easel.run(command)
 }
 
 // Runs the ticks that are due between two times, and returns the time that the sheet has got to.

@@ -36,3 +36,13 @@ test "a dried bleed stays as it is, until it's wetted again" {
   glance()
   expect colors_below(tab, 150, 100).count(is_bare) < dried.count(is_bare)
 }
+
+test "wax doesn't take on wet paper, and the page says why" {
+  tab = open_studio()
+  paint(tab, "Water", [(150, 100)])
+  paint(tab, "Wax", [(400, 100)])
+  expect not tab.is_visible("Wax slides off wet paper. Dry it first.")
+  paint(tab, "Wax", [(150, 100)])
+  expect tab.is_visible("Wax slides off wet paper. Dry it first.")
+  expect is_clear_water(color(tab, 150, 100))
+}
