@@ -1,4 +1,5 @@
 // One small square of paper, and what each tool does to it.
+import bytes { Bytes }
 import ./dye { Dyes, dye_count, no_dyes }
 
 // The fibers hold this much water too tightly for it to flow. Paper with less is only damp.
@@ -13,6 +14,7 @@ pub const full_pressure = 256
 pub type Pressure = Int where 0 <= it <= full_pressure
 
 pub data Cell { water: u16 = 0, dyes: Dyes = no_dyes, is_waxed: Bool = false }
+pub Cell is Bytes
 
 // A brush or a pen tops a cell up to its own level, so a stroke's dabs can overlap without a seam.
 pub type Touch =

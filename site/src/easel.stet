@@ -4,6 +4,7 @@ import extra/undo
 import ./area { units_in }
 import ./dab { Dab }
 import ./dye { dye_count }
+import ./packing { pack, unpack }
 import ./paper { Paper }
 import ./picture { Picture, grain_of, picture_of }
 import ./point { Point }
@@ -51,6 +52,14 @@ pub unique type Easel {
 }
 
 export fn Easel.new(paper: Paper) -> Easel { Easel { sheet: Sheet(paper) } }
+
+export fn Easel.packed(self) -> List<u8> { pack(@sheet) }
+
+// Returns false, and keeps its own sheet, if the bytes aren't one.
+export fn Easel.restore(edit self, contents: [u8]) -> Bool {
+  @sheet = unpack(contents) else return false
+  true
+}
 
 export fn Easel.run(edit self, command: Command) {
   // A stroke doesn't carry over to another sheet.

@@ -1,4 +1,5 @@
 // Blank paper, which is a web of fibers that grows from a seed.
+import bytes { Bytes }
 import math { tau }
 import random
 import ./point { Point }
@@ -11,6 +12,8 @@ pub table Kind | label: Str | pulp: Int | fiber_length: Int | cells_per_fiber: I
   filter       | "Filter"   | 170       | 6                 | 14
 }
 
+pub Kind is Bytes
+
 pub type Seed = Int where 1 <= it <= 9999, "Choose a number from 1 to 9999."
 
 // The length of a sheet's side, in cells.
@@ -18,6 +21,7 @@ pub type Side = Int where 1 <= it <= 1024
 
 // Equal papers have the very same fibers.
 pub data Paper { kind: Kind, seed: Seed, width: Side, height: Side }
+pub Paper is Bytes
 
 // A fiber's points are one cell apart. `wick` is how much it adds to each link that it runs along.
 pub data Fiber { points: List<Point>, wick: Int }

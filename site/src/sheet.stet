@@ -34,6 +34,18 @@ pub fn Sheet.new(paper: Paper) -> Sheet {
   Sheet { paper, cells: List.filled(paper.cell_count(), Cell {}), web: paper.web() }
 }
 
+// Gives none if no sheet could be like this.
+pub fn Sheet.restored(paper: Paper, cells: [Cell], blotted: Totals) -> Sheet? {
+  if cells.size != paper.cell_count() { return none }
+  if cells.any(cell => cell.is_waxed and not cell.is_dry()) { return none }
+  var inked = blotted
+  for d in 0..dye_count {
+    inked[d] = try blotted[d].checked_add(cells.sum(cell => Int(cell.dyes[d])))
+  }
+
+  Sheet { paper, cells, inked, blotted, web: paper.web() }
+}
+
 pub fn Sheet.cell_at(self, point: Point) -> Cell? {
   (column, row) = try @paper.cell_under(point)
   @cells[row * @paper.width + column]

@@ -3,6 +3,7 @@
 import browser
 import widgets/toasts
 import ./canvas { Layers }
+import ./drawer
 import ./easel { Command, Easel, Report }
 import ./lesson { Lesson }
 import ./paper { Paper }
@@ -16,9 +17,13 @@ const longest_gap_milliseconds = 250.0
 // On a slow device the ink slows down, so that the brush can still keep up with the hand.
 const time_for_ticks = 8ms
 
+// How often a sheet that's still drying is put in the drawer.
+const keep_every_milliseconds = 5000.0
+
 pub var report = Report { paper: first_paper() }
 
 var pending: List<Command> = []
+var kept_at = 0.0
 
 live is_still = @report.is_still() and not teacher.is_painting
 
@@ -53,21 +58,47 @@ pub fn start_lesson(lesson: Lesson) {
 }
 
 pub fn run(canvas: HTMLCanvasElement) {
-  var easel = Easel(@report.paper)
+  var easel = await set_up()
   var layers = Layers(canvas, easel.grain())
   var sheet_time = 0.0
-  if not Window.matches_media("(prefers-reduced-motion: reduce)") { start_lesson(:butterfly) }
+  layers.show(easel.picture())
   loop {
-    before = replace(edit @report, easel.report())
-    if @report.paper != before.paper { layers = Layers(canvas, easel.grain()) }
-    layers.show(easel.picture())
     was_still = @is_still
     await until not @is_still or not @pending.is_empty()
 
     now = await Window.next_frame()
-    for command in replace(edit @pending, []) { obey(edit easel, command) }
+    commands = replace(edit @pending, [])
+    for command in commands { obey(edit easel, command) }
     sheet_time = if was_still { now } else { catch_up(edit easel, sheet_time, now) }
+
+    before = replace(edit @report, easel.report())
+    if @report.paper != before.paper { layers = Layers(canvas, easel.grain()) }
+    layers.show(easel.picture())
+    keep(easel, now, not commands.is_empty())
   }
+}
+
+// Puts the painter's sheet in the drawer after each stroke, and now and then as it dries.
+fn keep(easel: Easel, now: F64, was_touched: Bool) {
+  if teacher.has_the_sheet or @report.is_pressed { return }
+  if was_touched { drawer.take_over() }
+  if was_touched or @is_still or now - @kept_at > keep_every_milliseconds {
+    drawer.put_away(easel.packed())
+    @kept_at = now
+  }
+}
+
+// A painter who has been here before gets their sheet back, and anyone else gets a lesson.
+fn set_up() -> Easel {
+  kept = await drawer.take_out()
+  var easel = Easel(@report.paper)
+  is_back = kept is some(contents) and easel.restore(contents)
+  @report = easel.report()
+  if not is_back and not Window.matches_media("(prefers-reduced-motion: reduce)") {
+    start_lesson(:butterfly)
+  }
+
+  easel
 }
 
 fn obey(edit easel: Easel, command: Command) {

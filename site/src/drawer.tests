@@ -1,0 +1,47 @@
+import test_tabs { css, wait }
+import ./painter { color, glance, is_black, is_waxy, open_studio, paint, tally, wetness }
+
+with test_tabs
+
+test "the painter's sheet is there after a reload, even if a lesson was showing" {
+  tab = open_studio(with_lesson: true)
+  tab.click("Use your own sheet")
+  paint(tab, "Wax", [(300, 200)])
+  paint(tab, "Ink", [(100, 100), (140, 100)])
+  counts = tally(tab)
+  tab.click("Show me")
+  tab.click("Water on ink")
+  wait(6s)
+  tab.reload()
+  glance()
+  expect is_black(color(tab, 120, 100)) and is_waxy(color(tab, 300, 200))
+  expect tally(tab) == counts and wetness(tab) == "1% wet"
+  expect not tab.is_visible("Use your own sheet")
+}
+
+test "a damaged sheet in the drawer gives way to a blank one" {
+  tab = open_studio()
+  tab.store_file("sheet", "not a sheet".bytes)
+  tab.reload()
+  expect tally(tab)[0] == "Soot 0 0"
+  paint(tab, "Ink", [(100, 100)])
+  expect is_black(color(tab, 100, 100))
+}
+
+test "if the sheet can't be kept, the painter is told once" {
+  tab = open_studio()
+  tab.set_storage_full(true)
+  paint(tab, "Wax", [(100, 100)])
+  paint(tab, "Wax", [(200, 100)])
+  expect tab.count(css(".toast"), showing: "can't keep your sheet") == 1
+}
+
+test "of two tabs, the one that was painted in last is kept, though the other is still drying" {
+  (first, second) = (open_studio(), open_studio())
+  paint(first, "Ink", [(100, 100)])
+  paint(second, "Wax", [(100, 100)])
+  wait(10s)
+  first.reload()
+  glance()
+  expect is_waxy(color(first, 100, 100))
+}
