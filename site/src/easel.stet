@@ -10,7 +10,7 @@ import ./picture { Picture, grain_of, picture_of }
 import ./point { Point }
 import ./sheet { Sheet, Totals }
 import ./stroke { Stroke, wash_water }
-import ./tool { Grip }
+import ./tool { Grip, Tool }
 
 // Each step is a whole sheet, of about 3 MB.
 const undo_steps = 20
@@ -27,6 +27,8 @@ pub type Command =
   | remember
   | undo
   | redo
+
+fn Command.swaps_sheet(self) -> Bool { self is :new_sheet(_) | :undo | :redo }
 
 // What the page needs to know about the easel, besides how it looks.
 pub data Report {
@@ -62,8 +64,18 @@ export fn Easel.restore(edit self, contents: [u8]) -> Bool {
 }
 
 export fn Easel.run(edit self, command: Command) {
+  // Short of swapping the sheet, nothing but the blotter takes any dye off it.
+  claim if not command.swaps_sheet() and not @holds(:blotter) {
+    every d in 0..dye_count { units_in(@sheet.cells, d) >= units_in(old @sheet.cells, d) }
+  }
+
+  // And nothing but the pen adds any.
+  claim if not command.swaps_sheet() and not @holds(:ink) {
+    every d in 0..dye_count { units_in(@sheet.cells, d) <= units_in(old @sheet.cells, d) }
+  }
+
   // A stroke doesn't carry over to another sheet.
-  if command is :new_sheet(_) | :undo | :redo { @stroke = none }
+  if command.swaps_sheet() { @stroke = none }
   match command {
     :press(grip, at) => @stroke = Stroke.start(edit @sheet, grip, at)
     :drag(to) => if edit @stroke is some(stroke) { stroke.drag(edit @sheet, to) }
@@ -76,6 +88,10 @@ export fn Easel.run(edit self, command: Command) {
     :undo => @history.undo(edit @sheet)
     :redo => @history.redo(edit @sheet)
   }
+}
+
+spec fn Easel.holds(self, tool: Tool) -> Bool {
+  @stroke is some(stroke) and stroke.grip.tool == tool
 }
 
 fn Easel.tick(edit self) {

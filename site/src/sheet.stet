@@ -29,6 +29,8 @@ pub type Sheet {
   claim every cell in @cells {
     if cell.is_waxed { cell.water == 0 }
   }
+  // Only a dab changes how much of a dye there is, whatever methods are added later.
+  claim every method except [dab, touch] { @inked == old @inked and @blotted == old @blotted }
 
 pub fn Sheet.new(paper: Paper) -> Sheet {
   Sheet { paper, cells: List.filled(paper.cell_count(), Cell {}), web: paper.web() }
@@ -56,6 +58,9 @@ pub fn Sheet.dab(edit self, dab: Dab) {
   claim every i in 0..@cells.size { is_fair_touch(old @cells[i], @cells[i], dab.touch) }
   claim dab.touch is :blot or @blotted == old @blotted
   claim dab.touch is :ink(_, _) or @inked == old @inked
+  claim every d in 0..dye_count {
+    @inked[d] >= old @inked[d] and @blotted[d] >= old @blotted[d]
+  }
 
   (left, right) = dab.columns(@paper.width)
   (top, bottom) = dab.rows(@paper.height)

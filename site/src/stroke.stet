@@ -21,7 +21,7 @@ const pause_ticks = 25
 const dryer_water_per_dab = 800
 
 // A tool that's on the paper. `at` is where it last dabbed.
-pub type Stroke { grip: Grip, at: Point, resting_ticks: Int = 0 }
+pub type Stroke { pub readonly grip: Grip, at: Point, resting_ticks: Int = 0 }
 
 pub fn Stroke.start(edit sheet: Sheet, grip: Grip, at: Point) -> Stroke {
   stroke = Stroke { grip, at }
