@@ -18,7 +18,6 @@ pub fn Layers.show(self, colors: Picture) {
   fill(@colors, colors)
   pen = @canvas.get_context("2d") else panic("the canvas has a 2D context")
   pen.global_composite_operation = :source_over
-  pen.image_smoothing_quality = :high
   pen.draw_image(@colors, 0, 0, @canvas.width, @canvas.height)
   pen.global_composite_operation = :overlay
   pen.draw_image(@grain, 0, 0)

@@ -1,4 +1,5 @@
 // Follows the painter's hand over the sheet, whether that's a pointer or the arrow keys.
+import browser
 import ./kit
 import ./point { Point }
 import ./studio
@@ -17,7 +18,17 @@ pub fn pointer_down(event: PointerEvent) {
   if event.button == 0 { press(:pointer(event.id), place_of(event)) }
 }
 
-pub fn pointer_move(event: PointerEvent) { move(:pointer(event.id), place_of(event)) }
+// A browser sends one move a frame, so a quick curve would have corners without those in between.
+pub fn pointer_move(event: PointerEvent) {
+  if browser.event_of(event.handle)?.as<browser.PointerEvent>() is some(whole) {
+    for part in whole.get_coalesced_events() {
+      (x, y) = (event.x + part.client_x - event.client_x, event.y + part.client_y - event.client_y)
+      move(:pointer(event.id), place_of(PointerEvent { ..event, x, y }))
+    }
+  }
+
+  move(:pointer(event.id), place_of(event))
+}
 
 pub fn pointer_up(event: PointerEvent) { release(:pointer(event.id)) }
 
