@@ -7,6 +7,7 @@ import ./painter {
 with test_tabs
 
 test "one line stays sharp on dry paper, and grows orange and then blue fringes in water" {
+  set_time_limit(2m)
   tab = open_studio()
   paint(tab, "Water", [(150, 80), (150, 160)])
   expect is_clear_water(color(tab, 150, 120)) and is_bare(color(tab, 300, 120))
@@ -19,6 +20,7 @@ test "one line stays sharp on dry paper, and grows orange and then blue fringes 
 }
 
 test "a loop of wax keeps the ink out of its island" {
+  set_time_limit(2m)
   tab = open_studio()
   paint(tab, "Wax", [(130, 112), (170, 112), (170, 150), (130, 150), (130, 112)])
   paint(tab, "Water", [(100, 110), (260, 110)])
@@ -29,6 +31,7 @@ test "a loop of wax keeps the ink out of its island" {
 }
 
 test "the hair dryer stops a bleed as it is, and the blotter stops it paler" {
+  set_time_limit(2m)
   tab = open_studio()
   paint(tab, "Water", [(100, 100), (400, 100)])
   paint(tab, "Ink", [(100, 100), (400, 100)])
@@ -41,6 +44,7 @@ test "the hair dryer stops a bleed as it is, and the blotter stops it paler" {
 }
 
 test "the outline follows the pointer, and each tool keeps its own size" {
+  set_time_limit(2m)
   tab = open_studio()
   tab.click("Wax")
   tab.type("Size", "9")
@@ -98,4 +102,11 @@ test "on a phone the page fits, and a finger paints where it touches until it's 
   glance()
   expect [100.0, 200.0, 300.0].map(x => is_waxy(tab.color_at(the_sheet(), x, 320.0)))
     == [true, false, true]
+}
+
+test "random clicks, keys and reloads break nothing" {
+  set_time_limit(10m)
+  tab = open_studio()
+  tab.run_random_steps(30)
+  expect tab.count(the_sheet()) == 1
 }

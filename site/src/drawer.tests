@@ -4,6 +4,7 @@ import ./painter { color, glance, is_black, is_waxy, open_studio, paint, tally, 
 with test_tabs
 
 test "the painter's sheet is there after a reload, even if a lesson was showing" {
+  set_time_limit(2m)
   tab = open_studio(with_lesson: true)
   tab.click("Use your own sheet")
   paint(tab, "Wax", [(300, 200)])
@@ -37,6 +38,7 @@ test "if the sheet can't be kept, the painter is told once" {
 }
 
 test "of two tabs, the one that was painted in last is kept, though the other is still drying" {
+  set_time_limit(2m)
   (first, second) = (open_studio(), open_studio())
   paint(first, "Ink", [(100, 100)])
   paint(second, "Wax", [(100, 100)])

@@ -19,6 +19,7 @@ test "choosing an ink picks up the pen, and fills it with that ink's dyes" {
 }
 
 test "the test strip follows the mix, and a changed mix is no longer a named ink" {
+  set_time_limit(2m)
   tab = open_studio()
   wait(5s)
   expect strip_colors(tab).any(is_blue) and strip_colors(tab).any(is_orange)

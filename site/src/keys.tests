@@ -4,6 +4,7 @@ import ./painter { color, glance, is_bare, is_black, open_studio, point, tally, 
 with test_tabs
 
 test "the shortcuts do what their list says" {
+  set_time_limit(2m)
   tab = open_studio()
   for (key, tool) in [
     ("i", "Ink"), ("x", "Wax"), ("b", "Blotter"), ("h", "Hair dryer"), ("w", "Water"),

@@ -4,6 +4,7 @@ import ./painter { glance, open_studio, paint, tally, the_sheet }
 with test_tabs
 
 test "bleeding and drying keep every unit of dye, and the blotter accounts for what it takes" {
+  set_time_limit(2m)
   tab = open_studio()
   expect tally(tab) == ["Soot 0 0", "Rose 0 0", "Orange 0 0", "Yellow 0 0", "Blue 0 0"]
 

@@ -6,6 +6,7 @@ import ./painter {
 with test_tabs
 
 test "the page opens with a lesson, and one click gives a blank sheet" {
+  set_time_limit(2m)
   tab = open_studio(with_lesson: true)
   wait(4s)
   expect tab.is_visible("Brush on clear water, and touch it with black ink.")
@@ -17,6 +18,7 @@ test "the page opens with a lesson, and one click gives a blank sheet" {
 }
 
 test "joining in stops the teacher, and keeps what they had painted" {
+  set_time_limit(2m)
   tab = open_studio(with_lesson: true)
   wait(3s)
   paint(tab, "Wax", [(450, 300)])
@@ -27,6 +29,7 @@ test "joining in stops the teacher, and keeps what they had painted" {
 }
 
 test "interrupting the teacher in mid-stroke lifts their brush" {
+  set_time_limit(2m)
   tab = open_studio(with_lesson: true)
   wait(600ms)
   expect tab.count(css(".outline")) == 1

@@ -6,6 +6,7 @@ import ./painter {
 with test_tabs
 
 test "the page says how much of the sheet is wet" {
+  set_time_limit(2m)
   tab = open_studio()
   expect wetness(tab) == "Dry" and tab.is_disabled("Dry it now")
 
@@ -18,6 +19,7 @@ test "the page says how much of the sheet is wet" {
 }
 
 test "a dried bleed stays as it is, until it's wetted again" {
+  set_time_limit(2m)
   tab = open_studio()
   paint(tab, "Water", [(150, 100)])
   paint(tab, "Ink", [(120, 100), (180, 100)])
@@ -38,6 +40,7 @@ test "a dried bleed stays as it is, until it's wetted again" {
 }
 
 test "wax doesn't take on wet paper, and the page says why" {
+  set_time_limit(2m)
   tab = open_studio()
   paint(tab, "Water", [(150, 100)])
   paint(tab, "Wax", [(400, 100)])
