@@ -25,6 +25,8 @@ pub fn take_out() -> List<u8>? {
 
 // The drawer holds one sheet, which is that of the tab that was painted in last.
 pub fn take_over() {
+  if @is_stuck { return }
+
   // If there's no room for this tab's id, the old one still has to go.
   if not Storage.set(:local, owner_key, @tab_id) { _ = Storage.set(:local, owner_key, none) }
 }

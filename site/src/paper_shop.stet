@@ -17,7 +17,7 @@ pub view PaperShop(on.close) {
 
   fn start() {
     chosen = @seed else return
-    studio.change(:new_sheet(Paper { ..studio.report.paper, kind: @kind, seed: chosen }))
+    studio.start_sheet(Paper { ..studio.report.paper, kind: @kind, seed: chosen })
     on.close()
   }
 

@@ -49,11 +49,16 @@ pub fn change(command: Command) {
   send(command)
 }
 
-// However many lessons are watched in a row, one Undo brings back the painter's own sheet.
-pub fn start_lesson(lesson: Lesson) {
-  paper = Paper { ..@report.paper, kind: lesson.kind }
+// A lesson's sheet isn't remembered, so however many have been watched in a row, one Undo brings
+// back the painter's own.
+pub fn start_sheet(paper: Paper) {
   if not teacher.has_the_sheet { send(:remember) }
   send(:new_sheet(paper))
+}
+
+pub fn start_lesson(lesson: Lesson) {
+  paper = Paper { ..@report.paper, kind: lesson.kind }
+  start_sheet(paper)
   teacher.start(lesson.script(paper))
 }
 

@@ -14,7 +14,7 @@ pub table name_of(tool: Tool) -> Str {
 pub table advice_on(tool: Tool) -> Str {
   :water   => "Brush on clear water where you want ink to bleed. Hold still to make a puddle."
   :ink     => "Ink keeps its line on dry paper, and comes apart on wet. Hold still to feed a bloom."
-  :wax     => "Water can't cross wax, so a closed loop keeps an island dry. It only sticks to dry paper."
+  :wax     => "Water can't cross wax, so a closed loop fences off an island. It only sticks to dry paper."
   :blotter => "Press on wet ink to stop it and lift some of its color. Dry ink stays put."
   :dryer   => "Hold it over a bleed to stop it there, with all of its color."
 }

@@ -51,3 +51,14 @@ test "a bad seed starts nothing" {
   glance()
   expect not tab.is_visible("Start this sheet") and tab.is_disabled("Undo")
 }
+
+test "undo skips a lesson that a new sheet replaced" {
+  tab = open_studio()
+  paint(tab, "Ink", [(100, 100)])
+  for button in ["Show me", "A moon of wax", "New sheet", "Start this sheet", "Undo"] {
+    tab.click(button)
+  }
+
+  glance()
+  expect is_black(color(tab, 100, 100))
+}
