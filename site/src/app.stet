@@ -1,5 +1,6 @@
 import site
 import widgets/toasts
+import widgets/tooltips
 import ./desk { Desk }
 import ./inkwell { Inkwell }
 import ./keys
@@ -20,5 +21,6 @@ view Page() {
     <footer><p role="status">{teacher.caption else advice_on(kit.tool)}</p><Wetness/></footer>
     <aside><Inkwell/><Tally/></aside>
     <toasts.ToastList/>
+    <tooltips.Tooltips/>
   </main>
 }

@@ -15,6 +15,7 @@ pub view TopBar() {
     <button
       class="ghost icon"
       aria-label="Undo"
+      data-tip="Undo"
       disabled={not studio.report.can_undo}
       on.click={studio.send(:undo)}
     >
@@ -23,6 +24,7 @@ pub view TopBar() {
     <button
       class="ghost icon"
       aria-label="Redo"
+      data-tip="Redo"
       disabled={not studio.report.can_redo}
       on.click={studio.send(:redo)}
     >
