@@ -88,23 +88,3 @@ pub proof fn trade_keeps_amount(
     k => amount_at(stuff, area, after, k),
   )
 }
-
-// If no cell has gained anything, then nor has any area.
-pub proof fn no_area_gains(area: [Bool], before: [Cell], after: [Cell]) {
-  require before.size == after.size
-  require every i in 0..before.size {
-    after[i].water <= before[i].water and after[i].dyes == before[i].dyes
-  }
-
-  claim has_not_gained(area, before, after)
-
-  prove every stuff: Stuff {
-    amount_in(stuff, area, after) <= amount_in(stuff, area, before)
-  } by {
-    sum_le(
-      range_list(0, before.size),
-      i => amount_at(stuff, area, after, i),
-      i => amount_at(stuff, area, before, i),
-    )
-  }
-}

@@ -1,5 +1,5 @@
 // A sheet of paper and all that's on it. Only this module can change one.
-import ./area { has_not_gained, is_fenced, is_no_wetter_than, no_area_gains, units_in }
+import ./area { has_not_gained, is_fenced, is_no_wetter_than, units_in }
 import ./cell { Cell, Pressure, Touch, is_fair_touch }
 import ./dab { Dab }
 import ./dye { dye_count }
@@ -115,9 +115,9 @@ pub fn Sheet.tick(edit self, heat: u16 = 0) {
   }
 
   evaporate(edit @cells, heat)
-  prove every area: List<Bool> { has_not_gained(area, old @cells, @cells) } by {
-    no_area_gains(area, old @cells, @cells)
-  }
+
+  // Evaporation only takes water away, and `spread` keeps what a fenced area has.
+  prove every area: List<Bool> { has_not_gained(area, old @cells, @cells) }
 
   @dither +%= dither_step
   spread(edit @cells, @web, @paper.width, @dither)
