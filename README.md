@@ -55,7 +55,7 @@ that it changes with the painting.
 - Wax is the one thing that can be added to a dry area without wetting it. It seals any dye under
   it, doesn't stick to wet paper, and can't be scraped off.
 - Wax stops water from creeping into a loop. A brush, or **Wet it all**, can still wet the inside.
-- Water also leaves by evaporating. A wash dries in about 25 seconds, and a puddle takes longer. On
+- Water also leaves by evaporating. A wash dries in about 22 seconds, and a puddle takes longer. On
   a slow device time runs slower, and in a hidden tab it stops.
 - The browser keeps one sheet between visits, which is the one that was last painted on in any tab.
   A lesson doesn't replace it, unless you join in. Undo's steps and your own mix aren't kept.
@@ -74,5 +74,5 @@ It's all in site/src.
 | The page's state and effects | `studio`, `hand`, `kit`, `teacher`, `canvas`, `drawer`, `saving` |
 | The views | `app`, `desk`, `toolbox`, `inkwell`, `strip`, `swatch`, `tally`, `wetness`, `top_bar`, `paper_shop`, `keys` |
 
-It uses Stet's look, icons, dialog, menus, toasts, shortcuts, data table and undo. It leaves out
-extra/zoomable, since a drag on the sheet has to paint and can't also pan.
+It uses Stet's look, icons, dialog, menus, toasts, tooltips, shortcuts, data table and undo.
+It leaves out extra/zoomable, since a drag on the sheet has to paint and can't also pan.
