@@ -31,6 +31,9 @@ pub spec fn is_fair_touch(before: Cell, after: Cell, touch: Touch) -> Bool {
   // Only a blotter removes dye, and only ink adds any.
   (touch is :blot or every d in 0..dye_count { after.dyes[d] >= before.dyes[d] })
     and (touch is :ink(_, _) or every d in 0..dye_count { after.dyes[d] <= before.dyes[d] })
+    // Only a brush or a pen adds water, and only a blotter or heat takes any away.
+    and (touch is :water(_) | :ink(_, _) or after.water <= before.water)
+    and (touch is :blot | :heat(_) or after.water >= before.water)
     // Nothing gets through wax, or takes it off.
     and (if before.is_waxed { after == before })
     // Wax comes only from the wax stick, and only sticks to dry paper.

@@ -1,7 +1,7 @@
 // A sheet of paper and all that's on it. Only this module can change one.
 import ./area { has_not_gained, is_fenced, is_no_wetter_than, units_in }
 import ./cell { Cell, Pressure, Touch, is_fair_touch }
-import ./dab { Dab }
+import ./dab { Dab, is_same_outside }
 import ./dye { dye_count }
 import ./paper { Paper, Web }
 import ./point { Point }
@@ -56,6 +56,7 @@ pub fn Sheet.cell_at(self, point: Point) -> Cell? {
 pub fn Sheet.dab(edit self, dab: Dab) {
   claim @paper == old @paper
   claim every i in 0..@cells.size { is_fair_touch(old @cells[i], @cells[i], dab.touch) }
+  claim is_same_outside(dab.center, dab.radius, old @cells, @cells, @paper.width)
   claim dab.touch is :blot or @blotted == old @blotted
   claim dab.touch is :ink(_, _) or @inked == old @inked
   claim every d in 0..dye_count {

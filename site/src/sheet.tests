@@ -19,6 +19,17 @@ test "a dab reaches just the cells under it" {
   expect sheet.cell_at(Point(30.5, 4.5))?.water == 20_000
 }
 
+// Lengths are in eighths of a cell here, so that whole numbers say exactly what's under the dab.
+test "a dab of any size and place misses no cell under it" (x: u8, y: u8, radius: u8) {
+  var sheet = Sheet(Paper { ..scrap, width: 24, height: 18 })
+  (middle_x, middle_y) = (Int(x) - 32, Int(y) - 32)
+  sheet.dab(dab_at(:wax, F64(middle_x) / 8.0, F64(middle_y) / 8.0, F64(radius) / 8.0))
+  for i, cell in sheet.cells {
+    (across, down) = (i % 24 * 8 + 4 - middle_x, i / 24 * 8 + 4 - middle_y)
+    expect cell.is_waxed == (across * across + down * down < Int(radius) * radius)
+  }
+}
+
 test "a dab that hangs over the edge doesn't come round the other side" {
   var sheet = Sheet(scrap)
   sheet.dab(dab_at(ink, 39.5, 0.5, 1.2))
