@@ -5,7 +5,9 @@
 import ./cell { Cell }
 import ./dye { dye_count }
 
-pub type Stuff = water | dye(Int)
+// `water_above` is what would have to be skimmed off to leave no cell wetter than that level. Any
+// flow from a drier cell to a wetter one would add to it, at the wetter one's level.
+pub type Stuff = water | water_above(level: u16) | dye(Int)
 
 pub spec fn units_in(cells: [Cell], d: Int) -> Int {
   require 0 <= d < dye_count
@@ -46,19 +48,21 @@ spec fn amount_at(stuff: Stuff, area: [Bool], cells: [Cell], i: Int) -> Int {
 pub spec fn amount_of(stuff: Stuff, cell: Cell) -> Int {
   match stuff {
     :water => cell.water
+    :water_above(level) => max(cell.water - level, 0)
     :dye(d) => if 0 <= d < dye_count { cell.dyes[d] } else { 0 }
   }
 }
 
-// Whether the area has no more water than it had, and no more of any dye.
+// Whether the area has no more water than it had, in all or above any level, and no more of any
+// dye.
 pub spec fn has_not_gained(area: [Bool], before: [Cell], after: [Cell]) -> Bool {
   every stuff: Stuff {
     amount_in(stuff, area, after) <= amount_in(stuff, area, before)
   }
 }
 
-// A trade between two cells on the same side of an area's edge doesn't change what the area holds.
-pub proof fn trade_keeps_amount(
+// When just two cells change, an area gains what those of them that are in it gain.
+pub proof fn amount_after_trade(
   stuff: Stuff,
   area: [Bool],
   before: [Cell],
@@ -68,10 +72,11 @@ pub proof fn trade_keeps_amount(
 ) {
   require area.size == before.size == after.size and 0 <= i < j < before.size
   require every k in 0..before.size { k == i or k == j or after[k] == before[k] }
-  require amount_of(stuff, after[i]) + amount_of(stuff, after[j])
-    == amount_of(stuff, before[i]) + amount_of(stuff, before[j])
-  require area[i] == area[j] or (after[i] == before[i] and after[j] == before[j])
-  claim amount_in(stuff, area, after) == amount_in(stuff, area, before)
+  claim amount_in(stuff, area, after) - amount_in(stuff, area, before)
+    == amount_at(stuff, area, after, i)
+      - amount_at(stuff, area, before, i)
+      + amount_at(stuff, area, after, j)
+      - amount_at(stuff, area, before, j)
 
   halfway = before.with_item_at(i, after[i])
   indexes = range_list(0, before.size)

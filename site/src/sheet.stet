@@ -1,11 +1,11 @@
 // A sheet of paper and all that's on it. Only this module can change one.
-import ./area { has_not_gained, is_fenced, is_no_wetter_than, units_in }
+import ./area { amount_in, has_not_gained, is_fenced, is_no_wetter_than, units_in }
 import ./cell { Cell, Pressure, Touch, is_fair_touch }
 import ./dab { Dab, is_same_outside }
 import ./dye { dye_count }
 import ./paper { Paper, Web }
 import ./point { Point }
-import ./spread { evaporate, spread }
+import ./spread { evaporate, most_evaporated, spread }
 
 // This is 2^16 divided by the golden ratio, so its multiples are spread evenly over a u16.
 const dither_step = 40_503
@@ -90,9 +90,17 @@ pub fn Sheet.tick(edit self, heat: u16 = 0) {
   claim every d in 0..dye_count { units_in(@cells, d) == units_in(old @cells, d) }
 
   // No water or dye gets into an area that wax fences off. The rest of the sheet is such an area
-  // too, so none gets out.
+  // too, so none gets out. And within each, water only levels out.
   claim every area: List<Bool> {
     if is_fenced(area, old @cells, @paper.width) { has_not_gained(area, old @cells, @cells) }
+  }
+
+  // An area loses no more water than evaporates from its cells.
+  claim every area: List<Bool> {
+    if is_fenced(area, old @cells, @paper.width) {
+      amount_in(:water, area, @cells)
+        >= amount_in(:water_above(max(heat, most_evaporated)), area, old @cells)
+    }
   }
 
   // A dry cell doesn't change unless it gets wet.
@@ -119,6 +127,10 @@ pub fn Sheet.tick(edit self, heat: u16 = 0) {
 
   // Evaporation only takes water away, and `spread` keeps what a fenced area has.
   prove every area: List<Bool> { has_not_gained(area, old @cells, @cells) }
+  prove every area: List<Bool> {
+    amount_in(:water, area, @cells)
+      >= amount_in(:water_above(max(heat, most_evaporated)), area, old @cells)
+  }
 
   @dither +%= dither_step
   spread(edit @cells, @web, @paper.width, @dither)

@@ -1,11 +1,14 @@
 // What a moment of time does to a whole grid of cells.
 import ./area {
-  Stuff, amount_in, are_neighbors, is_fenced, is_no_wetter_than, trade_keeps_amount, units_in,
+  Stuff, amount_in, are_neighbors, is_fenced, is_no_wetter_than, amount_after_trade, units_in,
 }
 import ./cell { Cell, damp }
 import ./dye { dye_count }
 import ./paper { Web }
 import ./seep { seep }
+
+// The claims' limit on the water that a cell loses to the air in a tick, unless it's heated.
+pub const most_evaporated: u16 = 6
 
 // What any amount of seeping may do.
 pub spec fn is_fair_spread(before: [Cell], after: [Cell], width: Int) -> Bool {
@@ -18,12 +21,10 @@ pub spec fn is_fair_spread(before: [Cell], after: [Cell], width: Int) -> Bool {
     })
     // Water doesn't come from nowhere.
     and (if every cell in before { cell.water == 0 } { after == before })
-    // Neither water nor dye has crossed a fence of wax.
+    // Neither water nor dye has crossed a fence of wax, and water has only leveled out.
     and (every area: List<Bool> {
       every stuff: Stuff {
-        if is_fenced(area, before, width) {
-          amount_in(stuff, area, after) == amount_in(stuff, area, before)
-        }
+        if is_fenced(area, before, width) { is_kept_in(stuff, area, before, after) }
       }
     })
     // Water hasn't piled up higher than it was.
@@ -34,6 +35,12 @@ pub spec fn is_fair_spread(before: [Cell], after: [Cell], width: Int) -> Bool {
         }
       }
     })
+}
+
+// An area keeps all its water and dye, but the water above a level may sink below it.
+spec fn is_kept_in(stuff: Stuff, area: [Bool], before: [Cell], after: [Cell]) -> Bool {
+  (had, has) = (amount_in(stuff, area, before), amount_in(stuff, area, after))
+  if stuff is :water_above(_) { has <= had } else { has == had }
 }
 
 // Lets each pair of neighbors seep once. No two pairs in a pass share a cell, so the order of the
@@ -66,12 +73,10 @@ inline fn seep_pair(edit cells: List<Cell>, i: Int, j: Int, width: Int, link: u8
   cells.edit_two(i, j, (edit a, edit b) => seep(edit a, edit b, link, dither))
   prove every area: List<Bool> {
     every stuff: Stuff {
-      if is_fenced(area, old cells, width) {
-        amount_in(stuff, area, cells) == amount_in(stuff, area, old cells)
-      }
+      if is_fenced(area, old cells, width) { is_kept_in(stuff, area, old cells, cells) }
     }
   } by {
-    trade_keeps_amount(stuff, area, old cells, cells, i, j)
+    amount_after_trade(stuff, area, old cells, cells, i, j)
   }
 }
 
@@ -80,7 +85,9 @@ pub fn evaporate(edit cells: List<Cell>, heat: u16) {
   claim cells.size == old cells.size
   claim every d in 0..dye_count { units_in(cells, d) == units_in(old cells, d) }
   claim every i in 0..cells.size {
-    cells[i].water <= max(old cells[i].water - heat, 0)
+    old cells[i].water - max(heat, most_evaporated)
+        <= cells[i].water
+        <= max(old cells[i].water - heat, 0)
       and cells[i] == Cell { ..old cells[i], water: cells[i].water }
   }
 
