@@ -61,6 +61,65 @@ pub spec fn has_not_gained(area: [Bool], before: [Cell], after: [Cell]) -> Bool 
   }
 }
 
+// Whether cell `i` has some of the stuff, or a path of at most `steps` steps leads from it to a
+// cell that does, without touching wax.
+pub spec fn is_near(stuff: Stuff, i: Int, steps: Int, cells: [Cell], width: Int) -> Bool {
+  decreases steps
+
+  if steps <= 0 {
+    return 0 <= i < cells.size and amount_of(stuff, cells[i]) > 0
+  }
+
+  any j in 0..cells.size {
+    (j == i or are_joined(i, j, cells, width)) and is_near(stuff, j, steps - 1, cells, width)
+  }
+}
+
+// Whether two cells share a side, and neither is waxed.
+pub spec fn are_joined(i: Int, j: Int, cells: [Cell], width: Int) -> Bool {
+  0 <= i < cells.size
+    and 0 <= j < cells.size
+    and (are_neighbors(i, j, width) or are_neighbors(j, i, width))
+    and not cells[i].is_waxed
+    and not cells[j].is_waxed
+}
+
+// Whether all that each cell has was within `steps` of it before. That goes for each dye, and for
+// water above each level, so a cell only gets wetter if a wetter one was that near.
+pub spec fn has_come_from_within(steps: Int, before: [Cell], after: [Cell], width: Int) -> Bool {
+  every i in 0..after.size {
+    every stuff: Stuff {
+      if amount_of(stuff, after[i]) > 0 { is_near(stuff, i, steps, before, width) }
+    }
+  }
+}
+
+// Whether all that each cell has was there before, or in a cell that's joined to it.
+pub spec fn is_one_step(before: [Cell], after: [Cell], width: Int) -> Bool {
+  every i in 0..min(before.size, after.size) {
+    every stuff: Stuff {
+      if amount_of(stuff, after[i]) > 0 and amount_of(stuff, before[i]) == 0 {
+        any j in 0..before.size {
+          are_joined(i, j, before, width) and amount_of(stuff, before[j]) > 0
+        }
+      }
+    }
+  }
+}
+
+pub proof fn one_step_further(
+  steps: Int,
+  first: [Cell],
+  before: [Cell],
+  after: [Cell],
+  width: Int,
+) {
+  require steps >= 0 and first.size == before.size == after.size
+  require every i in 0..first.size { before[i].is_waxed == first[i].is_waxed }
+  require has_come_from_within(steps, first, before, width) and is_one_step(before, after, width)
+  claim has_come_from_within(steps + 1, first, after, width)
+}
+
 // When just two cells change, an area gains what those of them that are in it gain.
 pub proof fn amount_after_trade(
   stuff: Stuff,

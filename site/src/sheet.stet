@@ -1,5 +1,7 @@
 // A sheet of paper and all that's on it. Only this module can change one.
-import ./area { amount_in, has_not_gained, is_fenced, is_no_wetter_than, units_in }
+import ./area {
+  amount_in, has_come_from_within, has_not_gained, is_fenced, is_near, is_no_wetter_than, units_in,
+}
 import ./cell { Cell, Pressure, Touch, is_fair_touch }
 import ./dab { Dab, is_same_outside }
 import ./dye { dye_count }
@@ -103,9 +105,17 @@ pub fn Sheet.tick(edit self, heat: u16 = 0) {
     }
   }
 
+  // Nothing jumps, or hops over wax that fences nothing off, and water comes from wetter paper.
+  claim has_come_from_within(4, old @cells, @cells, @paper.width)
+
   // A dry cell doesn't change unless it gets wet.
   claim every i in 0..@cells.size {
     if old @cells[i].water == 0 and @cells[i].water == 0 { @cells[i] == old @cells[i] }
+  }
+
+  // And it only gets wet if there's water near it.
+  claim every i in 0..@cells.size {
+    @cells[i] == old @cells[i] or is_near(:water, i, 4, old @cells, @paper.width)
   }
 
   // A dry sheet doesn't change at all.

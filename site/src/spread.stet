@@ -1,6 +1,7 @@
 // What a moment of time does to a whole grid of cells.
 import ./area {
-  Stuff, amount_in, are_neighbors, is_fenced, is_no_wetter_than, amount_after_trade, units_in,
+  Stuff, amount_after_trade, amount_in, are_neighbors, has_come_from_within, is_fenced,
+  is_no_wetter_than, is_one_step, one_step_further, units_in,
 }
 import ./cell { Cell, damp }
 import ./dye { dye_count }
@@ -44,24 +45,62 @@ spec fn is_kept_in(stuff: Stuff, area: [Bool], before: [Cell], after: [Cell]) ->
 }
 
 // Lets each pair of neighbors seep once. No two pairs in a pass share a cell, so the order of the
-// loops doesn't push the ink toward one corner.
+// loops doesn't push the ink toward one corner, and nothing gets further than one step a pass.
 pub fn spread(edit cells: List<Cell>, web: Web, width: Int, dither: u16) {
   require width > 0
   claim is_fair_spread(old cells, cells, width)
+  claim has_come_from_within(4, old cells, cells, width)
 
-  height = cells.size / width
   for first in 0..2 {
-    for row in 0..height {
-      for column in first..width - 1 by 2 {
-        at = row * width + column
-        seep_pair(edit cells, at, at + 1, width, web.across[at], dither)
-      }
-    }
+    invariant has_come_from_within(2 * first, old cells, cells, width)
 
-    for row in first..height - 1 by 2 {
-      for at in row * width..(row + 1) * width {
-        seep_pair(edit cells, at, at + width, width, web.down[at], dither)
+    spec before = cells
+    seep_across(edit cells, web.across, width, first, dither)
+    proof one_step_further(2 * first, old cells, before, cells, width)
+
+    spec between = cells
+    seep_down(edit cells, web.down, width, first, dither)
+    proof one_step_further(2 * first + 1, old cells, between, cells, width)
+  }
+}
+
+// Pairs every other column, from the `first`, with the one on its right.
+fn seep_across(edit cells: List<Cell>, links: [u8], width: Int, first: Size, dither: u16) {
+  require width > 0
+  claim is_fair_spread(old cells, cells, width)
+  claim is_one_step(old cells, cells, width)
+
+  for row in 0..cells.size / width {
+    invariant is_one_step(old cells, cells, width)
+    invariant every i in row * width..cells.size { cells[i] == old cells[i] }
+
+    for column in first..width - 1 by 2 {
+      invariant is_one_step(old cells, cells, width)
+      invariant every i in row * width + column..cells.size { cells[i] == old cells[i] }
+
+      at = row * width + column
+      seep_pair(edit cells, at, at + 1, width, links[at], dither)
+    }
+  }
+}
+
+// Pairs every other row, from the `first`, with the one below it.
+fn seep_down(edit cells: List<Cell>, links: [u8], width: Int, first: Size, dither: u16) {
+  require width > 0
+  claim is_fair_spread(old cells, cells, width)
+  claim is_one_step(old cells, cells, width)
+
+  for row in first..cells.size / width - 1 by 2 {
+    invariant is_one_step(old cells, cells, width)
+    invariant every i in row * width..cells.size { cells[i] == old cells[i] }
+
+    for at in row * width..(row + 1) * width {
+      invariant is_one_step(old cells, cells, width)
+      invariant every i in at..cells.size {
+        (row + 1) * width <= i < at + width or cells[i] == old cells[i]
       }
+
+      seep_pair(edit cells, at, at + width, width, links[at], dither)
     }
   }
 }
