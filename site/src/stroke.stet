@@ -1,11 +1,11 @@
 // Turns the movements of a hand into dabs.
 import math { tau }
 import ./cell { Touch }
-import ./dab { Dab }
+import ./dab { Dab, is_in_reach, is_same_outside }
 import ./ink { dyes_of }
 import ./point { Point }
 import ./sheet { Sheet }
-import ./tool { Grip }
+import ./tool { Grip, is_fair_use }
 
 // The water that a pen leaves on dry paper, that a moving brush leaves, and that a puddle holds.
 const line_water = 2700
@@ -21,9 +21,46 @@ const pause_ticks = 25
 const dryer_water_per_dab = 800
 
 // A tool that's on the paper. `at` is where it last dabbed.
-pub type Stroke { pub readonly grip: Grip, at: Point, resting_ticks: Int = 0 }
+pub type Stroke { pub readonly grip: Grip, pub readonly at: Point, resting_ticks: Int = 0 }
+
+// Whether a tool has only done its own job, and only to the cells under it.
+pub spec fn is_fair_press(grip: Grip, at: Point, before: Sheet, after: Sheet) -> Bool {
+  after.paper == before.paper
+    and is_same_outside(at, grip.radius(), before.cells, after.cells, before.paper.width)
+    and every i in 0..after.cells.size { is_fair_use(grip.tool, before.cells[i], after.cells[i]) }
+}
+
+// The same for a tool that's drawn from one place toward another.
+pub spec fn is_fair_drag(grip: Grip, from: Point, to: Point, before: Sheet, after: Sheet) -> Bool {
+  width = before.paper.width
+  after.paper == before.paper and every i in 0..after.cells.size {
+    is_fair_use(grip.tool, before.cells[i], after.cells[i])
+      and (after.cells[i] == before.cells[i] or any paces: Paces {
+        is_in_reach(
+          i % width,
+          i / width,
+          walked(paces, grip.radius() / 4.0, from, to),
+          grip.radius(),
+        )
+      })
+  }
+}
+
+pub spec data Paces { count: Int }
+
+// Where so many paces of this length lead, each straight toward `to`.
+pub spec fn walked(paces: Paces, length: F64, from: Point, to: Point) -> Point {
+  decreases paces.count
+
+  if paces.count <= 0 { return from }
+  at = walked(Paces { count: paces.count - 1 }, length, from, to)
+  if at.distance_to(to) >= length { at.toward(to, length / at.distance_to(to)) } else { at }
+}
 
 pub fn Stroke.start(edit sheet: Sheet, grip: Grip, at: Point) -> Stroke {
+  claim result.grip == grip and identical(result.at, at)
+  claim is_fair_press(grip, at, old sheet, sheet)
+
   stroke = Stroke { grip, at }
   stroke.dab(edit sheet)
   stroke
@@ -31,8 +68,16 @@ pub fn Stroke.start(edit sheet: Sheet, grip: Grip, at: Point) -> Stroke {
 
 // The dabs are evenly spaced however fast the hand goes, so a line of wax has no gaps.
 pub fn Stroke.drag(edit self, edit sheet: Sheet, to: Point) {
+  claim @grip == old @grip
+  claim is_fair_drag(@grip, old @at, to, old sheet, sheet)
+
   spacing = @grip.radius() / 4.0
+  spec var paces = Paces { count: 0 }
   while @at.distance_to(to) >= spacing {
+    invariant paces.count >= 0 and identical(@at, walked(paces, spacing, old @at, to))
+    invariant is_fair_drag(@grip, old @at, to, old sheet, sheet)
+
+    spec paces = Paces { count: paces.count + 1 }
     @at = @at.toward(to, spacing / @at.distance_to(to))
     @resting_ticks = 0
     @dab(edit sheet)
@@ -41,11 +86,16 @@ pub fn Stroke.drag(edit self, edit sheet: Sheet, to: Point) {
 
 // A tool goes on working for as long as it's held down, so this is called at every tick.
 pub fn Stroke.hold(edit self, edit sheet: Sheet) {
+  claim @grip == old @grip and identical(@at, old @at)
+  claim is_fair_press(@grip, @at, old sheet, sheet)
+
   @resting_ticks += 1
   @dab(edit sheet)
 }
 
 fn Stroke.dab(self, edit sheet: Sheet) {
+  claim is_fair_press(@grip, @at, old sheet, sheet)
+
   radius = @grip.radius()
   rim = max(radius * @grip.tool.softness, 2.0)
   sheet.dab(Dab { touch: @touch(sheet), center: @at, radius, rim })

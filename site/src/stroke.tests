@@ -1,5 +1,5 @@
 import ./paper { Paper }
-import ./tool { ToolSize }
+import ./tool { Tool, ToolSize }
 
 const scrap = Paper { kind: :cotton, seed: 7, width: 60, height: 40 }
 const middle = Point(30.5, 20.5)
@@ -25,6 +25,39 @@ test "one flick of wax leaves no gap for water" (size: ToolSize, top: u8, bottom
     expect List
       .filled_by(60, column => row * 60 + column)
       .any(at => sheet.cells[at].is_waxed and sheet.cells[at - 60].is_waxed)
+  }
+}
+
+// How far a place is from the nearest point of a line. It shares no arithmetic with Point.
+fn distance_from_line(x: F64, y: F64, from: Point, to: Point) -> F64 {
+  (dx, dy) = (to.x - from.x, to.y - from.y)
+  share = (((x - from.x) * dx + (y - from.y) * dy) / max(dx * dx + dy * dy, 1e-9)).clamp(0.0, 1.0)
+  (x - from.x - dx * share).hypot(y - from.y - dy * share)
+}
+
+// A hundredth of the way across the scrap and its margin.
+type Percent = Int where 0 <= it <= 100
+
+fn place(x: Percent, y: Percent) -> Point { Point(F64(x) * 0.67 - 3.0, F64(y) * 0.47 - 3.0) }
+
+test "a stroke in any direction marks the cells along it, and no others" (
+  size: ToolSize,
+  start: (Percent, Percent),
+  end: (Percent, Percent),
+) {
+  (from, to) = (place(start.0, start.1), place(end.0, end.1))
+  for tool in [Tool.water, :ink, :wax] {
+    grip = Grip { tool, size }
+    var sheet = Sheet(scrap)
+    draw_line(edit sheet, grip, from, to)
+    for i, cell in sheet.cells {
+      distance = distance_from_line(F64(i % 60) + 0.5, F64(i / 60) + 0.5, from, to)
+      is_marked = cell.is_waxed or not cell.is_dry()
+
+      // The tool trails the hand by up to a quarter of its radius.
+      if distance < grip.radius() * 0.74 { expect is_marked }
+      if distance >= grip.radius() { expect not is_marked }
+    }
   }
 }
 

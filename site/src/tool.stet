@@ -1,4 +1,6 @@
 // The things that a painter can pick up.
+import ./cell { Cell }
+import ./dye { dye_count }
 import ./ink { Ink, Mix }
 
 // The radii are in cells. `softness` is the share of the radius over which the pressure fades.
@@ -8,6 +10,22 @@ pub table Tool | least_radius: F64 | most_radius: F64 | softness: F64 {
   wax          | 2.0               | 18.0             | 0.0
   blotter      | 8.0               | 50.0             | 0.6
   dryer        | 25.0              | 110.0            | 0.7
+}
+
+// What a tool may do to a cell, however often it passes over it.
+pub spec fn is_fair_use(tool: Tool, before: Cell, after: Cell) -> Bool {
+  after == before
+    or (not before.is_waxed and match tool {
+      :water => after.water > before.water and after == Cell { ..before, water: after.water }
+      :dryer => after.water < before.water and after == Cell { ..before, water: after.water }
+      :wax => before.water == 0 and after == Cell { ..before, is_waxed: true }
+      :ink => after.water >= max(before.water, 1)
+        and not after.is_waxed
+        and every d in 0..dye_count { after.dyes[d] >= before.dyes[d] }
+      :blotter => after.water < before.water
+        and not after.is_waxed
+        and every d in 0..dye_count { after.dyes[d] <= before.dyes[d] }
+    })
 }
 
 pub type ToolSize = Int where 1 <= it <= 9
