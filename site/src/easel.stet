@@ -1,16 +1,18 @@
 // The sheet and the tool that's on it. This module runs as Wasm, and the page holds an Easel as a
 // handle, so that only commands and pictures are copied between them.
 import extra/undo
-import ./area { units_in }
+import ./area { is_fenced, is_no_wetter_than, units_in }
+import ./cell { Cell }
 import ./dab { Dab }
 import ./dye { dye_count }
 import ./packing { pack, unpack }
 import ./paper { Paper }
 import ./picture { Picture, grain_of, picture_of }
 import ./point { Point }
-import ./sheet { Sheet, Totals }
-import ./stroke { Stroke, wash_water }
-import ./tool { Grip, Tool }
+import ./sheet { Sheet, Totals, is_fair_tick }
+import ./spread { most_evaporated }
+import ./stroke { Stroke, is_fair_drag, is_fair_press, wash_water }
+import ./tool { Grip, Tool, is_fair_use }
 
 // Each step is a whole sheet, of about 3 MB.
 const undo_steps = 20
@@ -74,6 +76,30 @@ export fn Easel.run(edit self, command: Command) {
     every d in 0..dye_count { units_in(@sheet.cells, d) <= units_in(old @sheet.cells, d) }
   }
 
+  // Each command does its own job to the sheet, and nothing else.
+  claim is_fair_outcome(command, old @stroke, old @sheet, @sheet)
+
+  // The tool on the paper is the one that was pressed, until it's lifted or the sheet is swapped.
+  claim match command {
+    :press(grip, at) => @stroke is some(stroke) and stroke.grip == grip and identical(stroke.at, at)
+    :drag(_) => @stroke?.grip == old @stroke?.grip
+    :tick | :soak | :dry | :remember =>
+      @stroke?.grip == old @stroke?.grip and identical(@stroke?.at, old @stroke?.at)
+    :lift | :new_sheet(_) | :undo | :redo => @stroke is none
+  }
+
+  // While the painter's hands are off the sheet, what's on a dry island inside wax is safe.
+  claim if command is :tick and old @stroke is none {
+    every area: List<Bool> {
+      if is_fenced(area, old @sheet.cells, @sheet.paper.width)
+          and is_no_wetter_than(0, area, old @sheet.cells) {
+        every i in 0..area.size {
+          if area[i] { @sheet.cells[i] == old @sheet.cells[i] }
+        }
+      }
+    }
+  }
+
   // A stroke doesn't carry over to another sheet.
   if command.swaps_sheet() { @stroke = none }
   match command {
@@ -87,6 +113,35 @@ export fn Easel.run(edit self, command: Command) {
     :remember => @history.record(@sheet)
     :undo => @history.undo(edit @sheet)
     :redo => @history.redo(edit @sheet)
+  }
+}
+
+// What a command may do to the sheet. `stroke` is the tool that was on the paper.
+spec fn is_fair_outcome(command: Command, stroke: Stroke?, before: Sheet, after: Sheet) -> Bool {
+  match command {
+    :press(grip, at) => is_fair_press(grip, at, before, after)
+    :drag(to) => if stroke is some(held) {
+      is_fair_drag(held.grip, held.at, to, before, after)
+    } else {
+      after == before
+    }
+    // A tool that's held down presses again, and then time passes.
+    :tick => if stroke is some(held) {
+      any pressed: Sheet {
+        is_fair_press(held.grip, held.at, before, pressed)
+          and is_fair_tick(pressed, after, most_evaporated)
+      }
+    } else {
+      is_fair_tick(before, after, most_evaporated)
+    }
+    :soak => after.paper == before.paper
+      and every i in 0..after.cells.size { is_fair_use(:water, before.cells[i], after.cells[i]) }
+    :dry => after.paper == before.paper
+      and every i in 0..after.cells.size { after.cells[i] == Cell { ..before.cells[i], water: 0 } }
+    :new_sheet(paper) => after.paper == paper and every cell in after.cells { cell == Cell {} }
+    :lift | :remember => after == before
+    // Which sheet these bring back is only tested.
+    :undo | :redo => true
   }
 }
 

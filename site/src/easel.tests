@@ -18,6 +18,23 @@ test "soaking wets every cell, and drying leaves the easel still" {
   expect easel_after([:soak, :dry]).report().is_still()
 }
 
+test "soaking reaches the corners of a sheet of any shape" {
+  (width, height) = each((1, 1), (1, 1024), (1024, 1), (400, 420))
+  var easel = Easel(Paper { ..scrap, width, height })
+  easel.run(:soak)
+  expect easel.sheet.cells.all(cell => cell == Cell { water: 5800 })
+}
+
+test "soaking leaves a puddle as deep as it was" {
+  var easel = easel_after([:press(Grip { tool: :water, size: 1 }, Point(8.0, 8.0))])
+  for _ in 0..150 { easel.run(:tick) }
+  easel.run(:lift)
+  levels = easel.sheet.cells.map(cell => cell.water)
+  easel.run(:soak)
+  expect levels.any(level => level > 30_000)
+  expect easel.sheet.cells.map(cell => cell.water) == levels.map(level => max(level, 5800))
+}
+
 expect Report { paper: scrap, wet_cells: 1 }.wet_percent() == 1
 expect Report { paper: scrap, wet_cells: 150 }.wet_percent() == 25
 

@@ -83,50 +83,46 @@ fn Sheet.touch(edit self, at: Int, touch: Touch, pressure: Pressure) {
   }
 }
 
+// What a moment of time may do to a sheet, if at most `loss` evaporates from each cell.
+pub spec fn is_fair_tick(before: Sheet, after: Sheet, loss: u16) -> Bool {
+  (was, now, width) = (before.cells, after.cells, before.paper.width)
+  after.paper == before.paper
+    and (every i in 0..now.size { now[i].is_waxed == was[i].is_waxed })
+    // Time neither makes nor loses any dye.
+    and (every d in 0..dye_count { units_in(now, d) == units_in(was, d) })
+    // No water or dye gets into an area that wax fences off. The rest of the sheet is such an area
+    // too, so none gets out. And within each, water only levels out.
+    and (every area: List<Bool> {
+      if is_fenced(area, was, width) { has_not_gained(area, was, now) }
+    })
+    // An area loses no more water than evaporates from its cells.
+    and (every area: List<Bool> {
+      if is_fenced(area, was, width) {
+        amount_in(:water, area, now) >= amount_in(:water_above(loss), area, was)
+      }
+    })
+    // Nothing jumps, or hops over wax that fences nothing off, and water comes from wetter paper.
+    and has_come_from_within(4, was, now, width)
+    // A dry cell doesn't change unless it gets wet.
+    and (every i in 0..now.size {
+      if was[i].water == 0 and now[i].water == 0 { now[i] == was[i] }
+    })
+    // And it only gets wet if there's water near it.
+    and (every i in 0..now.size { now[i] == was[i] or is_near(:water, i, 4, was, width) })
+    // A dry sheet doesn't change at all.
+    and (if every cell in was { cell.water == 0 } { now == was })
+    // A dry island inside wax stays dry, however wet it is outside.
+    and (every area: List<Bool> {
+      if is_fenced(area, was, width) and is_no_wetter_than(0, area, was) {
+        is_no_wetter_than(0, area, now)
+      }
+    })
+}
+
 // Lets a moment pass. Each wet cell loses at least `heat` units of its water.
 pub fn Sheet.tick(edit self, heat: u16 = 0) {
-  claim @paper == old @paper and @inked == old @inked and @blotted == old @blotted
-  claim every i in 0..@cells.size { @cells[i].is_waxed == old @cells[i].is_waxed }
-
-  // Time neither makes nor loses any dye.
-  claim every d in 0..dye_count { units_in(@cells, d) == units_in(old @cells, d) }
-
-  // No water or dye gets into an area that wax fences off. The rest of the sheet is such an area
-  // too, so none gets out. And within each, water only levels out.
-  claim every area: List<Bool> {
-    if is_fenced(area, old @cells, @paper.width) { has_not_gained(area, old @cells, @cells) }
-  }
-
-  // An area loses no more water than evaporates from its cells.
-  claim every area: List<Bool> {
-    if is_fenced(area, old @cells, @paper.width) {
-      amount_in(:water, area, @cells)
-        >= amount_in(:water_above(max(heat, most_evaporated)), area, old @cells)
-    }
-  }
-
-  // Nothing jumps, or hops over wax that fences nothing off, and water comes from wetter paper.
-  claim has_come_from_within(4, old @cells, @cells, @paper.width)
-
-  // A dry cell doesn't change unless it gets wet.
-  claim every i in 0..@cells.size {
-    if old @cells[i].water == 0 and @cells[i].water == 0 { @cells[i] == old @cells[i] }
-  }
-
-  // And it only gets wet if there's water near it.
-  claim every i in 0..@cells.size {
-    @cells[i] == old @cells[i] or is_near(:water, i, 4, old @cells, @paper.width)
-  }
-
-  // A dry sheet doesn't change at all.
-  claim if every cell in old @cells { cell.water == 0 } { @cells == old @cells }
-
-  // A dry island inside wax stays dry, however wet it is outside.
-  claim every area: List<Bool> {
-    if is_fenced(area, old @cells, @paper.width) and is_no_wetter_than(0, area, old @cells) {
-      is_no_wetter_than(0, area, @cells)
-    }
-  }
+  claim @inked == old @inked and @blotted == old @blotted
+  claim is_fair_tick(old self, self, max(heat, most_evaporated))
 
   // Full heat stops everything at once: the sheet is left dry, with all its dye just where it was.
   claim if heat == u16.max_value() {
