@@ -1,0 +1,102 @@
+// Loops of wax, drawn as a painter draws them, and by the commands that the page sends.
+import math { tau }
+import random
+import ./cell { Cell }
+import ./easel { Easel }
+import ./packing { unpack }
+import ./paper { Kind, Paper }
+import ./point { Point }
+import ./tool { Grip, ToolSize }
+
+// A square sheet with a closed loop of wax around its middle. The loop is `sides` straight moves of
+// the hand, so many of them make a curve. Every other corner sticks out by up to `spike` cells.
+fn with_loop(kind: Kind, size: ToolSize, sides: Int, spike: F64, seed: Int) -> Easel {
+  var rng = random.new(seed)
+  wax = Grip { tool: :wax, size }
+  inner = (wax.radius() + 6.0 + rng.float() * 3.0) / (tau / F64(2 * sides)).cos()
+  side = ((inner + spike + wax.radius() + 4.0) * 2.0).to_int_clamped(1, 1024)
+  paper = Paper { kind, seed: 7, width: side, height: side }
+  center = paper.center().moved(rng.float() * tau, rng.float())
+  (start, turn) = (rng.float() * tau, if rng.below(2) == 0 { tau } else { -tau })
+  var corners = List<Point>()
+  for i in 0..sides {
+    out = if i % 2 == 0 { inner + spike * rng.float() } else { inner }
+    corners.push(center.moved(start + turn * F64(i) / F64(sides), out))
+  }
+
+  // The hand comes back to where it began, and no further.
+  var easel = Easel(paper)
+  easel.run(:press(wax, corners[0]))
+  for i in 1..=sides { easel.run(:drag(corners[i % sides])) }
+  easel.run(:lift)
+  easel
+}
+
+fn cells_of(easel: Easel) -> List<Cell> {
+  (unpack(easel.packed()) else panic("an easel's sheet can be unpacked")).cells
+}
+
+// Whether each cell can be reached from the middle without touching wax. It may step across a
+// corner, which water can't, so a line has to be solid to stop it.
+fn island_of(easel: Easel) -> List<Bool> {
+  (cells, side) = (cells_of(easel), easel.report().paper.width)
+  var island = List.filled(cells.size, false)
+  var next: List<(Int, Int)> = [(side / 2, side / 2)]
+  while next.pop() is some((column, row)) {
+    at = row * side + column
+    if not (0 <= column < side and 0 <= row < side) or island[at] or cells[at].is_waxed { continue }
+    island[at] = true
+    for step in 0..9 { next.push((column + step % 3 - 1, row + step / 3 - 1)) }
+  }
+
+  island
+}
+
+type Sides = Int where 3 <= it <= 120
+type Spike = Int where 0 <= it <= 16
+
+test "a closed loop has no gap, whatever its corners, its curves and the size of the wax" (
+  size: ToolSize,
+  sides: Sides,
+  spike: Spike,
+  seed: u16,
+) {
+  set_time_limit(2m)
+  island = island_of(with_loop(:filter, size, sides, F64(spike), seed))
+  expect island.count(is_in => is_in) > 80 and not island[0]
+}
+
+// A triangle, a square, a star and a circle.
+const shapes: List<(Int, F64)> = [(3, 0.0), (4, 0.0), (10, 10.0), (100, 0.0)]
+
+fn hold(edit easel: Easel, grip: Grip, at: Point, ticks: Int) {
+  easel.run(:press(grip, at))
+  for _ in 0..ticks { easel.run(:tick) }
+  easel.run(:lift)
+}
+
+test "a loop of the thinnest wax keeps an inky puddle in, or out" {
+  set_time_limit(2m)
+  (sides, spike) = shapes[each(0..shapes.size)]
+  is_inside = each(true, false)
+  var easel = with_loop(:filter, 1, sides, spike, 1)
+  (island, before) = (island_of(easel), cells_of(easel))
+  middle = easel.report().paper.center()
+
+  // The outside is too large to flood from one place, so it's fed from each corner.
+  for (x, y) in [(0.0, 0.0), (2.0, 2.0), (2.0, 0.0), (0.0, 2.0)] {
+    at = if is_inside { middle } else { Point(middle.x * x, middle.y * y) }
+    hold(edit easel, Grip { tool: :water, size: 1 }, at, 400)
+    hold(edit easel, Grip { tool: :ink, size: 4 }, at, 100)
+  }
+
+  after = cells_of(easel)
+  expect after.any(cell => cell.water > 30_000) and after.count(cell => cell.dyes[4] > 0) > 80
+  for i, cell in after {
+    if island[i] == is_inside and not cell.is_waxed {
+      expect not cell.is_dry()
+    } else {
+      expect cell == before[i]
+    }
+  }
+}
