@@ -7,7 +7,7 @@ import ./dab { Dab }
 import ./dye { dye_count }
 import ./packing { pack, unpack }
 import ./paper { Paper }
-import ./picture { Picture, grain_of, picture_of }
+import ./picture { Picture, grain_of, is_picture_of, picture_of }
 import ./point { Point }
 import ./sheet { Sheet, Totals, is_fair_tick }
 import ./spread { most_evaporated }
@@ -61,6 +61,8 @@ export fn Easel.packed(self) -> List<u8> { pack(@sheet) }
 
 // Returns false, and keeps its own sheet, if the bytes aren't one.
 export fn Easel.restore(edit self, contents: [u8]) -> Bool {
+  claim result or @sheet == old @sheet
+
   @sheet = unpack(contents) else return false
   true
 }
@@ -157,6 +159,7 @@ fn Easel.tick(edit self) {
 export fn Easel.report(self) -> Report {
   // The figures that the page shows are what a count of every cell would give.
   claim every d in 0..dye_count { result.on_sheet[d] == units_in(@sheet.cells, d) }
+  claim result.wet_cells == @sheet.cells.count(cell => cell.water > 0)
 
   var on_sheet = @sheet.inked
   for d in 0..dye_count { on_sheet[d] -= @sheet.blotted[d] }
@@ -175,6 +178,10 @@ export fn Easel.is_wet_at(self, point: Point) -> Bool {
   @sheet.cell_at(point) is some(cell) and not cell.is_dry()
 }
 
-export fn Easel.picture(self) -> Picture { picture_of(@sheet.paper, @sheet.cells) }
+export fn Easel.picture(self) -> Picture {
+  claim is_picture_of(@sheet.paper, @sheet.cells, result)
+
+  picture_of(@sheet.paper, @sheet.cells)
+}
 
 export fn Easel.grain(self) -> Picture { grain_of(@sheet.paper) }

@@ -43,3 +43,45 @@ test "undo brings back the sheet as it was, water and all" {
   undone = easel_after(wet + [:remember, :dry, :tick, :undo, :tick])
   expect undone.sheet == easel_after(wet + [:tick]).sheet
 }
+
+type Action = draw(x: u8) | soak | new_sheet | undo | redo
+
+test "undo and redo agree with a plain list of sheets" (actions: List<Action>) {
+  var easel = Easel(scrap), sheets: List<Sheet> = [Sheet(scrap)], at = 0
+  for action in actions {
+    commands: List<Command> = match action {
+      :draw(x) => [:remember, :press(pen, Point(F64(x % 30), 5.0)), :tick, :lift]
+      :soak => [:remember, :soak, :tick]
+      :new_sheet => [:remember, :new_sheet(Paper { ..scrap, seed: 8 })]
+      :undo => [:undo]
+      :redo => [:redo]
+    }
+
+    for command in commands { easel.run(command) }
+    match action {
+      :undo => at = max(at - 1, 0)
+      :redo => at = min(at + 1, sheets.size - 1)
+      else => {
+        sheets.truncate(at + 1)
+        sheets.push(easel.sheet)
+        if sheets.size > 21 { sheets.remove(0) }
+        at = sheets.size - 1
+      }
+    }
+
+    expect easel.sheet == sheets[at]
+    expect (easel.report().can_undo, easel.report().can_redo) == (at > 0, at < sheets.size - 1)
+  }
+}
+
+test "undo goes back 20 steps" {
+  var easel = Easel(scrap), sheets = List<Sheet>()
+  for x in 0..25 {
+    sheets.push(easel.sheet)
+    easel.run(:remember)
+    easel.run(:press(pen, Point(F64(x), 5.0)))
+  }
+
+  for _ in 0..25 { easel.run(:undo) }
+  expect easel.sheet == sheets[5]
+}

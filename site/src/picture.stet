@@ -42,8 +42,18 @@ pub const grain_scale = 3
 // Each pixel is four bytes, which are red, green, blue and opacity.
 pub data Picture { width: Int, height: Int, pixels: List<u8> }
 
+pub spec fn is_picture_of(paper: Paper, cells: [Cell], picture: Picture) -> Bool {
+  picture.width == paper.width and picture.height == paper.height and picture.pixels.size == cells.size * 4
+    and every i in 0..cells.size {
+      picture.pixels[i * 4 + 3] == 255
+        and every channel in 0..3 { picture.pixels[i * 4 + channel] == color_of(cells[i])[channel] }
+    }
+}
+
 // One pixel for each cell. It depends on that cell alone, so a dry area's pixels stay put too.
 pub fn picture_of(paper: Paper, cells: [Cell]) -> Picture {
+  claim is_picture_of(paper, cells, result)
+
   var pixels = List.filled(cells.size * 4, u8(255))
   for i, cell in cells {
     color = color_of(cell)

@@ -40,6 +40,10 @@ pub fn Sheet.new(paper: Paper) -> Sheet {
 
 // Gives none if no sheet could be like this.
 pub fn Sheet.restored(paper: Paper, cells: [Cell], blotted: Totals) -> Sheet? {
+  claim if result is some(sheet) {
+    sheet.paper == paper and sheet.cells == cells and sheet.blotted == blotted
+  }
+
   if cells.size != paper.cell_count() { return none }
   if cells.any(cell => cell.is_waxed and not cell.is_dry()) { return none }
   var inked = blotted
