@@ -1,12 +1,22 @@
-import test_tabs { BrowserTab, becomes_true, css }
-import ./painter { glance, open_studio, paint }
+import test_tabs { BrowserTab, TestColor, css, wait }
+import ./packing { unpack }
+import ./painter { glance, is_black, is_blue, is_orange, is_waxy, open_studio, paint }
+import ./picture { color_of, grain_of }
+import ./png_reader { read_png }
 
 with test_tabs
 
 fn saved(tab: BrowserTab) -> List<u8> {
   count = tab.downloads().size
   tab.click("Save picture")
-  expect becomes_true(5s, () => tab.downloads().size > count)
+
+  // The browser takes real time to make a PNG, and on a still sheet one long wait would take none.
+  for _ in 0..5000 {
+    if tab.downloads().size > count { break }
+    wait(1ms)
+  }
+
+  expect tab.downloads().size == count + 1
   tab.downloads()[count].body
 }
 
@@ -19,4 +29,39 @@ test "the saved picture is a full-size PNG of what's on the sheet" {
 
   paint(tab, "Ink", [(100, 100), (200, 100)])
   expect saved(tab).size != blank.size and tab.has_text(css(".toasts"), "wet patches")
+}
+
+// The browser's overlay blend, by which the grain is laid over the colors.
+fn overlaid(light: Int, gray: Int) -> Int {
+  if light < 128 { 2 * light * gray / 255 } else { 255 - 2 * (255 - light) * (255 - gray) / 255 }
+}
+
+test "the saved picture has the color of every cell of the sheet, in its place" {
+  set_time_limit(2m)
+  tab = open_studio()
+  paint(tab, "Wax", [(400, 300), (530, 350)])
+  paint(tab, "Water", [(150, 80), (150, 160)])
+  paint(tab, "Ink", [(60, 100), (400, 100)], hold: 1s)
+  tab.click("Dry it now")
+  glance()
+  picture = read_png(saved(tab))
+
+  // The cells come from the drawer, so a mistake in drawing the canvas would show too.
+  kept = tab.stored_file("sheet") else panic("no sheet was kept")
+  sheet = unpack(kept.body) else panic("what was kept isn't a sheet")
+  grain = grain_of(sheet.paper)
+  var seen = List<TestColor>()
+  for i, cell in sheet.cells {
+    // Enlarging blends each cell with its neighbors, except at the middle one of its nine pixels.
+    at = ((i / 540 * 3 + 1) * 1620 + i % 540 * 3 + 1) * 4
+    pixel = picture.pixels[at..at + 4]
+    for channel, light in color_of(cell) {
+      expect (pixel[channel] - overlaid(light, grain.pixels[at])).abs() <= 1
+    }
+
+    expect pixel[3] == 255
+    seen.push(TestColor { r: pixel[0], g: pixel[1], b: pixel[2] })
+  }
+
+  expect seen.any(is_black) and seen.any(is_orange) and seen.any(is_blue) and seen.any(is_waxy)
 }
