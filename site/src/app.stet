@@ -2,6 +2,8 @@ import site
 import widgets/toasts
 import widgets/tooltips
 import ./desk { Desk }
+import ./device { KeptFiles, ThisDevice }
+import ./drawer
 import ./inkwell { Inkwell }
 import ./keys
 import ./kit
@@ -11,7 +13,12 @@ import ./toolbox { Toolbox, advice_on }
 import ./top_bar { TopBar }
 import ./wetness { Wetness }
 
+with KeptFiles = ThisDevice {}
+
 const config = site.Config { base: "./", wasm: ["site/src/easel"] }
+
+// Nothing can get round the drawer's care not to write over a painting.
+claim never uses Storage.set_file except [drawer.put_away]
 
 view Page() {
   <main class="studio dark" on.keydown={keys.hear(event)}>

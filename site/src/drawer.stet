@@ -1,6 +1,7 @@
 // Keeps the painter's sheet in the browser between visits.
 import page
 import widgets/toasts
+import ./device { KeptFiles }
 
 const key = "sheet"
 const owner_key = "sheet-owner"
@@ -13,14 +14,13 @@ var is_stuck = false
 var has_warned = false
 
 pub fn take_out() -> List<u8>? {
-  contents = match await Storage.get_file(key) {
-    :found(file) => await Files.read_bytes(file)
-    :missing => return none
-    :failed(_) => none
+  match await KeptFiles.read(key) {
+    :found(contents) => return contents
+    :missing => {}
+    else => @is_stuck = true
   }
 
-  @is_stuck = contents is none
-  contents
+  none
 }
 
 // The drawer holds one sheet, which is that of the tab that was painted in last.
@@ -34,7 +34,8 @@ pub fn take_over() {
 pub action put_away(contents: List<u8>) {
   restart if running
 
-  if Storage.get(:local, owner_key) is some(owner) and owner != @tab_id { return }
+  // A stuck tab never takes over, but its painter still has to be told.
+  if not @is_stuck and Storage.get(:local, owner_key) is some(owner) and owner != @tab_id { return }
   file = Files.from_bytes(key, "application/octet-stream", contents)
   is_kept = not @is_stuck and await Storage.set_file(key, file)
   if not is_kept and not @has_warned {

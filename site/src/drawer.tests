@@ -1,5 +1,5 @@
-import test_tabs { css, wait }
-import ./painter { color, glance, is_black, is_waxy, open_studio, paint, tally, wetness }
+import test_tabs { BrowserTab, css, wait }
+import ./painter { color, glance, is_bare, is_black, is_waxy, open_studio, paint, tally, wetness }
 
 with test_tabs
 
@@ -46,4 +46,45 @@ test "of two tabs, the one that was painted in last is kept, though the other is
   first.reload()
   glance()
   expect is_waxy(color(first, 100, 100))
+}
+
+// A browser that has nothing kept at the first visit, and fails to read what it has after that.
+shared type FailingFiles { reads: Int = 0 }
+
+FailingFiles is KeptFiles {
+  fn read(edit self, _key: Str) -> KeptFiles.read {
+    @reads += 1
+    if @reads == 1 { :missing } else { :unreadable }
+  }
+}
+
+test "a kept sheet that can't be read isn't written over, and the painter is told"
+    with KeptFiles = FailingFiles {} {
+  set_time_limit(2m)
+  tab = open_studio()
+  paint(tab, "Wax", [(100, 100)])
+  painting = tab.stored_file("sheet")
+  expect painting is not none
+  tab.reload()
+  paint(tab, "Ink", [(200, 100)])
+  expect is_bare(color(tab, 100, 100)) and is_black(color(tab, 200, 100))
+  for button in ["Dry it now", "Undo", "New sheet", "Start this sheet"] {
+    tab.click(button)
+    glance()
+  }
+
+  expect tab.stored_file("sheet") == painting
+  expect tab.count(css(".toast"), showing: "can't keep your sheet") == 1
+}
+
+test "a tab that can't read the drawer doesn't stop another from keeping its sheet"
+    with KeptFiles = FailingFiles {} {
+  set_time_limit(2m)
+  (first, second) = (open_studio(), open_studio())
+  paint(first, "Ink", [(100, 100)])
+  while_wet = first.stored_file("sheet")
+  paint(second, "Wax", [(100, 100)])
+  expect first.stored_file("sheet") == while_wet
+  wait(6s)
+  expect first.stored_file("sheet") != while_wet
 }
