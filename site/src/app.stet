@@ -2,7 +2,7 @@ import site
 import widgets/toasts
 import widgets/tooltips
 import ./desk { Desk }
-import ./device { KeptFiles, ThisDevice }
+import ./device { KeptFiles, Stopwatch, ThisDevice }
 import ./drawer
 import ./inkwell { Inkwell }
 import ./keys
@@ -13,7 +13,7 @@ import ./toolbox { Toolbox, advice_on }
 import ./top_bar { TopBar }
 import ./wetness { Wetness }
 
-with KeptFiles = ThisDevice {}
+with KeptFiles, Stopwatch = ThisDevice {}
 
 const config = site.Config { base: "./", wasm: ["site/src/easel"] }
 

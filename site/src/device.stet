@@ -1,7 +1,12 @@
-// The parts of the browser that a test can't otherwise make fail.
+// The parts of the browser that a test can't otherwise make fail, or slow down.
 
 pub port KeptFiles {
   read(key: Str) within forever -> found(List<u8>) | missing | unreadable
+}
+
+// Times the page's own work, which takes no time by a test's clock.
+pub port Stopwatch {
+  microseconds() -> Int
 }
 
 pub data ThisDevice {}
@@ -17,4 +22,8 @@ pub ThisDevice is KeptFiles {
       :failed(_) => :unreadable
     }
   }
+}
+
+pub ThisDevice is Stopwatch {
+  fn microseconds(self) -> Int { Clock.monotonic_micros() }
 }

@@ -1,5 +1,7 @@
 // Steps that the page tests share. Places are in cells, on a sheet that's 540 by 360.
 import test_tabs { BrowserTab, TestColor, css, open_blank_tab, wait }
+import ./packing { unpack }
+import ./sheet { Sheet }
 
 pub fn the_sheet() -> Text { css("#sheet") }
 
@@ -63,3 +65,8 @@ pub fn wetness(tab: BrowserTab) -> Text { tab.texts(css("#wetness")).join("") }
 
 // A line for each dye, with its name, the units on the sheet and the units blotted off.
 pub fn tally(tab: BrowserTab) -> List<Text> { tab.texts(css(".tally tbody tr")) }
+
+pub fn kept_sheet(tab: BrowserTab) -> Sheet {
+  kept = tab.stored_file("sheet") else panic("no sheet was kept")
+  unpack(kept.body) else panic("what was kept isn't a sheet")
+}

@@ -1,6 +1,5 @@
 import test_tabs { BrowserTab, TestColor, css, wait }
-import ./packing { unpack }
-import ./painter { glance, is_black, is_blue, is_orange, is_waxy, open_studio, paint }
+import ./painter { glance, is_black, is_blue, is_orange, is_waxy, kept_sheet, open_studio, paint }
 import ./picture { color_of, grain_of }
 import ./png_reader { read_png }
 
@@ -47,8 +46,7 @@ test "the saved picture has the color of every cell of the sheet, in its place" 
   picture = read_png(saved(tab))
 
   // The cells come from the drawer, so a mistake in drawing the canvas would show too.
-  kept = tab.stored_file("sheet") else panic("no sheet was kept")
-  sheet = unpack(kept.body) else panic("what was kept isn't a sheet")
+  sheet = kept_sheet(tab)
   grain = grain_of(sheet.paper)
   var seen = List<TestColor>()
   for i, cell in sheet.cells {

@@ -3,6 +3,7 @@
 import browser
 import widgets/toasts
 import ./canvas { Layers }
+import ./device { Stopwatch }
 import ./drawer
 import ./easel { Command, Easel, Report }
 import ./lesson { Lesson }
@@ -15,7 +16,7 @@ const tick_milliseconds = 10.0
 const longest_gap_milliseconds = 250.0
 
 // On a slow device the ink slows down, so that the brush can still keep up with the hand.
-const time_for_ticks = 8ms
+const microseconds_for_ticks = 8000
 
 // How often a sheet that's still drying is put in the drawer.
 const keep_every_milliseconds = 5000.0
@@ -116,10 +117,10 @@ fn obey(edit easel: Easel, command: Command) {
 
 // Runs the ticks that are due between two times, and returns the time that the sheet has got to.
 fn catch_up(edit easel: Easel, since: F64, now: F64) -> F64 {
-  started = Clock.monotonic()
+  started = Stopwatch.microseconds()
   var time = max(since, now - longest_gap_milliseconds)
   while time + tick_milliseconds <= now {
-    if Clock.monotonic() - started > time_for_ticks { return now }
+    if Stopwatch.microseconds() - started > microseconds_for_ticks { return now }
     for command in teacher.next_commands() { easel.run(command) }
     easel.run(:tick)
     time += tick_milliseconds
