@@ -43,10 +43,13 @@ pub const grain_scale = 3
 pub data Picture { width: Int, height: Int, pixels: List<u8> }
 
 pub spec fn is_picture_of(paper: Paper, cells: [Cell], picture: Picture) -> Bool {
-  picture.width == paper.width and picture.height == paper.height and picture.pixels.size == cells.size * 4
+  picture.width == paper.width
+    and picture.height == paper.height
+    and picture.pixels.size == cells.size * 4
     and every i in 0..cells.size {
-      picture.pixels[i * 4 + 3] == 255
-        and every channel in 0..3 { picture.pixels[i * 4 + channel] == color_of(cells[i])[channel] }
+      picture.pixels[i * 4 + 3] == 255 and every channel in 0..3 {
+        picture.pixels[i * 4 + channel] == color_of(cells[i])[channel]
+      }
     }
 }
 

@@ -3,7 +3,10 @@
 import ./picture { Picture }
 
 pub fn read_png(png: [u8]) -> Picture {
-  if png[1..4] != "PNG".bytes or png[24..29] != [8, 6, 0, 0, 0] { panic("it's not a plain RGBA PNG") }
+  if png[1..4] != "PNG".bytes or png[24..29] != [8, 6, 0, 0, 0] {
+    panic("it's not a plain RGBA PNG")
+  }
+
   (width, height) = (number_at(png, 16), number_at(png, 20))
   var compressed = List<u8>(), at = 8
   while at < png.size {
@@ -97,7 +100,8 @@ fn Bits.codes(edit self) -> (Code, Code) {
 }
 
 fn fixed_codes() -> (Code, Code) {
-  lengths = [(144, 8), (112, 9), (24, 7), (8, 8)].flat_map(((count, bits)) => List.filled(count, bits))
+  lengths =
+    [(144, 8), (112, 9), (24, 7), (8, 8)].flat_map(((count, bits)) => List.filled(count, bits))
   (code_of(lengths), code_of([5; 30]))
 }
 

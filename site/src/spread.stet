@@ -52,6 +52,7 @@ pub fn spread(edit cells: List<Cell>, web: Web, width: Int, dither: u16) {
   claim has_come_from_within(4, old cells, cells, width)
 
   for first in 0..2 {
+    // Each pass adds one step to how far anything has come.
     invariant has_come_from_within(2 * first, old cells, cells, width)
 
     spec before = cells
@@ -60,6 +61,8 @@ pub fn spread(edit cells: List<Cell>, web: Web, width: Int, dither: u16) {
 
     spec between = cells
     seep_down(edit cells, web.down, width, first, dither)
+
+    // The prover can find this step by itself, but it's the other half of the argument.
     proof one_step_further(2 * first + 1, old cells, between, cells, width)
   }
 }
@@ -71,6 +74,7 @@ fn seep_across(edit cells: List<Cell>, links: [u8], width: Int, first: Size, dit
   claim is_one_step(old cells, cells, width)
 
   for row in 0..cells.size / width {
+    // The cells that are still to come haven't been touched, so nothing can move twice.
     invariant is_one_step(old cells, cells, width)
     invariant every i in row * width..cells.size { cells[i] == old cells[i] }
 
@@ -91,9 +95,6 @@ fn seep_down(edit cells: List<Cell>, links: [u8], width: Int, first: Size, dithe
   claim is_one_step(old cells, cells, width)
 
   for row in first..cells.size / width - 1 by 2 {
-    invariant is_one_step(old cells, cells, width)
-    invariant every i in row * width..cells.size { cells[i] == old cells[i] }
-
     for at in row * width..(row + 1) * width {
       invariant is_one_step(old cells, cells, width)
       invariant every i in at..cells.size {
