@@ -25,28 +25,58 @@ The page opens by painting a butterfly in black ink. Join in, or choose **Use yo
 
 ## The rules, and what's proved
 
-These are proved for every sheet, for calls that return. That nothing panics is only tested.
+The page changes the sheet by giving commands to `Easel.run`, such as a press, a drag or a tick of
+time. These rules are proved of that function, for every sheet and every command that doesn't swap
+the sheet, for calls that return. Start reading at `is_fair_outcome` in easel.stet.
 
 **Each dye is counted in whole units, and only blotting removes any.** As time passes, the total of
-each dye stays exactly the same. Only the blotter lowers it, and only the pen raises it. The count
-of dye on the sheet that's given to the page is the sum over all its cells.
-(`Sheet`, `Sheet.tick`, `Easel.run`, `Easel.report`)
+each dye stays exactly the same. Only the blotter lowers it, and only the pen raises it. The counts
+of dye on the sheet and of wet cells that are given to the page are right. (`Easel.run`,
+`Easel.report`)
 
-**Water moves from wetter paper to drier.** When two cells trade water, the wetter gives to the
-drier, never so much that they change places, and none is made or lost. Over the whole sheet,
-seeping leaves no cell wetter than the wettest was. (`seep`, `spread`)
+**Water moves from wetter paper to drier.** Time only makes a cell wetter if one within four steps
+of it was at least as wet as it becomes. The water that stands above any level never grows, and no
+more is lost than evaporates, which is at most 6 units a cell in a tick. (`is_fair_tick`) When two
+cells trade water, the wetter gives to the drier, and they never change places. (`seep`)
 
-**Water never crosses wax.** A waxed cell is always dry, and no tool changes it. However time
-passes, an area of any shape that wax fences off gains no water and no dye. (`Sheet.tick`, `Sheet.dab`)
+**Water never crosses wax.** A waxed cell is always dry, and no tool changes it. As time passes, an
+area of any shape that wax fences off gains no water and no dye. Those four steps can't touch wax,
+so water has to go around even a line that fences nothing off. (`Sheet`, `is_fair_tick`)
 
-**A dry area stays unchanged until it's wetted again.** Time changes nothing about a dry cell that
-no water reaches, and no tool changes its dye without wetting it. (`Sheet.tick`, `Sheet.dab`)
+**A dry area stays unchanged until it's wetted again.** Time changes nothing about a dry cell unless
+it gets wet, and that takes water within four steps. No tool changes its dye without wetting it.
+(`is_fair_tick`, `is_fair_use`)
 
-A sheet on which nothing ever moved would keep those rules too. So it's only tested that water does
-spread, that it follows the fibers, that the dyes separate in order and that the paper dries. The
-same goes for where a stroke lands, that a line of wax has no gaps, the colors, Undo, the lessons,
-keeping the sheet, and all that the page shows. Of a saved picture, the tests check the size and
-that it changes with the painting.
+**Each tool does only its own job, and only under itself.** The brush adds water, the pen adds water
+and dye, the dryer takes water, the blotter takes water and dye, and wax coats dry paper. A tool
+changes no cell beyond its radius, and none once it's lifted. **Wet it all** only adds water, and
+**Dry it now** takes all the water and changes nothing else. (`is_fair_use`, `is_fair_press`,
+`is_fair_drag`)
+
+It's also proved that a new sheet is blank, and that the picture that's given to the page has each
+cell's color in that cell's place. (`Easel.run`, `Easel.picture`)
+
+### Where the proofs stop
+
+These are only tested:
+
+- **That anything happens.** A sheet on which nothing moved, with tools that left no mark, would
+  keep the rules too. Tests show that water spreads along the fibers, that the dyes separate in
+  order, that the paper dries, and that **Wet it all** reaches every corner.
+- **A tool's size and strength, and its path.** The proofs take the radius from the code, and follow
+  a drag by the code's own arithmetic. A test measures strokes against a plain straight line.
+- **That the wax you draw is a fence.** Generated loops of every size of wax, with corners and
+  curves, have no gaps. Four shapes in the thinnest wax hold an inky puddle in, and out.
+- **Which sheet a swap brings.** Undo and Redo are compared with a plain list of sheets, and a kept
+  sheet is read back.
+- **The colors.** That includes a saved picture, which is decoded and compared with every cell.
+- **All of the page,** such as which commands it sends, what it shows and the lessons. Tests cover
+  a window that loses the focus in mid-stroke, a slow device, and a kept sheet that can't be read.
+  The last two use fakes of the ports in device.stet, so no test has a real browser fail a read.
+- **That nothing panics.** Indexes and the ranges of types are checked at run time, wherever the
+  compiler hasn't ruled a mistake out. No rule above relies on a check of its own answer.
+
+The compiler checks that only `drawer.put_away` writes the kept sheet.
 
 ## Where the brief was silent
 
@@ -59,6 +89,8 @@ that it changes with the painting.
   a slow device time runs slower, and in a hidden tab it stops.
 - The browser keeps one sheet between visits, which is the one that was last painted on in any tab.
   A lesson doesn't replace it, unless you join in. Undo's steps and your own mix aren't kept.
+- If the browser fails to read the kept sheet, that tab never writes over it, and says that it can't
+  keep the new one. If it's read but turns out not to be a sheet, the next painting replaces it.
 - There's no opening lesson if a sheet was kept, or if the device asks for reduced motion.
 
 ## The code
@@ -71,7 +103,7 @@ It's all in site/src.
 | Paper, tools and color | `paper`, `point`, `ink`, `tool`, `stroke`, `picture`, `packing` |
 | The way in to those, which runs as Wasm | `easel` |
 | The lessons | `script`, `lesson` |
-| The page's state and effects | `studio`, `hand`, `kit`, `teacher`, `canvas`, `drawer`, `saving` |
+| The page's state and effects | `studio`, `hand`, `kit`, `teacher`, `canvas`, `drawer`, `saving`, `device` |
 | The views | `app`, `desk`, `toolbox`, `inkwell`, `strip`, `swatch`, `tally`, `wetness`, `top_bar`, `paper_shop`, `keys` |
 
 It uses Stet's look, icons, dialog, menus, toasts, tooltips, shortcuts, data table and undo.
