@@ -81,10 +81,11 @@ export fn Easel.run(edit self, command: Command) {
   // Each command does its own job to the sheet, and nothing else.
   claim is_fair_outcome(command, old @stroke, old @sheet, @sheet)
 
-  // The tool on the paper is the one that was pressed, until it's lifted or the sheet is swapped.
+  // The tool that was pressed stays with the hand, until it's lifted or the sheet is swapped.
   claim match command {
     :press(grip, at) => @stroke is some(stroke) and stroke.grip == grip and identical(stroke.at, at)
-    :drag(_) => @stroke?.grip == old @stroke?.grip
+    :drag(to) => @stroke?.grip == old @stroke?.grip
+      and not (@stroke is some(stroke) and stroke.lags_behind(to))
     :tick | :soak | :dry | :remember =>
       @stroke?.grip == old @stroke?.grip and identical(@stroke?.at, old @stroke?.at)
     :lift | :new_sheet(_) | :undo | :redo => @stroke is none

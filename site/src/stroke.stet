@@ -46,6 +46,12 @@ pub spec fn is_fair_drag(grip: Grip, from: Point, to: Point, before: Sheet, afte
   }
 }
 
+// Whether the hand is a quarter of the tool's radius away from it, or more.
+pub spec fn Stroke.lags_behind(self, hand: Point) -> Bool {
+  @at.distance_to(hand) >= @grip.radius() / 4.0
+}
+
+// Unlike an Int, this count has no limit.
 pub spec data Paces { count: Int }
 
 // Where so many paces of this length lead, each straight toward `to`.
@@ -68,7 +74,7 @@ pub fn Stroke.start(edit sheet: Sheet, grip: Grip, at: Point) -> Stroke {
 
 // The dabs are evenly spaced however fast the hand goes, so a line of wax has no gaps.
 pub fn Stroke.drag(edit self, edit sheet: Sheet, to: Point) {
-  claim @grip == old @grip
+  claim @grip == old @grip and not @lags_behind(to)
   claim is_fair_drag(@grip, old @at, to, old sheet, sheet)
 
   spacing = @grip.radius() / 4.0
