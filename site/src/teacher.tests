@@ -1,6 +1,7 @@
 import test_tabs { css, wait }
 import ./painter {
-  color, glance, is_bare, is_black, is_blue, is_waxy, open_studio, paint, tally, wetness,
+  color, glance, is_bare, is_black, is_blue, is_waxy, open_studio, paint, pixels, tally, the_sheet,
+  wetness,
 }
 
 with test_tabs
@@ -55,4 +56,45 @@ test "the moon stays white in a blue sky, and the painter's sheet outlasts two l
   tab.click("Use your own sheet")
   glance()
   expect is_black(color(tab, 378, 100)) and is_bare(color(tab, 378, 165))
+}
+
+test "leaving the opening lesson doesn't wipe out what was painted in another tab" {
+  set_time_limit(2m)
+  (first, second) = (open_studio(), open_studio(with_lesson: true))
+  paint(first, "Wax", [(100, 100)])
+  second.click("Use your own sheet")
+  glance()
+  first.reload()
+  glance()
+  expect is_waxy(color(first, 100, 100))
+}
+
+test "Redo after a lesson brings back the painter's stroke, and not the lesson" {
+  set_time_limit(2m)
+  tab = open_studio()
+  paint(tab, "Wax", [(100, 100)])
+  paint(tab, "Wax", [(200, 100)])
+  for button in ["Undo", "Show me", "Water on ink", "Use your own sheet", "Redo"] {
+    tab.click(button)
+    glance()
+  }
+
+  tab.reload()
+  glance()
+  expect is_waxy(color(tab, 100, 100)) and is_waxy(color(tab, 200, 100))
+}
+
+test "a finger that was already on the sheet doesn't join a lesson" {
+  set_time_limit(2m)
+  tab = open_studio()
+  paint(tab, "Wax", [(100, 100)])
+  tab.finger_down(the_sheet(), pixels(tab, 300), pixels(tab, 300))
+  tab.click("Show me")
+  tab.click("Water on ink")
+  glance()
+  tab.finger_up()
+  glance()
+  tab.reload()
+  glance()
+  expect is_waxy(color(tab, 100, 100)) and is_waxy(color(tab, 300, 300))
 }
