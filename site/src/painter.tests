@@ -1,6 +1,7 @@
 // Steps that the page tests share. Places are in cells, on a sheet that's 540 by 360.
 import test_tabs { BrowserTab, TestColor, css, open_blank_tab, wait }
-import ./packing { unpack }
+import ./packing { pack, unpack }
+import ./paper { Paper }
 import ./sheet { Sheet }
 
 pub fn the_sheet() -> Text { css("#sheet") }
@@ -13,6 +14,19 @@ pub fn open_studio(with_lesson: Bool = false) -> BrowserTab {
   tab.set_frame_rate(5)
   tab
 }
+
+// A sheet that's a tenth of the size each way, for tests that take many steps.
+pub const scrap = Paper { kind: :cotton, seed: 7, width: 54, height: 36 }
+
+// Opens the page in a browser that has kept these bytes.
+pub fn open_kept(contents: [u8]) -> BrowserTab {
+  tab = open_studio()
+  tab.store_file("sheet", contents)
+  tab.reload()
+  tab
+}
+
+pub fn open_scrap() -> BrowserTab { open_kept(pack(Sheet(scrap))) }
 
 // Long enough for the next frame to show what has been done.
 pub fn glance() { wait(250ms) }

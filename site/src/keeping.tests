@@ -1,0 +1,109 @@
+// Long sessions in two tabs, against a plain account of what each shows and what the browser keeps.
+import random
+import test_tabs { BrowserTab }
+import ./dye { Dye }
+import ./painter { glance, kept_sheet, open_scrap, open_studio, paint, tally, the_sheet }
+
+with test_tabs
+
+type Step = draw | undo | redo | watch | watch_with_finger_down | leave | new_sheet | reload
+
+// A sheet is known by its counts of dye, which time doesn't change.
+type Counts = List<Text>
+
+// The painter's own sheets in one tab, from the oldest. A lesson isn't one until they join in.
+data Visit { sheets: List<Counts>, at: Int = 0, is_watching: Bool = false }
+
+fn Visit.add(edit self, take sheet: Counts) {
+  @at += 1
+  @sheets.truncate(@at)
+  @sheets.push(sheet)
+  @is_watching = false
+}
+
+fn Visit.allows(self, step: Step) -> Bool {
+  match step {
+    :undo => @is_watching or @at > 0
+    :redo => not @is_watching and @at < @sheets.size - 1
+    :leave => @is_watching
+    else => true
+  }
+}
+
+// Takes the step in the tab and in the account. Returns whether it changed the painter's own sheet.
+fn Visit.follow(edit self, step: Step, tab: BrowserTab, edit rng: random.Rng) -> Bool {
+  if @is_watching and step is :draw | :watch_with_finger_down { @add(tally(tab)) }
+  match step {
+    :draw => {
+      paint(tab, "Ink", [(rng.between(100, 500), rng.between(100, 320))])
+      @add(tally(tab))
+    }
+    :undo if not @is_watching => {
+      tab.click("Undo")
+      @at -= 1
+    }
+    :undo | :leave => {
+      if step == :leave { tab.click("Use your own sheet") } else { tab.press("ctrl+z") }
+      @is_watching = false
+      return false
+    }
+    :redo => {
+      tab.click("Redo")
+      @at += 1
+    }
+    :watch => {
+      @watch(tab)
+      return false
+    }
+    :watch_with_finger_down => {
+      tab.click("Hair dryer")
+      tab.finger_down(the_sheet(), 20.0, 100.0)
+      @add(tally(tab))
+      @watch(tab)
+      tab.finger_up()
+    }
+    :new_sheet => {
+      for button in ["New sheet", "Start this sheet"] { tab.click(button) }
+      @add(Dye.all.map(dye => "{dye.label} 0 0"))
+    }
+    :reload => {
+      self = Visit { sheets: [kept_counts(tab)] }
+      tab.reload()
+      return false
+    }
+  }
+
+  true
+}
+
+fn Visit.watch(edit self, tab: BrowserTab) {
+  for button in ["Show me", "Water on ink"] { tab.click(button) }
+  glance()
+  @is_watching = true
+}
+
+fn kept_counts(tab: BrowserTab) -> Counts {
+  cells = kept_sheet(tab).cells
+  Dye.all.map(dye => "{dye.label} {cells.sum(cell => Int(cell.dyes[Int(dye)])).with_commas()} 0")
+}
+
+test "the browser keeps the sheet that the painter changed last, and a lesson leaves no trace" {
+  set_time_limit(10m)
+  var rng = random.new(each(1, 2))
+  tabs = [open_scrap(), open_studio()]
+  var kept = kept_counts(tabs[0])
+  var visits = List.filled(2, Visit { sheets: [kept] })
+  for _ in 0..40 {
+    which = rng.below(2)
+    tab = tabs[which]
+    edit visit = visits[which]
+    steps = Step.all.filter(step => visit.allows(step))
+    if visit.follow(steps[rng.below(steps.size)], tab, edit rng) { kept = visit.sheets[visit.at] }
+    glance()
+    expect kept_counts(tab) == kept
+    expect tab.is_visible("Use your own sheet") == visit.is_watching
+    expect visit.is_watching or tally(tab) == visit.sheets[visit.at]
+    expect tab.is_disabled("Undo") != visit.allows(:undo)
+    expect tab.is_disabled("Redo") != visit.allows(:redo)
+  }
+}
