@@ -34,7 +34,9 @@ pub view Desk() {
       if teacher.has_the_sheet {
         <p class="invitation">
           "Join in on this one, or"
-          <button class="small primary" on.click={studio.send(:undo)}>"Use your own sheet"</button>
+          <button class="small primary" on.click={studio.leave_lesson()}>
+            "Use your own sheet"
+          </button>
         </p>
       }
     </div>

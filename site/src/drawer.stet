@@ -7,6 +7,7 @@ const key = "sheet"
 const owner_key = "sheet-owner"
 
 var tab_id = page.uuid()
+var was_painted_in = false
 
 // If the drawer couldn't be read, there may be a painting in it that mustn't be written over.
 var is_stuck = false
@@ -25,6 +26,7 @@ pub fn take_out() -> List<u8>? {
 
 // The drawer holds one sheet, which is that of the tab that was painted in last.
 pub fn take_over() {
+  @was_painted_in = true
   if @is_stuck { return }
 
   // If there's no room for this tab's id, the old one still has to go.
@@ -33,6 +35,8 @@ pub fn take_over() {
 
 pub action put_away(contents: List<u8>) {
   restart if running
+
+  if not @was_painted_in { return }
 
   // A stuck tab never takes over, but its painter still has to be told.
   if not @is_stuck and Storage.get(:local, owner_key) is some(owner) and owner != @tab_id { return }

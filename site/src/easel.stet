@@ -17,7 +17,8 @@ import ./tool { Grip, Tool, is_fair_use }
 // Each step is a whole sheet, of about 3 MB.
 const undo_steps = 20
 
-// `remember` marks the moment that the next `undo` goes back to.
+// `remember` marks the moment that the next `undo` goes back to. `lesson_sheet` sets the painter's
+// own sheet aside, until `undo` brings it back or `remember` makes the lesson's theirs.
 pub type Command =
   | press(Grip, Point)
   | drag(Point)
@@ -26,11 +27,12 @@ pub type Command =
   | soak
   | dry
   | new_sheet(Paper)
+  | lesson_sheet(Paper)
   | remember
   | undo
   | redo
 
-fn Command.swaps_sheet(self) -> Bool { self is :new_sheet(_) | :undo | :redo }
+fn Command.swaps_sheet(self) -> Bool { self is :new_sheet(_) | :lesson_sheet(_) | :undo | :redo }
 
 // What the page needs to know about the easel, besides how it looks.
 pub data Report {
@@ -52,12 +54,18 @@ pub fn Report.wet_percent(self) -> Int { (@wet_cells * 100).ceil_div(@paper.cell
 pub unique type Easel {
   sheet: Sheet,
   stroke: Stroke? = none,
+  set_aside: Sheet? = none,
   history: undo.History<Sheet> = undo.History<Sheet>.new(max_steps: undo_steps),
 }
 
 export fn Easel.new(paper: Paper) -> Easel { Easel { sheet: Sheet(paper) } }
 
-export fn Easel.packed(self) -> List<u8> { pack(@sheet) }
+// The painter's own sheet, even while a lesson's is showing.
+fn Easel.own_sheet(self) -> read Sheet {
+  if @set_aside is some(own) { own } else { @sheet }
+}
+
+export fn Easel.packed(self) -> List<u8> { pack(@own_sheet()) }
 
 // Returns false, and keeps its own sheet, if the bytes aren't one.
 export fn Easel.restore(edit self, contents: [u8]) -> Bool {
@@ -88,7 +96,7 @@ export fn Easel.run(edit self, command: Command) {
       and not (@stroke is some(stroke) and stroke.lags_behind(to))
     :tick | :soak | :dry | :remember =>
       @stroke?.grip == old @stroke?.grip and identical(@stroke?.at, old @stroke?.at)
-    :lift | :new_sheet(_) | :undo | :redo => @stroke is none
+    :lift | :new_sheet(_) | :lesson_sheet(_) | :undo | :redo => @stroke is none
   }
 
   // While the painter's hands are off the sheet, what's on a dry island inside wax is safe.
@@ -103,6 +111,16 @@ export fn Easel.run(edit self, command: Command) {
     }
   }
 
+  // Until the painter joins in, a lesson changes neither their sheet nor what Undo and Redo hold.
+  spec was_lesson = old @set_aside is not none
+  claim if command is :lesson_sheet(_) or (was_lesson and command is not :remember) {
+    @own_sheet() == old @own_sheet() and identical(@history, old @history)
+  }
+
+  // A lesson lasts until they join in, or go back to their own sheet.
+  claim (@set_aside is not none)
+    == (command is :lesson_sheet(_) or (was_lesson and command is not :remember | :undo))
+
   // A stroke doesn't carry over to another sheet.
   if command.swaps_sheet() { @stroke = none }
   match command {
@@ -113,9 +131,16 @@ export fn Easel.run(edit self, command: Command) {
     :soak => @sheet.dab(Dab.all_over(@sheet.paper, :water(wash_water)))
     :dry => @sheet.tick(heat: u16.max_value())
     :new_sheet(paper) => @sheet = Sheet(paper)
-    :remember => @history.record(@sheet)
-    :undo => @history.undo(edit @sheet)
-    :redo => @history.redo(edit @sheet)
+    :lesson_sheet(paper) => {
+      shown = replace(edit @sheet, Sheet(paper))
+      if @set_aside is none { @set_aside = shown }
+    }
+    :remember => {
+      if @set_aside.take() is some(own) { @history.record(own) }
+      @history.record(@sheet)
+    }
+    :undo => if @set_aside.take() is some(own) { @sheet = own } else { @history.undo(edit @sheet) }
+    :redo => if @set_aside is none { @history.redo(edit @sheet) }
   }
 }
 
@@ -141,7 +166,8 @@ spec fn is_fair_outcome(command: Command, stroke: Stroke?, before: Sheet, after:
       and every i in 0..after.cells.size { is_fair_use(:water, before.cells[i], after.cells[i]) }
     :dry => after.paper == before.paper
       and every i in 0..after.cells.size { after.cells[i] == Cell { ..before.cells[i], water: 0 } }
-    :new_sheet(paper) => after.paper == paper and every cell in after.cells { cell == Cell {} }
+    :new_sheet(paper) | :lesson_sheet(paper) => after.paper == paper
+      and every cell in after.cells { cell == Cell {} }
     :lift | :remember => after == before
     // Which sheet these bring back is only tested.
     :undo | :redo => true
@@ -168,8 +194,8 @@ export fn Easel.report(self) -> Report {
     paper: @sheet.paper,
     wet_cells: @sheet.cells.count(cell => not cell.is_dry()),
     is_pressed: @stroke is not none,
-    can_undo: @history.can_undo(),
-    can_redo: @history.can_redo(),
+    can_undo: @set_aside is not none or @history.can_undo(),
+    can_redo: @set_aside is none and @history.can_redo(),
     on_sheet,
     blotted: @sheet.blotted,
   }

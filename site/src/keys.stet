@@ -36,7 +36,7 @@ pub fn hear(event: KeyEvent) {
     :resize(by) => kit.resize(kit.grip.size + by)
     :soak => studio.change(:soak)
     :dry => if studio.report.wet_cells > 0 { studio.change(:dry) }
-    :undo => if studio.report.can_undo { studio.send(:undo) }
+    :undo => if studio.report.can_undo { studio.undo() }
     :redo => if studio.report.can_redo { studio.send(:redo) }
     :save => saving.save_picture()
   }

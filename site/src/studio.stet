@@ -26,6 +26,9 @@ pub var report = Report { paper: first_paper() }
 var pending: List<Command> = []
 var kept_at = 0.0
 
+// Whether the painter has done anything to their sheet since it was last put in the drawer.
+var is_touched = false
+
 live is_still = @report.is_still() and not teacher.is_painting
 
 // A phone that's held upright gets a narrower sheet, so that the ink isn't too small to see.
@@ -34,33 +37,44 @@ fn first_paper() -> Paper {
   if Window.size().0 < 600 { Paper { ..wide, width: 400, height: 420 } } else { wide }
 }
 
-// Whatever the painter does to the sheet ends a lesson.
+// Sends a command for the painter's own sheet. It's dropped while a lesson is showing, so the rest
+// of a stroke that the lesson interrupted doesn't count as joining in.
 pub fn send(command: Command) {
-  if teacher.has_the_sheet {
-    teacher.stop()
-    @pending.push(:lift)
-  }
-
+  if teacher.has_the_sheet { return }
   @pending.push(command)
+  @is_touched = true
 }
 
-// Sends a command that Undo can take back.
+// Sends a command that Undo can take back. That's also how the painter joins a lesson.
 pub fn change(command: Command) {
+  if teacher.has_the_sheet {
+    teacher.stop()
+    send(:lift)
+  }
+
   send(:remember)
   send(command)
 }
 
-// A lesson's sheet isn't remembered, so however many have been watched in a row, one Undo brings
-// back the painter's own.
+pub fn undo() {
+  if teacher.has_the_sheet { leave_lesson() } else { send(:undo) }
+}
+
 pub fn start_sheet(paper: Paper) {
-  if not teacher.has_the_sheet { send(:remember) }
-  send(:new_sheet(paper))
+  leave_lesson()
+  change(:new_sheet(paper))
 }
 
 pub fn start_lesson(lesson: Lesson) {
   paper = Paper { ..@report.paper, kind: lesson.kind }
-  start_sheet(paper)
+  @pending.push(:lesson_sheet(paper))
   teacher.start(lesson.script(paper))
+}
+
+pub fn leave_lesson() {
+  if not teacher.has_the_sheet { return }
+  teacher.stop()
+  @pending.push(:undo)
 }
 
 pub fn run(canvas: HTMLCanvasElement) {
@@ -73,24 +87,25 @@ pub fn run(canvas: HTMLCanvasElement) {
     await until not @is_still or not @pending.is_empty()
 
     now = await Window.next_frame()
-    commands = replace(edit @pending, [])
-    for command in commands { obey(edit easel, command) }
+    for command in replace(edit @pending, []) { obey(edit easel, command) }
     sheet_time = if was_still { now } else { catch_up(edit easel, sheet_time, now) }
 
     before = replace(edit @report, easel.report())
     if @report.paper != before.paper { layers = Layers(canvas, easel.grain()) }
     layers.show(easel.picture())
-    keep(easel, now, not commands.is_empty())
+    keep(easel, now)
   }
 }
 
 // Puts the painter's sheet in the drawer after each stroke, and now and then as it dries.
-fn keep(easel: Easel, now: F64, was_touched: Bool) {
-  if teacher.has_the_sheet or @report.is_pressed { return }
-  if was_touched { drawer.take_over() }
-  if was_touched or @is_still or now - @kept_at > keep_every_milliseconds {
+fn keep(easel: Easel, now: F64) {
+  if @report.is_pressed and not teacher.has_the_sheet { return }
+  is_due = not teacher.has_the_sheet and (@is_still or now - @kept_at > keep_every_milliseconds)
+  if @is_touched { drawer.take_over() }
+  if @is_touched or is_due {
     drawer.put_away(easel.packed())
     @kept_at = now
+    @is_touched = false
   }
 }
 

@@ -17,7 +17,7 @@ pub view TopBar() {
       aria-label="Undo"
       data-tip="Undo"
       disabled={not studio.report.can_undo}
-      on.click={studio.send(:undo)}
+      on.click={studio.undo()}
     >
       <Icon name={icons.undo_2}/>
     </button>
