@@ -1,4 +1,4 @@
-import test_tabs
+import test_tabs { wait }
 import ./painter { color, glance, is_bare, is_black, open_studio, point, the_sheet }
 
 with test_tabs
@@ -36,4 +36,20 @@ test "a stroke of the space bar ends when the window loses the focus" {
   for _ in 0..4 { tab.press("down") }
   glance()
   expect is_black(color(tab, 285, 180)) and is_bare(color(tab, 290, 195))
+}
+
+test "a stroke is kept though its tab is hidden in the middle of it, and never shown again" {
+  set_time_limit(2m)
+  tab = open_studio()
+  tab.click("Ink")
+  point(tab, 100, 100)
+  tab.pointer_down()
+  point(tab, 150, 100)
+  glance()
+  tab.hide()
+  wait(1s)
+  tab.close()
+  later = open_studio()
+  glance()
+  expect is_black(color(later, 125, 100))
 }
