@@ -1,6 +1,6 @@
-// Long sessions in two tabs, against a plain account of what each shows and what the browser keeps.
+// Whatever the painter does, and in whichever tab, the browser has to keep the right sheet.
 import random
-import test_tabs { BrowserTab }
+import test_tabs { BrowserTab, wait }
 import ./dye { Dye }
 import ./painter { glance, kept_sheet, open_scrap, open_studio, paint, tally, the_sheet }
 
@@ -105,5 +105,49 @@ test "the browser keeps the sheet that the painter changed last, and a lesson le
     expect visit.is_watching or tally(tab) == visit.sheets[visit.at]
     expect tab.is_disabled("Undo") != visit.allows(:undo)
     expect tab.is_disabled("Redo") != visit.allows(:redo)
+  }
+}
+
+type Change = pointer | finger | space_bar | soak | dry | undo | redo | new_sheet
+
+test "every kind of change is kept, though the tab is hidden before it draws another frame" {
+  set_time_limit(5m)
+  tab = open_scrap()
+  for change in Change.all {
+    // This leaves something to dry, to undo and to redo.
+    for y in [100, 300] { paint(tab, "Ink", [(40 + Int(change) * 60, y)]) }
+    tab.click("Undo")
+    glance()
+    before = kept_sheet(tab)
+    match change {
+      :pointer => {
+        tab.hover(the_sheet())
+        tab.pointer_down()
+      }
+      :finger => tab.finger_down(the_sheet(), 20.0, 300.0)
+      :space_bar => {
+        tab.focus(the_sheet())
+        tab.key_down("space")
+      }
+      :soak => tab.click("Wet it all")
+      :dry => tab.click("Dry it now")
+      :undo => tab.click("Undo")
+      :redo => tab.click("Redo")
+      :new_sheet => for button in ["New sheet", "Start this sheet"] { tab.click(button) }
+    }
+
+    tab.hide()
+    wait(1s)
+    expect kept_sheet(tab) != before
+    kept = kept_counts(tab)
+    tab.show()
+    glance()
+    expect tally(tab) == kept
+    match change {
+      :pointer => tab.pointer_up()
+      :finger => tab.finger_up()
+      :space_bar => tab.key_up("space")
+      else => {}
+    }
   }
 }
