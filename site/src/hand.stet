@@ -52,10 +52,10 @@ pub fn key_down(event: KeyEvent) {
 
 pub fn release_space_bar() { release(:space_bar) }
 
-// A button that's let go in another window is never reported.
+// A button that's let go in another window, or another app, is never reported.
 task release_when_away {
   loop {
-    await Window.wait_for(["blur"])
+    await Window.wait_for(["blur", "visibilitychange"])
     if @holder is some(holder) { release(holder) }
   }
 }

@@ -29,7 +29,16 @@ var kept_at = 0.0
 // Whether the painter has done anything to their sheet since it was last put in the drawer.
 var is_touched = false
 
+var is_hidden = false
+
 live is_still = @report.is_still() and not teacher.is_painting
+
+task follow_visibility {
+  loop {
+    @is_hidden = not Window.is_visible()
+    await Window.wait_for(["visibilitychange"])
+  }
+}
 
 // A phone that's held upright gets a narrower sheet, so that the ink isn't too small to see.
 fn first_paper() -> Paper {
@@ -86,7 +95,7 @@ pub fn run(canvas: HTMLCanvasElement) {
     was_still = @is_still
     await until not @is_still or not @pending.is_empty()
 
-    now = await Window.next_frame()
+    now = await next_turn() else sheet_time
     for command in replace(edit @pending, []) { obey(edit easel, command) }
     sheet_time = if was_still { now } else { catch_up(edit easel, sheet_time, now) }
 
@@ -95,6 +104,15 @@ pub fn run(canvas: HTMLCanvasElement) {
     layers.show(easel.picture())
     keep(easel, now)
   }
+}
+
+// Waits for a frame, and gives its time. A hidden tab gets none and may never be shown again, so
+// there the painter's last commands go ahead without one, and are kept.
+fn next_turn() -> F64? {
+  await race(() => some(await Window.next_frame()), () => {
+    await until @is_hidden and not @pending.is_empty()
+    none
+  })
 }
 
 // Puts the painter's sheet in the drawer after each stroke, and now and then as it dries.
