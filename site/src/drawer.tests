@@ -1,5 +1,7 @@
 import test_tabs { BrowserTab, css, wait }
-import ./painter { color, glance, is_bare, is_black, is_waxy, open_studio, paint, tally, wetness }
+import ./painter {
+  color, glance, is_bare, is_black, is_waxy, open_scrap, open_studio, paint, tally, wetness,
+}
 
 with test_tabs
 
@@ -18,6 +20,18 @@ test "the painter's sheet is there after a reload, even if a lesson was showing"
   expect is_black(color(tab, 120, 100)) and is_waxy(color(tab, 300, 200))
   expect tally(tab) == counts and wetness(tab) == "1% wet"
   expect not tab.is_visible("Use your own sheet")
+}
+
+test "a sheet that finished drying after a reload is still dry at the next visit" {
+  set_time_limit(2m)
+  tab = open_scrap()
+  paint(tab, "Ink", [(100, 100)])
+  tab.reload()
+  expect wetness(tab) != "Dry"
+  wait(10s)
+  expect wetness(tab) == "Dry"
+  tab.reload()
+  expect wetness(tab) == "Dry" and is_black(color(tab, 100, 100))
 }
 
 test "a damaged sheet in the drawer gives way to a blank one" {
