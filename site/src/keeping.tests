@@ -2,7 +2,7 @@
 import random
 import test_tabs { BrowserTab, wait }
 import ./dye { Dye }
-import ./painter { glance, kept_sheet, open_scrap, open_studio, paint, tally, the_sheet }
+import ./painter { glance, kept_sheet, open_scrap, open_studio, paint, tally, the_sheet, wetness }
 
 with test_tabs
 
@@ -150,4 +150,30 @@ test "every kind of change is kept, though the tab is hidden before it draws ano
       else => {}
     }
   }
+}
+
+type Return = same_visit | reloaded | reopened | second_tab
+
+test "a wet sheet is kept as it dries in any tab, unless something has been painted since" {
+  set_time_limit(5m)
+  first = open_scrap()
+  paint(first, "Ink", [(100, 100)])
+  way = Return.all[each(0..Return.all.size)]
+  if way == :reloaded { first.reload() }
+  if way == :reopened { first.close() }
+  if way == :second_tab { first.hide() }
+  tab = if way is :same_visit | :reloaded { first } else { open_studio() }
+  var latest = tally(tab)
+  if each(false, true) {
+    other = open_studio()
+    paint(other, "Ink", [(300, 100)])
+    other.click("Dry it now")
+    glance()
+    latest = tally(other)
+  }
+
+  expect wetness(tab) != "Dry"
+  wait(10s)
+  expect wetness(tab) == "Dry"
+  expect kept_counts(tab) == latest and kept_sheet(tab).cells.all(cell => cell.is_dry())
 }
