@@ -1,47 +1,60 @@
 // Keeps the painter's sheet in the browser between visits.
+//
+// The drawer holds one sheet. Each change that the painter makes, in any tab, begins a new edition
+// of it, and only a tab that has the latest edition may write there.
 import page
 import widgets/toasts
 import ./device { KeptFiles }
+import ./easel { Easel }
 
 const key = "sheet"
-const owner_key = "sheet-owner"
+const latest_edition_key = "sheet-owner"
+const kept_edition_key = "sheet-edition"
 
-var tab_id = page.uuid()
-var was_painted_in = false
+// A tab has none until it has restored a sheet, or been painted in.
+var edition: Text? = none
 
 // If the drawer couldn't be read, there may be a painting in it that mustn't be written over.
 var is_stuck = false
 
 var has_warned = false
 
-pub fn take_out() -> List<u8>? {
+// Puts the kept sheet on the easel. Returns false if there's none to put there.
+pub fn take_out(edit easel: Easel) -> Bool {
+  // This is written after the sheet and read before it, so an old sheet can't pass for a newer one.
+  kept_edition = Storage.get(:local, kept_edition_key)
   match await KeptFiles.read(key) {
-    :found(contents) => return contents
+    :found(contents) => if easel.restore(contents) {
+      @edition = kept_edition
+      return true
+    }
     :missing => {}
     else => @is_stuck = true
   }
 
-  none
+  false
 }
 
-// The drawer holds one sheet, which is that of the tab that was painted in last.
+// Makes this tab's sheet the latest edition.
 pub fn take_over() {
-  @was_painted_in = true
-  if @is_stuck { return }
+  @edition = page.uuid()
+  if @is_stuck or Storage.set(:local, latest_edition_key, @edition) { return }
 
-  // If there's no room for this tab's id, the old one still has to go.
-  if not Storage.set(:local, owner_key, @tab_id) { _ = Storage.set(:local, owner_key, none) }
+  // If there's no room for the new edition's id, the old one still has to go.
+  _ = Storage.set(:local, latest_edition_key, none)
+  @edition = ""
 }
 
 pub action put_away(contents: List<u8>) {
   restart if running
 
-  if not @was_painted_in { return }
+  mine = @edition else return
 
   // A stuck tab never takes over, but its painter still has to be told.
-  if not @is_stuck and Storage.get(:local, owner_key) is some(owner) and owner != @tab_id { return }
+  if not @is_stuck and mine != (Storage.get(:local, latest_edition_key) else "") { return }
   file = Files.from_bytes(key, "application/octet-stream", contents)
   is_kept = not @is_stuck and await Storage.set_file(key, file)
+  if is_kept and not mine.is_empty() { _ = Storage.set(:local, kept_edition_key, mine) }
   if not is_kept and not @has_warned {
     toasts.show(
       "This browser can't keep your sheet, so save a picture before you go.",

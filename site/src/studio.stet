@@ -129,9 +129,8 @@ fn keep(easel: Easel, now: F64) {
 
 // A painter who has been here before gets their sheet back, and anyone else gets a lesson.
 fn set_up() -> Easel {
-  kept = await drawer.take_out()
   var easel = Easel(@report.paper)
-  is_back = kept is some(contents) and easel.restore(contents)
+  is_back = await drawer.take_out(edit easel)
   @report = easel.report()
   if not is_back and not Window.matches_media("(prefers-reduced-motion: reduce)") {
     start_lesson(:butterfly)
