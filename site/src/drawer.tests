@@ -1,7 +1,10 @@
 import test_tabs { BrowserTab, css, wait }
+import ./packing { pack }
 import ./painter {
-  color, glance, is_bare, is_black, is_waxy, open_scrap, open_studio, paint, tally, wetness,
+  color, glance, is_bare, is_black, is_waxy, open_kept, open_scrap, open_studio, paint, scrap,
+  tally, wetness,
 }
+import ./sheet { Sheet }
 
 with test_tabs
 
@@ -41,6 +44,14 @@ test "a damaged sheet in the drawer gives way to a blank one" {
   expect tally(tab)[0] == "Soot 0 0"
   paint(tab, "Ink", [(100, 100)])
   expect is_black(color(tab, 100, 100))
+}
+
+test "a sheet in a format that this version doesn't know outlasts the next painting" {
+  set_time_limit(2m)
+  newer = pack(Sheet(scrap)) + [1, 2, 3]
+  tab = open_kept(newer)
+  paint(tab, "Wax", [(100, 100)])
+  expect tab.stored_file("sheet.unread")?.body == newer
 }
 
 test "if the sheet can't be kept, the painter is told once" {
