@@ -54,6 +54,25 @@ test "a sheet in a format that this version doesn't know outlasts the next paint
   expect tab.stored_file("sheet.unread")?.body == newer
 }
 
+test "whatever is in the drawer and won't open is never lost, and the painter is told" {
+  set_time_limit(2m)
+  var contents = pack(Sheet(scrap))
+  if each(false, true) { contents.truncate(contents.size / 2) } else { contents[0] +%= 1 }
+  tab = open_kept(contents)
+  tab.set_storage_full(each(false, true))
+  told = tab.count(css(".toast"), showing: "couldn't be opened")
+  for button in ["Wet it all", "Undo", "New sheet", "Start this sheet", "Wet it all"] {
+    tab.click(button)
+    glance()
+    expect contents == (tab.stored_file("sheet.unread") else tab.stored_file("sheet"))?.body
+    tab.set_storage_full(false)
+  }
+
+  expect told == 1
+  tab.reload()
+  expect wetness(tab) == "100% wet" and tab.count(css(".toast")) == 0
+}
+
 test "if the sheet can't be kept, the painter is told once" {
   tab = open_studio()
   tab.set_storage_full(true)
@@ -91,6 +110,7 @@ test "a kept sheet that can't be read isn't written over, and the painter is tol
   painting = tab.stored_file("sheet")
   expect painting is not none
   tab.reload()
+  expect tab.count(css(".toast"), showing: "couldn't be opened") == 1
   paint(tab, "Ink", [(200, 100)])
   expect is_bare(color(tab, 100, 100)) and is_black(color(tab, 200, 100))
   for button in ["Dry it now", "Undo", "New sheet", "Start this sheet"] {
