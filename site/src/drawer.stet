@@ -8,6 +8,7 @@ import ./device { KeptFiles }
 import ./easel { Easel }
 
 const key = "sheet"
+const unread_key = "sheet.unread"
 const latest_edition_key = "sheet-owner"
 const kept_edition_key = "sheet-edition"
 
@@ -17,6 +18,10 @@ var edition: Text? = none
 // If the drawer couldn't be read, there may be a painting in it that mustn't be written over.
 var is_stuck = false
 
+// Kept bytes that aren't a sheet, though they may be one to another version of the page. They're
+// copied to `unread_key` before they're written over.
+var unread: List<u8>? = none
+
 var has_warned = false
 
 // Puts the kept sheet on the easel. Returns false if there's none to put there.
@@ -24,14 +29,19 @@ pub fn take_out(edit easel: Easel) -> Bool {
   // This is written after the sheet and read before it, so an old sheet can't pass for a newer one.
   kept_edition = Storage.get(:local, kept_edition_key)
   match await KeptFiles.read(key) {
-    :found(contents) => if easel.restore(contents) {
-      @edition = kept_edition
-      return true
+    :found(contents) => {
+      if easel.restore(contents) {
+        @edition = kept_edition
+        return true
+      }
+
+      @unread = contents
     }
-    :missing => {}
+    :missing => return false
     else => @is_stuck = true
   }
 
+  toasts.show("The sheet from your last visit couldn't be opened.", kind: :warning)
   false
 }
 
@@ -52,8 +62,11 @@ pub action put_away(contents: List<u8>) {
 
   // A stuck tab never takes over, but its painter still has to be told.
   if not @is_stuck and mine != (Storage.get(:local, latest_edition_key) else "") { return }
-  file = Files.from_bytes(key, "application/octet-stream", contents)
-  is_kept = not @is_stuck and await Storage.set_file(key, file)
+  if @unread is some(unread) and await Storage.set_file(unread_key, file_of(unread)) {
+    @unread = none
+  }
+
+  is_kept = not @is_stuck and @unread is none and await Storage.set_file(key, file_of(contents))
   if is_kept and not mine.is_empty() { _ = Storage.set(:local, kept_edition_key, mine) }
   if not is_kept and not @has_warned {
     toasts.show(
@@ -64,3 +77,5 @@ pub action put_away(contents: List<u8>) {
 
   @has_warned = not is_kept
 }
+
+fn file_of(contents: [u8]) -> File { Files.from_bytes(key, "application/octet-stream", contents) }
