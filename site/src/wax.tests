@@ -3,9 +3,10 @@ import math { tau }
 import random
 import ./cell { Cell }
 import ./easel { Easel }
-import ./packing { unpack }
+import ./packing { pack, unpack }
 import ./paper { Kind, Paper }
 import ./point { Point }
+import ./sheet { Sheet }
 import ./tool { Grip, ToolSize }
 
 // A square sheet with a closed loop of wax around its middle. The loop is `sides` straight moves of
@@ -99,4 +100,23 @@ test "a loop of the thinnest wax keeps an inky puddle in, or out" {
       expect cell == before[i]
     }
   }
+}
+
+// The same sheet, with this much water on all of the paper outside its loop.
+fn flooded_outside(easel: Easel, level: u16) -> Easel {
+  island = island_of(easel)
+  var cells = cells_of(easel), flooded = Easel(easel.report().paper)
+  for i, edit cell in cells {
+    if not island[i] and not cell.is_waxed { cell.water = level }
+  }
+
+  sheet = Sheet.restored(easel.report().paper, cells, [0; 5]) else panic("the wax is still dry")
+  expect flooded.restore(pack(sheet))
+  flooded
+}
+
+test "a pen makes no puddle on a dry island, though there's a wash outside the wax" {
+  var easel = flooded_outside(with_loop(:filter, 1, 100, 0.0, 1), 5800)
+  hold(edit easel, Grip { tool: :ink, size: 7 }, easel.report().paper.center(), 0)
+  expect cells_of(easel).filter(cell => cell.dyes[0] > 0).map(cell => cell.water).max() == 2700
 }
