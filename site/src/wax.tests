@@ -7,7 +7,7 @@ import ./packing { pack, unpack }
 import ./paper { Kind, Paper }
 import ./point { Point }
 import ./sheet { Sheet }
-import ./tool { Grip, ToolSize }
+import ./tool { Grip, Tool, ToolSize }
 
 // A square sheet with a closed loop of wax around its middle. The loop is `sides` straight moves of
 // the hand, so many of them make a curve. Every other corner sticks out by up to `spike` cells.
@@ -119,4 +119,35 @@ test "a pen makes no puddle on a dry island, though there's a wash outside the w
   var easel = flooded_outside(with_loop(:filter, 1, 100, 0.0, 1), 5800)
   hold(edit easel, Grip { tool: :ink, size: 7 }, easel.report().paper.center(), 0)
   expect cells_of(easel).filter(cell => cell.dyes[0] > 0).map(cell => cell.water).max() == 2700
+}
+
+test "what any tool does inside a loop is the same, however wet it is outside" (
+  wax_size: ToolSize,
+  size: ToolSize,
+  level: u16,
+  seed: u16,
+) {
+  set_time_limit(5m)
+  var dry = with_loop(:filter, wax_size, 12, 2.0, seed)
+  var wet = flooded_outside(dry, level), rng = random.new(seed), tools = Tool.all.map(tool => tool)
+  island = island_of(dry)
+  rng.shuffle(edit tools)
+  for tool in tools {
+    at = dry.report().paper.center().moved(rng.float() * tau, rng.float() * 4.0)
+    hold(edit dry, Grip { tool, size }, at, 2)
+    hold(edit wet, Grip { tool, size }, at, 2)
+    (dry_cells, wet_cells) = (cells_of(dry), cells_of(wet))
+
+    // A nib that's wide enough to reach over the wax really is in the water.
+    nib = Grip { tool: :ink, size }.radius()
+    side = dry.report().paper.width
+    for i, cell in dry_cells {
+      is_under = at.distance_to(Point(F64(i % side) + 0.5, F64(i / side) + 0.5)) < nib
+      if tool == :ink and is_under and not island[i] and not cell.is_waxed { return }
+    }
+
+    for i, cell in dry_cells {
+      if island[i] { expect wet_cells[i] == cell }
+    }
+  }
 }
