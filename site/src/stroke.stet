@@ -129,8 +129,21 @@ fn Stroke.pen_water(self, sheet: Sheet) -> u16 {
 // How wet the paper is just outside the tool. It's the lower median of a ring of places, so that
 // the wet line behind a pen doesn't count.
 fn Stroke.water_around(self, sheet: Sheet) -> Int {
-  distance = @grip.radius() * 1.5 + 3.0
-  ring = List.filled_by(8, i => @at.moved(F64(i) * tau / 8.0, distance))
-  levels = ring.filter_map(place => sheet.cell_at(place)?.water).sorted()
+  headings = List.filled_by(8, i => F64(i) * tau / 8.0)
+  levels = headings.filter_map(heading => @water_toward(sheet, heading)).sorted()
   if levels.is_empty() { 0 } else { levels[(levels.size - 1) / 2] }
+}
+
+// The water at one place on that ring, or none if it's off the sheet. Water that's behind wax can't
+// pull at the pen, so that place counts as dry.
+fn Stroke.water_toward(self, sheet: Sheet, heading: F64) -> u16? {
+  (edge, ring) = (@grip.radius() - 1.0, @grip.radius() * 1.5 + 3.0)
+  place = try sheet.cell_at(@at.moved(heading, ring))
+  var distance = edge
+  while distance < ring {
+    if sheet.cell_at(@at.moved(heading, distance))?.is_waxed == true { return 0 }
+    distance += 1.0
+  }
+
+  place.water
 }

@@ -92,3 +92,11 @@ test "the dryer and the blotter both dry a line, but only the blotter takes dye"
   expect water_in_middle(sheet) == 0
   expect (sheet.blotted[4] > 0) == (grip.tool == :blotter)
 }
+
+test "a pen that covers a dot of wax still feeds the wet paper around it" {
+  var sheet = Sheet(scrap)
+  _ = Stroke.start(edit sheet, Grip { tool: :wax, size: 3 }, middle)
+  sheet.dab(Dab.all_over(scrap, :water(wash_water)))
+  _ = Stroke.start(edit sheet, Grip { tool: :ink, size: 8 }, middle)
+  expect sheet.cells.any(cell => cell.water == puddle_water)
+}
