@@ -1,6 +1,7 @@
 import test_tabs { wait }
 import ./painter {
-  color, colors_below, glance, is_bare, is_blue, is_clear_water, open_studio, paint, wetness,
+  color, colors_below, glance, is_bare, is_blue, is_clear_water, kept_sheet, open_studio, paint,
+  wetness,
 }
 
 with test_tabs
@@ -48,4 +49,13 @@ test "wax doesn't take on wet paper, and the page says why" {
   paint(tab, "Wax", [(150, 100)])
   expect tab.is_visible("Wax slides off wet paper. Dry it first.")
   expect is_clear_water(color(tab, 150, 100))
+}
+
+test "the page says so too when wax begins on dry paper, and crosses a line of wet ink" {
+  set_time_limit(2m)
+  tab = open_studio()
+  paint(tab, "Ink", [(150, 50), (150, 150)])
+  paint(tab, "Wax", [(100, 100), (200, 100)])
+  expect not kept_sheet(tab).cells[100 * 540 + 150].is_waxed
+  expect tab.is_visible("Wax slides off wet paper. Dry it first.")
 }
