@@ -1,8 +1,12 @@
-import test_tabs { wait }
+import random
+import test_tabs { BrowserTab, css, wait }
+import ./cell { Cell, damp }
+import ./packing { pack }
 import ./painter {
   color, colors_below, glance, is_bare, is_blue, is_clear_water, kept_sheet, open_studio, paint,
-  wetness,
+  scrap, wetness,
 }
+import ./sheet { Sheet }
 
 with test_tabs
 
@@ -58,4 +62,34 @@ test "the page says so too when wax begins on dry paper, and crosses a line of w
   paint(tab, "Wax", [(100, 100), (200, 100)])
   expect not kept_sheet(tab).cells[100 * 540 + 150].is_waxed
   expect tab.is_visible("Wax slides off wet paper. Dry it first.")
+}
+
+test "a stroke of wax gets one warning if it meets any wet cell, and none if it doesn't" {
+  set_time_limit(5m)
+  var rng = random.new(1), warnings = 0
+  tab = open_studio()
+  for _ in 0..16 {
+    var cells = List.filled(scrap.cell_count(), Cell {})
+    wet = rng.between(8, 28) * scrap.width + rng.between(3, 51)
+    path = List.filled_by(3, i => (50 + i * 220, rng.between(120, 240)))
+    size = rng.between(1, 9)
+
+    // The same stroke on a dry sheet shows where the wax goes.
+    is_met = wax_over(tab, cells, size, path)[wet].is_waxed
+    cells[wet].water = damp
+    _ = wax_over(tab, cells, size, path)
+    expect tab.count(css(".toast"), showing: "Wax slides off") == Int(is_met)
+    warnings += Int(is_met)
+  }
+
+  expect 4 <= warnings <= 12
+}
+
+fn wax_over(tab: BrowserTab, cells: [Cell], size: Int, path: [(Int, Int)]) -> List<Cell> {
+  tab.store_file("sheet", pack(Sheet.restored(scrap, cells, [0; 5]) else panic("it's a sheet")))
+  tab.reload()
+  tab.click("Wax")
+  tab.type("Size", "{size}")
+  paint(tab, "Wax", path)
+  kept_sheet(tab).cells
 }
