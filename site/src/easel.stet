@@ -201,9 +201,8 @@ export fn Easel.report(self) -> Report {
   }
 }
 
-export fn Easel.is_wet_at(self, point: Point) -> Bool {
-  @sheet.cell_at(point) is some(cell) and not cell.is_dry()
-}
+// Whether the tool that's on the paper is wax, and has left a gap.
+export fn Easel.has_wax_slid(self) -> Bool { @stroke is some(stroke) and stroke.has_slid }
 
 export fn Easel.picture(self) -> Picture {
   claim is_picture_of(@sheet.paper, @sheet.cells, result)

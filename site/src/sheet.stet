@@ -59,6 +59,19 @@ pub fn Sheet.cell_at(self, point: Point) -> Cell? {
   @cells[row * @paper.width + column]
 }
 
+pub fn Sheet.is_wet_under(self, dab: Dab) -> Bool {
+  (left, right) = dab.columns(@paper.width)
+  (top, bottom) = dab.rows(@paper.height)
+  for row in top..bottom {
+    for column in left..right {
+      is_wet = not @cells[row * @paper.width + column].is_dry()
+      if is_wet and dab.pressure_at(column, row) > 0 { return true }
+    }
+  }
+
+  false
+}
+
 pub fn Sheet.dab(edit self, dab: Dab) {
   claim @paper == old @paper
   claim every i in 0..@cells.size { is_fair_touch(old @cells[i], @cells[i], dab.touch) }

@@ -20,8 +20,14 @@ const pause_ticks = 25
 
 const dryer_water_per_dab = 800
 
-// A tool that's on the paper. `at` is where it last dabbed.
-pub type Stroke { pub readonly grip: Grip, pub readonly at: Point, resting_ticks: Int = 0 }
+// A tool that's on the paper. `at` is where it last dabbed. Wax `has_slid` once it has met wet
+// paper, where it leaves a gap.
+pub type Stroke {
+  pub readonly grip: Grip,
+  pub readonly at: Point,
+  pub readonly has_slid: Bool = false,
+  resting_ticks: Int = 0,
+}
 
 // Whether a tool has only done its own job, and only to the cells under it.
 pub spec fn is_fair_press(grip: Grip, at: Point, before: Sheet, after: Sheet) -> Bool {
@@ -67,7 +73,7 @@ pub fn Stroke.start(edit sheet: Sheet, grip: Grip, at: Point) -> Stroke {
   claim result.grip == grip and identical(result.at, at)
   claim is_fair_press(grip, at, old sheet, sheet)
 
-  stroke = Stroke { grip, at }
+  var stroke = Stroke { grip, at }
   stroke.dab(edit sheet)
   stroke
 }
@@ -99,12 +105,15 @@ pub fn Stroke.hold(edit self, edit sheet: Sheet) {
   @dab(edit sheet)
 }
 
-fn Stroke.dab(self, edit sheet: Sheet) {
+fn Stroke.dab(edit self, edit sheet: Sheet) {
+  claim @grip == old @grip and identical(@at, old @at)
   claim is_fair_press(@grip, @at, old sheet, sheet)
 
   radius = @grip.radius()
   rim = max(radius * @grip.tool.softness, 2.0)
-  sheet.dab(Dab { touch: @touch(sheet), center: @at, radius, rim })
+  dab = Dab { touch: @touch(sheet), center: @at, radius, rim }
+  if dab.touch is :wax and sheet.is_wet_under(dab) { @has_slid = true }
+  sheet.dab(dab)
 }
 
 fn Stroke.touch(self, sheet: Sheet) -> Touch {

@@ -140,11 +140,9 @@ fn set_up() -> Easel {
 }
 
 fn obey(edit easel: Easel, command: Command) {
-  if command is :press(grip, at) and grip.tool == :wax and easel.is_wet_at(at) {
-    toasts.show("Wax slides off wet paper. Dry it first.")
-  }
-
+  is_told = command is not :press(_, _) and easel.has_wax_slid()
   easel.run(command)
+  if easel.has_wax_slid() and not is_told { toasts.show("Wax slides off wet paper. Dry it first.") }
 }
 
 // Runs the ticks that are due between two times, and returns the time that the sheet has got to.
