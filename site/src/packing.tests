@@ -28,3 +28,8 @@ test "what isn't a whole, lawful sheet is refused" {
     expect unpack(bytes.encode(bad)) is none
   }
 }
+
+test "a count of blotted dye that no blotting could reach is refused" {
+  blotted = [each(-1, Int.max_value()), 0, 0, 0, 0]
+  expect unpack(bytes.encode(Packed { paper: scrap, cells: [Cell {}, Cell {}], blotted })) is none
+}
