@@ -27,6 +27,7 @@ pub type Sheet {
   claim @cells.size == @paper.width * @paper.height
   // Every unit of dye that was put on the sheet is still there, unless it has been blotted off.
   claim every d in 0..dye_count { units_in(@cells, d) == @inked[d] - @blotted[d] }
+  claim every d in 0..dye_count { @blotted[d] >= 0 }
   // There's never any water on wax.
   claim every cell in @cells {
     if cell.is_waxed { cell.water == 0 }
@@ -40,6 +41,10 @@ pub fn Sheet.new(paper: Paper) -> Sheet {
 
 // Gives none if no sheet could be like this.
 pub fn Sheet.restored(paper: Paper, cells: [Cell], blotted: Totals) -> Sheet? {
+  claim (result is not none)
+    == (cells.size == paper.width * paper.height
+      and (every cell in cells { not cell.is_waxed or cell.water == 0 })
+      and (every d in 0..dye_count { 0 <= blotted[d] <= 1 << 56 }))
   claim if result is some(sheet) {
     sheet.paper == paper and sheet.cells == cells and sheet.blotted == blotted
   }
