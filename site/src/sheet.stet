@@ -12,6 +12,9 @@ import ./spread { evaporate, most_evaporated, spread }
 // This is 2^16 divided by the golden ratio, so its multiples are spread evenly over a u16.
 const dither_step = 40_503
 
+// It would take years to blot this much, and it leaves room to count over a hundred times more.
+const most_blotted = 1 << 56
+
 // Units of each dye, in the order of `Dye.all`.
 pub type Totals = [Int; dye_count]
 
@@ -51,11 +54,9 @@ pub fn Sheet.restored(paper: Paper, cells: [Cell], blotted: Totals) -> Sheet? {
 
   if cells.size != paper.cell_count() { return none }
   if cells.any(cell => cell.is_waxed and not cell.is_dry()) { return none }
+  if blotted.any(units => not (0 <= units <= most_blotted)) { return none }
   var inked = blotted
-  for d in 0..dye_count {
-    inked[d] = try blotted[d].checked_add(cells.sum(cell => Int(cell.dyes[d])))
-  }
-
+  for d in 0..dye_count { inked[d] += cells.sum(cell => Int(cell.dyes[d])) }
   Sheet { paper, cells, inked, blotted, web: paper.web() }
 }
 
