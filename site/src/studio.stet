@@ -109,10 +109,13 @@ pub fn run(canvas: HTMLCanvasElement) {
 // Waits for a frame, and gives its time. A hidden tab gets none and may never be shown again, so
 // there the painter's last commands go ahead without one, and are kept.
 fn next_turn() -> F64? {
-  await race(() => some(await Window.next_frame()), () => {
-    await until @is_hidden and not @pending.is_empty()
-    none
-  })
+  await race(
+    () => some(await Window.next_frame()),
+    () => {
+      await until @is_hidden and not @pending.is_empty()
+      none
+    },
+  )
 }
 
 // Puts the painter's sheet in the drawer after each stroke, and now and then as it dries.
