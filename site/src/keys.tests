@@ -1,5 +1,7 @@
 import test_tabs { css }
-import ./painter { color, glance, is_bare, is_black, open_studio, point, tally, the_sheet, wetness }
+import ./painter {
+  color, glance, is_bare, is_black, kept_sheet, open_studio, point, tally, the_sheet, wetness,
+}
 
 with test_tabs
 
@@ -48,4 +50,18 @@ test "undo in the middle of a stroke takes all of it back" {
   tab.pointer_up()
   glance()
   expect tally(tab)[0] == "Soot 0 0"
+}
+
+test "the keyboard can put the finest nib between two of the arrows' steps" {
+  tab = open_studio()
+  tab.click("Ink")
+  tab.type("Size", "1")
+  tab.focus(the_sheet())
+  for key in ["shift+right", "shift+down"] {
+    for _ in 0..3 { tab.press(key) }
+  }
+
+  tab.press("space")
+  glance()
+  expect kept_sheet(tab).cells[182 * 540 + 272].dyes[0] > 1000
 }
