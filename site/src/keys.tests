@@ -1,6 +1,8 @@
-import test_tabs { css }
+import random
+import test_tabs { BrowserTab, css }
 import ./painter {
-  color, glance, is_bare, is_black, kept_sheet, open_studio, point, tally, the_sheet, wetness,
+  color, glance, is_bare, is_black, kept_sheet, open_scrap, open_studio, point, tally, the_sheet,
+  wetness,
 }
 
 with test_tabs
@@ -64,4 +66,23 @@ test "the keyboard can put the finest nib between two of the arrows' steps" {
   tab.press("space")
   glance()
   expect kept_sheet(tab).cells[182 * 540 + 272].dyes[0] > 1000
+}
+
+test "the keys can take the tool to any cell that the pointer can" {
+  set_time_limit(2m)
+  var rng = random.new(1), at = (27, 18)
+  tab = open_scrap()
+  tab.focus(the_sheet())
+  for (x, y) in List.filled_by(6, _ => (rng.below(55), rng.below(37))) + [(0, 0), (54, 36)] {
+    walk(tab, if x < at.0 { "left" } else { "right" }, (x - at.0).abs())
+    walk(tab, if y < at.1 { "up" } else { "down" }, (y - at.1).abs())
+    expect tab.attribute(css(".outline"), "cx") == "{x}"
+    expect tab.attribute(css(".outline"), "cy") == "{y}"
+    at = (x, y)
+  }
+}
+
+fn walk(tab: BrowserTab, arrow: Str, cells: Int) {
+  for _ in 0..cells / 5 { tab.press(arrow) }
+  for _ in 0..cells % 5 { tab.press("shift+{arrow}") }
 }
