@@ -38,12 +38,13 @@ pub fn pointer_leave() {
 
 pub fn key_down(event: KeyEvent) {
   if event.ctrl or event.alt or event.meta { return }
+  step = if event.shift { 1.0 } else { cells_per_key }
   match event.key {
     " " => if not event.repeat { press(:space_bar, nudged(0.0, 0.0)) }
-    "ArrowLeft" => move(:space_bar, nudged(-cells_per_key, 0.0))
-    "ArrowRight" => move(:space_bar, nudged(cells_per_key, 0.0))
-    "ArrowUp" => move(:space_bar, nudged(0.0, -cells_per_key))
-    "ArrowDown" => move(:space_bar, nudged(0.0, cells_per_key))
+    "ArrowLeft" => move(:space_bar, nudged(-step, 0.0))
+    "ArrowRight" => move(:space_bar, nudged(step, 0.0))
+    "ArrowUp" => move(:space_bar, nudged(0.0, -step))
+    "ArrowDown" => move(:space_bar, nudged(0.0, step))
     else => return
   }
 

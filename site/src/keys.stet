@@ -46,6 +46,8 @@ pub view KeyHelp() {
   <menus.Popover class="ghost icon key-help" aria-label="Keys" data-tip="Keys" popup_label="Keys">
     view label() { <Icon name={icons.keyboard}/> }
     <shortcuts.Sheet commands={commands}/>
-    <p class="muted">"On the sheet, the arrow keys move the tool, and Space holds it down."</p>
+    <p class="muted">
+      "On the sheet, the arrow keys move the tool, and Space holds it down. Shift takes small steps."
+    </p>
   </menus.Popover>
 }
