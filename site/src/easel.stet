@@ -65,7 +65,11 @@ fn Easel.own_sheet(self) -> read Sheet {
   if @set_aside is some(own) { own } else { @sheet }
 }
 
-export fn Easel.packed(self) -> List<u8> { pack(@own_sheet()) }
+export fn Easel.packed(self) -> List<u8> {
+  claim result == pack(@set_aside else @sheet)
+
+  pack(@own_sheet())
+}
 
 // Returns false, and keeps its own sheet, if the bytes aren't one.
 export fn Easel.restore(edit self, contents: [u8]) -> Bool {
@@ -187,6 +191,7 @@ export fn Easel.report(self) -> Report {
   // The figures that the page shows are what a count of every cell would give.
   claim every d in 0..dye_count { result.on_sheet[d] == units_in(@sheet.cells, d) }
   claim result.wet_cells == @sheet.cells.count(cell => cell.water > 0)
+  claim result.blotted == @sheet.blotted
 
   var on_sheet = @sheet.inked
   for d in 0..dye_count { on_sheet[d] -= @sheet.blotted[d] }

@@ -110,6 +110,10 @@ inline fn seep_pair(edit cells: List<Cell>, i: Int, j: Int, width: Int, link: u8
   proved require are_neighbors(i, j, width)
   claim is_fair_spread(old cells, cells, width)
 
+  // That alone would let the two swap their water, half of which would have to run uphill.
+  claim if old cells[i].water >= old cells[j].water { cells[i].water >= cells[j].water }
+  claim if old cells[j].water >= old cells[i].water { cells[j].water >= cells[i].water }
+
   cells.edit_two(i, j, (edit a, edit b) => seep(edit a, edit b, link, dither))
   prove every area: List<Bool> {
     every stuff: Stuff {
