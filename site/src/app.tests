@@ -104,6 +104,16 @@ test "on a phone the page fits, and a finger paints where it touches until it's 
     == [true, false, true]
 }
 
+test "no part of the page scrolls sideways, in a window of any usual width" {
+  set_time_limit(2m)
+  tab = open_studio()
+  for width in [1920, 1280, 1000, 999, 720, 360] {
+    tab.resize(width, 800)
+    expect not tab.overflows_horizontally(css("aside"))
+    expect not tab.overflows_horizontally(css("html"))
+  }
+}
+
 test "random clicks, keys and reloads break nothing" {
   set_time_limit(10m)
   tab = open_studio()
