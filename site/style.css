@@ -47,6 +47,7 @@
 
 .studio > aside h2 { margin-bottom: 8px; font: italic 20px/1.2 var(--font-heading) }
 
+.tally .data-table { margin-inline: 0 }
 .tally table { width: 100%; table-layout: fixed; font-size: 12px }
 .tally table :is(th, td) { height: auto; padding: 4px 1px; background: none }
 .tally table th:first-child { width: 28% }
