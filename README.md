@@ -9,6 +9,20 @@ has only been tried in Chromium.
     stet prove          # proves the claims
     stet release        # writes the site to site/dist
 
+## Questions for the owner
+
+The brief doesn't settle these, and each can hurt a painter, so decide them before a release.
+
+1. **Should wax protect an island from the tools too?** It only stops water that creeps. A brush
+   that reaches over the wax, or **Wet it all**, wets the inside of a loop, and a nib that reaches
+   over it from a wash leaves a puddle there. Tools could stop at wax instead.
+2. **Is one kept sheet enough?** A new sheet replaces the kept painting at once, and so does joining
+   a lesson, even by a stray tap or **Dry it now**. Undo brings it back, but not after a reload or
+   20 more steps. Of two tabs, the one that was changed last wins, and the other isn't told. The
+   page could ask first, or keep several sheets.
+3. **Is a passing warning enough when the sheet can't be kept?** It shows once, for a few seconds.
+   It could stay up, or the page could ask before it closes.
+
 ## Using it
 
 The page opens by painting a butterfly in black ink. Join in, or choose **Use your own sheet**.
@@ -21,13 +35,15 @@ The page opens by painting a butterfly in black ink. Join in, or choose **Use yo
 - Stop a bleed with the **Hair dryer**, or with the **Blotter**, which lifts color too. Wet paper
   nearby will seep back in, so to stop everything at once, press **Dry it now**.
 - **Save picture** downloads a PNG. **New sheet** offers three papers, and a seed for their fibers.
-- The keyboard button lists the shortcuts. The arrow keys and Space paint too.
+- The keyboard button lists the shortcuts. The arrow keys and Space paint too, and Shift makes the
+  arrows' steps small.
 
 ## The rules, and what's proved
 
 The page changes the sheet by giving commands to `Easel.run`, such as a press, a drag or a tick of
 time. These rules are proved of that function, for every sheet and every command that doesn't swap
-the sheet, for calls that return. Start reading at `is_fair_outcome` in easel.stet.
+the sheet, for calls that return. A tool that's held down presses again before each tick, and what's
+said of time applies after that. Start reading at `is_fair_outcome` in easel.stet.
 
 **Each dye is counted in whole units, and only blotting removes any.** As time passes, the total of
 each dye stays exactly the same. Only the blotter lowers it, and only the pen raises it. The counts
@@ -37,7 +53,8 @@ of dye on the sheet and of wet cells that are given to the page are right. (`Eas
 **Water moves from wetter paper to drier.** Time only makes a cell wetter if one within four steps
 of it was at least as wet as it becomes. The water that stands above any level never grows, and no
 more is lost than evaporates, which is at most 6 units a cell in a tick. (`is_fair_tick`) When two
-cells trade water, the wetter gives to the drier, and they never change places. (`seep`)
+cells trade water, the wetter gives to the drier, and they never change places. (`seep`,
+`seep_pair`)
 
 **Water never crosses wax.** A waxed cell is always dry, and no tool changes it. As time passes, an
 area of any shape that wax fences off gains no water and no dye. Those four steps can't touch wax,
@@ -53,6 +70,10 @@ changes no cell beyond its radius, and none once it's lifted. **Wet it all** onl
 **Dry it now** takes all the water and changes nothing else. (`is_fair_use`, `is_fair_press`,
 `is_fair_drag`)
 
+**A lesson leaves your own sheet alone.** Until you join in, it changes neither that sheet nor what
+Undo and Redo hold, and yours is the one that the page is given to keep. (`Easel.run`,
+`Easel.packed`)
+
 It's also proved that a new sheet is blank, and that the picture that's given to the page has each
 cell's color in that cell's place. (`Easel.run`, `Easel.picture`)
 
@@ -66,15 +87,23 @@ These are only tested:
 - **A tool's size and strength, and its path.** The proofs take the radius from the code, and follow
   a drag by the code's own arithmetic. A test measures strokes against a plain straight line.
 - **That the wax you draw is a fence.** Generated loops of every size of wax, with corners and
-  curves, have no gaps. Four shapes in the thinnest wax hold an inky puddle in, and out.
-- **Which sheet a swap brings.** Undo and Redo are compared with a plain list of sheets, and a kept
-  sheet is read back.
+  curves, have no gaps on dry paper, and the page warns of a stroke that meets wet. Four shapes in
+  the thinnest wax hold an inky puddle in, and out.
+- **That a tool can't feel water through wax.** Tools that are pressed inside generated loops do the
+  same however wet it is outside.
+- **Which sheet a swap brings, and which is kept.** Undo and Redo are compared with a plain list of
+  sheets, and so are sessions in two tabs, with lessons and reloads. That includes what counts as
+  joining a lesson.
 - **The colors.** That includes a saved picture, which is decoded and compared with every cell.
 - **All of the page,** such as which commands it sends, what it shows and the lessons. Tests cover
   a window that loses the focus in mid-stroke, a slow device, and a kept sheet that can't be read.
   The last two use fakes of the ports in device.stet, so no test has a real browser fail a read.
 - **That nothing panics.** Indexes and the ranges of types are checked at run time, wherever the
   compiler hasn't ruled a mistake out. No rule above relies on a check of its own answer.
+
+That a tick is made of nothing but evaporation and trades between neighbors is neither proved nor
+tested, and has to be read in spread.stet. The claims about a whole tick would also let nearby wet
+cells swap their water, or pass dye over up to three dry cells.
 
 The compiler checks that only `drawer.put_away` writes the kept sheet.
 
@@ -84,13 +113,14 @@ The compiler checks that only `drawer.put_away` writes the kept sheet.
   each sheet and not across a swap. Undo goes back 20 steps, and brings back the water too.
 - Wax is the one thing that can be added to a dry area without wetting it. It seals any dye under
   it, doesn't stick to wet paper, and can't be scraped off.
-- Wax stops water from creeping into a loop. A brush, or **Wet it all**, can still wet the inside.
 - Water also leaves by evaporating. A wash dries in about 22 seconds, and a puddle takes longer. On
   a slow device time runs slower, and in a hidden tab it stops.
-- The browser keeps one sheet between visits, which is the one that was last painted on in any tab.
-  A lesson doesn't replace it, unless you join in. Undo's steps and your own mix aren't kept.
+- The browser keeps one sheet between visits, which is the one that you last changed in any tab, by
+  a tool, Undo, Redo or a new sheet. A lesson doesn't replace it, unless you join in. Undo's steps
+  and your own mix aren't kept, and a stroke may be lost if the tab closes in the middle of it.
 - If the browser fails to read the kept sheet, that tab never writes over it, and says that it can't
-  keep the new one. If it's read but turns out not to be a sheet, the next painting replaces it.
+  keep the new one. If it's read but turns out not to be a sheet, the page says so, and copies it to
+  the key "sheet.unread" before the next painting replaces it. Nothing reads that copy back.
 - There's no opening lesson if a sheet was kept, or if the device asks for reduced motion.
 
 ## The code
