@@ -9,10 +9,13 @@ import ./easel { Easel }
 
 const key = "sheet"
 const unread_key = "sheet.unread"
-const latest_edition_key = "sheet-owner"
 const kept_edition_key = "sheet-edition"
 
-// A tab has none until it has restored a sheet, or been painted in.
+// Tabs of an older build check this key too, so it keeps its name.
+const latest_edition_key = "sheet-owner"
+
+// A tab has none until it has restored a sheet, or been painted in. It's empty if there was no room
+// to store its id.
 var edition: Text? = none
 
 // If the drawer couldn't be read, there may be a painting in it that mustn't be written over.
