@@ -9,20 +9,6 @@ has only been tried in Chromium.
     stet prove          # proves the claims
     stet release        # writes the site to site/dist
 
-## Questions for the owner
-
-The brief doesn't settle these, and each can hurt a painter, so decide them before a release.
-
-1. **Should wax protect an island from the tools too?** It only stops water that creeps. A brush
-   that reaches over the wax, or **Wet it all**, wets the inside of a loop, and a nib that reaches
-   over it from a wash leaves a puddle there. Tools could stop at wax instead.
-2. **Is one kept sheet enough?** A new sheet replaces the kept painting at once, and so does joining
-   a lesson, even by a stray tap or **Dry it now**. Undo brings it back, but not after a reload or
-   20 more steps. Of two tabs, the one that was changed last wins, and the other isn't told. The
-   page could ask first, or keep several sheets.
-3. **Is a passing warning enough when the sheet can't be kept?** It shows once, for a few seconds.
-   It could stay up, or the page could ask before it closes.
-
 ## Using it
 
 The page opens by painting a butterfly in black ink. Join in, or choose **Use your own sheet**.
@@ -31,12 +17,45 @@ The page opens by painting a butterfly in black ink. Join in, or choose **Use yo
 - Brush on **Water**, and draw through it with **Ink**. On dry paper the ink keeps its line. Hold
   the brush still to make a puddle, which wakes even dry ink.
 - Pick one of six inks, or mix your own from five dyes. The test strip shows how it will bleed.
-- Draw with **Wax** first, to keep some paper white.
+- Draw with **Wax** first, to keep some paper white. To paint on an island, begin the stroke inside
+  it.
 - Stop a bleed with the **Hair dryer**, or with the **Blotter**, which lifts color too. Wet paper
   nearby will seep back in, so to stop everything at once, press **Dry it now**.
 - **Save picture** downloads a PNG. **New sheet** offers three papers, and a seed for their fibers.
 - The keyboard button lists the shortcuts. The arrow keys and Space paint too, and Shift makes the
   arrows' steps small.
+
+## Islands
+
+An *area* is all the unwaxed cells that are joined side to side. An *island* is an area that touches
+no edge of the sheet, and has fewer than half of the sheet's cells.
+
+- A dry island stays dry, and its dye unchanged, unless a stroke of Water or Ink begins on it.
+- A stroke of Water or Ink changes only the area that was under its middle when it was pressed,
+  however far it's dragged and however long it's held. If it's pressed on wax, or off the sheet, it
+  may change any area that isn't an island.
+- **Wet it all** wets every area that isn't an island, and leaves islands as they are.
+- The other tools and **Dry it now** work on islands as they do anywhere else.
+
+## Keeping a painting
+
+The browser keeps one sheet between visits, which is the one that you last changed in any tab, by a
+tool, Undo, Redo or a new sheet.
+
+- A lesson never replaces your painting unless you agree to it. Every way of joining one asks first
+  if your own sheet has any dye or wax, or if another tab has kept a sheet since this one opened.
+  Otherwise joining is immediate.
+- The touch, key or button that raised the question leaves no mark. Declining, or Escape, changes
+  nothing, and the lesson goes on. Accepting makes the lesson's sheet yours, and one Undo brings
+  your old one back.
+- A new sheet replaces the kept one, and Undo brings it back only during this visit. Its dialog says
+  so.
+- While the browser can't keep the sheet, the page says so and advises saving a picture, until the
+  sheet is kept again. A tab whose own sheet has dye or wax warns likewise once another tab's has
+  replaced it, at the latest when it's next shown. The warning covers neither the sheet nor a
+  control.
+- Undo's steps and your own mix aren't kept, and a stroke may be lost if the tab closes in the
+  middle of it.
 
 ## The rules, and what's proved
 
@@ -115,9 +134,6 @@ The compiler checks that only `drawer.put_away` writes the kept sheet.
   it, doesn't stick to wet paper, and can't be scraped off.
 - Water also leaves by evaporating. A wash dries in about 22 seconds, and a puddle takes longer. On
   a slow device time runs slower, and in a hidden tab it stops.
-- The browser keeps one sheet between visits, which is the one that you last changed in any tab, by
-  a tool, Undo, Redo or a new sheet. A lesson doesn't replace it, unless you join in. Undo's steps
-  and your own mix aren't kept, and a stroke may be lost if the tab closes in the middle of it.
 - If the browser fails to read the kept sheet, that tab never writes over it, and says that it can't
   keep the new one. If it's read but turns out not to be a sheet, the page says so, and copies it to
   the key "sheet.unread" before the next painting replaces it. Nothing reads that copy back.
