@@ -103,6 +103,9 @@ These are only tested:
 - **That anything happens.** A sheet on which nothing moved, with tools that left no mark, would
   keep the rules too. Tests show that water spreads along the fibers, that the dyes separate in
   order, that the paper dries, and that **Wet it all** reaches every corner.
+- **That a whole tick only trades between neighbors.** Its claims would let nearby wet cells swap
+  their water, or pass dye over up to three dry cells. Tests of whole ticks catch both, on given and
+  generated lines of cells with wax all around.
 - **A tool's size and strength, and its path.** The proofs take the radius from the code, and follow
   a drag by the code's own arithmetic. A test measures strokes against a plain straight line.
 - **That the wax you draw is a fence.** Generated loops of every size of wax, with corners and
@@ -119,10 +122,6 @@ These are only tested:
   The last two use fakes of the ports in device.stet, so no test has a real browser fail a read.
 - **That nothing panics.** Indexes and the ranges of types are checked at run time, wherever the
   compiler hasn't ruled a mistake out. No rule above relies on a check of its own answer.
-
-That a tick is made of nothing but evaporation and trades between neighbors is neither proved nor
-tested, and has to be read in spread.stet. The claims about a whole tick would also let nearby wet
-cells swap their water, or pass dye over up to three dry cells.
 
 The compiler checks that only `drawer.put_away` writes the kept sheet.
 

@@ -1,4 +1,6 @@
+import random
 import ./cell { Touch }
+import ./paper { Kind }
 
 const scrap = Paper { kind: :cotton, seed: 7, width: 40, height: 30 }
 const ink = Touch.ink(20_000, [5000, 0, 9000, 0, 7000])
@@ -113,5 +115,71 @@ test "whatever is done to a sheet, its count of the dye is right" (moves: List<M
     sheet.dab(dab_at(move.touch, F64(move.x % 10), F64(move.y % 8), F64(move.radius % 5)))
     sheet.tick(heat: move.heat)
     expect sheet.counted() == List.filled_by(dye_count, d => sheet.inked[d] - sheet.blotted[d])
+  }
+}
+
+// A sheet that's all wax, but for a line of cells that begins `margin` cells from its corner. Gives
+// that line after a tick.
+fn ticked_in_wax(line: [Cell], kind: Kind, is_upright: Bool, margin: Int) -> List<Cell> {
+  paper = Paper { ..scrap, kind, width: 12, height: 12 }
+  places = List.filled_by(line.size, i => margin * 13 + i * (if is_upright { 12 } else { 1 }))
+  var cells = List.filled(paper.cell_count(), Cell { is_waxed: true })
+  for i, at in places { cells[at] = line[i] }
+  var sheet = Sheet.restored(paper, cells, [0; dye_count]) else panic("the wax is dry")
+  sheet.tick()
+  places.map(at => sheet.cells[at])
+}
+
+test "after a whole tick, the wetter of two deep puddles is still the wetter" {
+  pair = [Cell { water: 44_000 }, Cell { water: 32_000 }]
+  (is_upright, margin) = (each(false, true), each(1, 2))
+  forward = ticked_in_wax(pair, :cotton, is_upright, margin)
+  backward = ticked_in_wax(pair.reversed(), :cotton, is_upright, margin)
+  expect 43_000 > forward[0].water >= forward[1].water > 33_000
+  expect 43_000 > backward[1].water >= backward[0].water > 33_000
+}
+
+test "after a whole tick, no blue has passed over a dry cell" {
+  line = [Cell { water: 1500, dyes: [0, 0, 0, 0, 1000] }, Cell {}, Cell { water: 1500 }]
+  after = [Cell { ..line[0], water: 1494 }, Cell {}, Cell { water: 1494 }]
+  (is_upright, margin) = (each(false, true), each(1, 2))
+  expect ticked_in_wax(line, :cotton, is_upright, margin) == after
+  expect ticked_in_wax(line.reversed(), :cotton, is_upright, margin) == after.reversed()
+}
+
+type Margin = Int where 0 <= it <= 3
+
+test "no tick makes the drier of two cells the wetter, beyond what evaporates" (
+  levels: (u16, u16),
+  kind: Kind,
+  is_upright: Bool,
+  margin: Margin,
+) {
+  // Small numbers are drawn most often, so they're tried as gaps from the deepest water too.
+  for (a, b) in [levels, (u16.max_value() - levels.0, u16.max_value() - levels.1)] {
+    after = ticked_in_wax([Cell { water: a }, Cell { water: b }], kind, is_upright, margin)
+    lead = Int(after[0].water) - after[1].water
+    expect (if a > b { lead } else { -lead }) >= -Int(most_evaporated)
+  }
+}
+
+test "a tick takes no dye past a cell that it leaves dry" (
+  seed: u16,
+  kind: Kind,
+  is_upright: Bool,
+  margin: Margin,
+) {
+  var rng = random.new(seed), line = List<Cell>()
+  for _ in 0..9 {
+    water = [0, 0, 1500, 2100, 2500, 44_000][rng.below(6)]
+    line.push(Cell { water: u16(water), dyes: [u16(rng.below(3) * 1000); dye_count] })
+  }
+
+  after = ticked_in_wax(line, kind, is_upright, margin)
+  for dry, cell in after {
+    if not cell.is_dry() { continue }
+    for d in 0..dye_count {
+      expect after[..dry].sum(it => Int(it.dyes[d])) == line[..dry].sum(it => Int(it.dyes[d]))
+    }
   }
 }
