@@ -1,7 +1,7 @@
 // The terms in which claims speak of parts of a sheet. None of this is built into the page.
 //
-// An area is a list with a Bool for each cell, which is true for those that are in it. So it can
-// have any shape at all.
+// An area here is a list with a Bool for each cell, which is true for those that are in it. So it
+// can have any shape at all. README.md's areas are the smallest of these that wax fences off.
 import ./cell { Cell }
 import ./dye { dye_count }
 
@@ -29,6 +29,28 @@ pub spec fn is_fenced(area: [Bool], cells: [Cell], width: Int) -> Bool {
       }
     }
   }
+}
+
+// Whether no fence of wax comes between two cells.
+pub spec fn are_connected(i: Int, j: Int, cells: [Cell], width: Int) -> Bool {
+  0 <= i < cells.size and 0 <= j < cells.size and every area: List<Bool> {
+    if is_fenced(area, cells, width) { area[i] == area[j] }
+  }
+}
+
+// Whether wax fences the area off, and it touches no edge, and has fewer than half of the cells.
+// That's true of each island, and of a few small ones taken together.
+pub spec fn is_island(area: [Bool], cells: [Cell], width: Int) -> Bool {
+  width > 0
+    and is_fenced(area, cells, width)
+    and 2 * range_list(0, area.size).count(i => area[i]) < cells.size
+    and every i in 0..area.size {
+      if area[i] { width <= i < cells.size - width and 0 < i % width < width - 1 }
+    }
+}
+
+pub spec fn is_on_island(i: Int, cells: [Cell], width: Int) -> Bool {
+  0 <= i < cells.size and any area: List<Bool> { is_island(area, cells, width) and area[i] }
 }
 
 pub spec fn is_no_wetter_than(level: Int, area: [Bool], cells: [Cell]) -> Bool {
