@@ -19,15 +19,15 @@ test "one line stays sharp on dry paper, and grows orange and then blue fringes 
   expect fringe[orange..].any(is_blue) and not fringe[..orange].any(is_blue)
 }
 
-test "a loop of wax keeps the ink out of its island" {
+test "a loop of wax keeps water and ink out of its island" {
   set_time_limit(2m)
   tab = open_studio()
   paint(tab, "Wax", [(130, 112), (170, 112), (170, 150), (130, 150), (130, 112)])
   paint(tab, "Water", [(100, 110), (260, 110)])
   paint(tab, "Ink", [(100, 104), (260, 104)])
   wait(2s)
-  expect is_waxy(color(tab, 150, 112)) and is_clear_water(color(tab, 150, 120))
-  expect not is_clear_water(color(tab, 220, 120))
+  expect is_waxy(color(tab, 150, 112)) and is_bare(color(tab, 150, 120))
+  expect not is_clear_water(color(tab, 220, 120)) and not is_bare(color(tab, 220, 120))
 }
 
 test "the hair dryer stops a bleed as it is, and the blotter stops it paler" {

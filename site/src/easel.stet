@@ -1,7 +1,7 @@
 // The sheet and the tool that's on it. This module runs as Wasm, and the page holds an Easel as a
 // handle, so that only commands and pictures are copied between them.
 import extra/undo
-import ./area { is_fenced, is_no_wetter_than, units_in }
+import ./area { is_fenced, is_no_wetter_than, is_on_island, units_in }
 import ./cell { Cell }
 import ./dab { Dab }
 import ./dye { dye_count }
@@ -9,6 +9,7 @@ import ./packing { pack, unpack }
 import ./paper { Paper }
 import ./picture { Picture, grain_of, is_picture_of, picture_of }
 import ./point { Point }
+import ./reach { mainland }
 import ./sheet { Sheet, Totals, is_fair_tick }
 import ./spread { most_evaporated }
 import ./stroke { Stroke, is_fair_drag, is_fair_press, wash_water }
@@ -132,7 +133,7 @@ export fn Easel.run(edit self, command: Command) {
     :drag(to) => if edit @stroke is some(stroke) { stroke.drag(edit @sheet, to) }
     :lift => @stroke = none
     :tick => @tick()
-    :soak => @sheet.dab(Dab.all_over(@sheet.paper, :water(wash_water)))
+    :soak => @soak()
     :dry => @sheet.tick(heat: u16.max_value())
     :new_sheet(paper) => @sheet = Sheet(paper)
     :lesson_sheet(paper) => {
@@ -166,8 +167,11 @@ spec fn is_fair_outcome(command: Command, stroke: Stroke?, before: Sheet, after:
     } else {
       is_fair_tick(before, after, most_evaporated)
     }
-    :soak => after.paper == before.paper
-      and every i in 0..after.cells.size { is_fair_use(:water, before.cells[i], after.cells[i]) }
+    :soak => after.paper == before.paper and every i in 0..after.cells.size {
+      is_fair_use(:water, before.cells[i], after.cells[i])
+        and (after.cells[i] == before.cells[i]
+          or not is_on_island(i, before.cells, before.paper.width))
+    }
     :dry => after.paper == before.paper
       and every i in 0..after.cells.size { after.cells[i] == Cell { ..before.cells[i], water: 0 } }
     :new_sheet(paper) | :lesson_sheet(paper) => after.paper == paper
@@ -185,6 +189,11 @@ spec fn Easel.holds(self, tool: Tool) -> Bool {
 fn Easel.tick(edit self) {
   if edit @stroke is some(stroke) { stroke.hold(edit @sheet) }
   @sheet.tick()
+}
+
+fn Easel.soak(edit self) {
+  land = mainland(@sheet.cells, @sheet.paper.width)
+  @sheet.dab(Dab.all_over(@sheet.paper, :water(wash_water)), within: land)
 }
 
 export fn Easel.report(self) -> Report {

@@ -60,10 +60,12 @@ pub fn Sheet.restored(paper: Paper, cells: [Cell], blotted: Totals) -> Sheet? {
   Sheet { paper, cells, inked, blotted, web: paper.web() }
 }
 
-pub fn Sheet.cell_at(self, point: Point) -> Cell? {
+pub fn Sheet.index_at(self, point: Point) -> Int? {
   (column, row) = try @paper.cell_under(point)
-  @cells[row * @paper.width + column]
+  row * @paper.width + column
 }
+
+pub fn Sheet.cell_at(self, point: Point) -> Cell? { @cells[try @index_at(point)] }
 
 pub fn Sheet.is_wet_under(self, dab: Dab) -> Bool {
   (left, right) = dab.columns(@paper.width)
@@ -78,8 +80,13 @@ pub fn Sheet.is_wet_under(self, dab: Dab) -> Bool {
   false
 }
 
-pub fn Sheet.dab(edit self, dab: Dab) {
+// If `within` is given, it has a Bool for each cell, and only those that are true may change.
+pub fn Sheet.dab(edit self, dab: Dab, within: [Bool]? = none) {
+  require within is none or within?.size == @cells.size
   claim @paper == old @paper
+  claim if within is some(area) {
+    every i in 0..@cells.size { area[i] or @cells[i] == old @cells[i] }
+  }
   claim every i in 0..@cells.size { is_fair_touch(old @cells[i], @cells[i], dab.touch) }
   claim is_same_outside(dab.center, dab.radius, old @cells, @cells, @paper.width)
   claim dab.touch is :blot or @blotted == old @blotted
@@ -92,7 +99,9 @@ pub fn Sheet.dab(edit self, dab: Dab) {
   (top, bottom) = dab.rows(@paper.height)
   for row in top..bottom {
     for column in left..right {
-      @touch(row * @paper.width + column, dab.touch, dab.pressure_at(column, row))
+      at = row * @paper.width + column
+      if within is some(area) and not area[at] { continue }
+      @touch(at, dab.touch, dab.pressure_at(column, row))
     }
   }
 }

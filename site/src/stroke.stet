@@ -4,6 +4,7 @@ import ./cell { Touch }
 import ./dab { Dab, is_in_reach, is_same_outside }
 import ./ink { dyes_of }
 import ./point { Point }
+import ./reach { area_around, mainland }
 import ./sheet { Sheet }
 import ./tool { Grip, is_fair_use }
 
@@ -20,10 +21,13 @@ const pause_ticks = 25
 
 const dryer_water_per_dab = 800
 
-// A tool that's on the paper. `at` is where it last dabbed. Wax `has_slid` once it has met wet
-// paper, where it leaves a gap.
+// A tool that's on the paper. It was pressed at `origin`, and `at` is where it last dabbed. Water
+// and Ink only change the cells in their `reach`, and the other tools have no such limit. Wax
+// `has_slid` once it has met wet paper, where it leaves a gap.
 pub type Stroke {
   pub readonly grip: Grip,
+  pub readonly origin: Point,
+  pub readonly reach: List<Bool>?,
   pub readonly at: Point,
   pub readonly has_slid: Bool = false,
   resting_ticks: Int = 0,
@@ -73,9 +77,19 @@ pub fn Stroke.start(edit sheet: Sheet, grip: Grip, at: Point) -> Stroke {
   claim result.grip == grip and identical(result.at, at)
   claim is_fair_press(grip, at, old sheet, sheet)
 
-  var stroke = Stroke { grip, at }
+  reach = if grip.tool.is_wet() { some(reach_from(at, sheet)) } else { none }
+  var stroke = Stroke { grip, origin: at, reach, at }
   stroke.dab(edit sheet)
   stroke
+}
+
+// Only a stroke of wax can move the bounds of an area, so this holds until the tool is lifted.
+fn reach_from(origin: Point, sheet: Sheet) -> List<Bool> {
+  if sheet.index_at(origin) is some(start) and not sheet.cells[start].is_waxed {
+    return area_around(start, sheet.cells, sheet.paper.width)
+  }
+
+  mainland(sheet.cells, sheet.paper.width)
 }
 
 // The dabs are evenly spaced however fast the hand goes, so a line of wax has no gaps.
@@ -113,7 +127,7 @@ fn Stroke.dab(edit self, edit sheet: Sheet) {
   rim = max(radius * @grip.tool.softness, 2.0)
   dab = Dab { touch: @touch(sheet), center: @at, radius, rim }
   if dab.touch is :wax and sheet.is_wet_under(dab) { @has_slid = true }
-  sheet.dab(dab)
+  sheet.dab(dab, within: @reach)
 }
 
 fn Stroke.touch(self, sheet: Sheet) -> Touch {

@@ -12,6 +12,8 @@ pub table Tool | least_radius: F64 | most_radius: F64 | softness: F64 {
   dryer        | 25.0              | 110.0            | 0.7
 }
 
+pub fn Tool.is_wet(self) -> Bool { self is :water | :ink }
+
 // What a tool may do to a cell, however often it passes over it.
 pub spec fn is_fair_use(tool: Tool, before: Cell, after: Cell) -> Bool {
   after == before

@@ -1,0 +1,139 @@
+// The islands that wax makes, painted by the commands that the page sends, on a sheet of full size.
+import ./cell { Cell }
+import ./dye { no_dyes }
+import ./easel { Easel }
+import ./packing { unpack }
+import ./paper { Paper }
+import ./point { Point }
+import ./tool { Grip, Tool }
+
+const full = Paper { kind: :cotton, seed: 7, width: 540, height: 360 }
+const wax = Grip { tool: :wax, size: 4 }
+const brush = Grip { tool: :water, size: 8 }
+const pen = Grip { tool: :ink, size: 4 }
+
+fn draw(edit easel: Easel, grip: Grip, path: [(Int, Int)], held_ticks: Int = 1) {
+  points = path.map(((x, y)) => Point(F64(x), F64(y)))
+  easel.run(:press(grip, points[0]))
+  for point in points { easel.run(:drag(point)) }
+  pass(edit easel, held_ticks)
+  easel.run(:lift)
+}
+
+fn pass(edit easel: Easel, ticks: Int) {
+  for _ in 0..ticks { easel.run(:tick) }
+}
+
+fn with_box() -> Easel {
+  var easel = Easel(full)
+  draw(edit easel, wax, [(230, 130), (310, 130), (310, 210), (230, 210), (230, 130)])
+  easel
+}
+
+fn cells_where(easel: Easel, is_wanted: fn(Int, Int) -> Bool) -> List<Cell> {
+  sheet = unpack(easel.packed()) else panic("an easel's sheet can be unpacked")
+  var found = List<Cell>()
+  for i, cell in sheet.cells {
+    if is_wanted(i % 540, i / 540) { found.push(cell) }
+  }
+
+  found
+}
+
+fn cell_at(easel: Easel, column: Int, row: Int) -> Cell {
+  cells_where(easel, (x, y) => (x, y) == (column, row))[0]
+}
+
+fn inside(easel: Easel) -> List<Cell> {
+  cells_where(easel, (x, y) => 237 <= x <= 302 and 137 <= y <= 202)
+}
+
+fn outside(easel: Easel) -> List<Cell> {
+  cells_where(easel, (x, y) => not (230 <= x <= 310 and 130 <= y <= 210))
+}
+
+fn is_all_wet(cells: [Cell]) -> Bool { cells.all(it => it.is_waxed or not it.is_dry()) }
+
+const untouched: List<Cell> = List.filled(4356, Cell {})
+
+test "water and ink go around the box and over it, and leave its inside untouched" {
+  set_time_limit(2m)
+  var easel = with_box()
+  draw(edit easel, brush, [(215, 115), (325, 115), (325, 225), (215, 225), (215, 115)])
+  expect inside(easel) == untouched and not cell_at(easel, 220, 170).is_dry()
+  for grip in [brush, pen] { draw(edit easel, grip, [(40, 170), (500, 170)]) }
+  expect cell_at(easel, 200, 170).dyes != no_dyes and cell_at(easel, 340, 170).dyes != no_dyes
+  expect inside(easel) == untouched
+  pass(edit easel, 100)
+  expect inside(easel) == untouched
+}
+
+test "a stroke that begins in the box stays in it, and Wet it all stays out" {
+  set_time_limit(2m)
+  var easel = with_box()
+  draw(edit easel, brush, [(270, 170), (400, 170)], held_ticks: 40)
+  expect not cell_at(easel, 270, 170).is_dry() and outside(easel).all(it => it.is_dry())
+  easel.run(:dry)
+  easel.run(:soak)
+  expect is_all_wet(outside(easel)) and inside(easel) == untouched
+}
+
+test "a brush that's held over the box makes no puddle there, if it was pressed outside" {
+  set_time_limit(2m)
+  var easel = with_box()
+  draw(edit easel, brush, [(100, 170), (240, 170)], held_ticks: 40)
+  expect inside(easel) == untouched and outside(easel).any(it => it.water > 5800)
+}
+
+test "ink that's pressed on the wax marks only the outside" {
+  var easel = with_box()
+  draw(edit easel, Grip { tool: :ink, size: 9 }, [(230, 170)])
+  expect cell_at(easel, 222, 170).dyes != no_dyes and cell_at(easel, 238, 170).dyes == no_dyes
+}
+
+test "a stroke that's pressed off the sheet marks all but the islands" {
+  var easel = with_box()
+  draw(edit easel, wax, [(100, 0), (100, 360)])
+  draw(edit easel, pen, [(-5, 170), (500, 170)])
+  expect cell_at(easel, 50, 170).dyes != no_dyes and cell_at(easel, 400, 170).dyes != no_dyes
+  expect inside(easel) == untouched
+}
+
+test "wax from edge to edge stops a brush, but makes no island" {
+  var easel = Easel(full)
+  draw(edit easel, wax, [(0, 180), (540, 180)])
+  draw(edit easel, brush, [(100, 160), (100, 260)])
+  expect not cell_at(easel, 100, 160).is_dry()
+  expect cells_where(easel, (_, y) => y >= 180).all(it => it.is_dry())
+  easel.run(:soak)
+  expect is_all_wet(cells_where(easel, (_, _) => true))
+}
+
+test "the middle of a border is too large to be an island" {
+  var easel = Easel(full)
+  draw(edit easel, wax, [(10, 10), (530, 10), (530, 350), (10, 350), (10, 10)])
+  easel.run(:soak)
+  expect is_all_wet(cells_where(easel, (_, _) => true))
+}
+
+test "Wet it all leaves a damp island just as damp" {
+  var easel = with_box()
+  draw(edit easel, pen, [(250, 170), (290, 170)])
+  before = inside(easel)
+  easel.run(:soak)
+  expect inside(easel) == before and before != untouched
+}
+
+test "the other tools reach into the box from outside" {
+  set_time_limit(2m)
+  var easel = with_box()
+  draw(edit easel, pen, [(270, 170)])
+  for tool in [Tool.dryer, :blotter, :wax] {
+    before = cell_at(easel, 270, 170)
+    easel.run(:press(Grip { tool }, Point(100.0, 170.0)))
+    easel.run(:drag(Point(400.0, 170.0)))
+    expect cell_at(easel, 270, 170) != before
+    if tool == :dryer { draw(edit easel, pen, [(270, 170)]) }
+    if tool == :blotter { easel.run(:dry) }
+  }
+}
