@@ -124,6 +124,17 @@ test "Wet it all leaves a damp island just as damp" {
   expect inside(easel) == before and before != untouched
 }
 
+test "a pen that's dragged off a dry island into a wash leaves no puddle behind it" {
+  var easel = with_box()
+  easel.run(:soak)
+  draw(edit easel, Grip { tool: :ink, size: 9 }, [(291, 170), (340, 170)], held_ticks: 0)
+  expect cells_where(easel, (_, _) => true)
+      .filter(it => it.dyes != no_dyes)
+      .map(it => it.water)
+      .max()
+    == 2700
+}
+
 test "the other tools reach into the box from outside" {
   set_time_limit(2m)
   var easel = with_box()

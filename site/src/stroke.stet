@@ -157,16 +157,17 @@ fn Stroke.water_around(self, sheet: Sheet) -> Int {
   if levels.is_empty() { 0 } else { levels[(levels.size - 1) / 2] }
 }
 
-// The water at one place on that ring, or none if it's off the sheet. Water that's behind wax can't
-// pull at the pen, so that place counts as dry.
+// The water at one place on that ring, or none if it's off the sheet. Water that's behind wax, or
+// out of the stroke's reach, can't pull at the pen, so that place counts as dry.
 fn Stroke.water_toward(self, sheet: Sheet, heading: F64) -> u16? {
   (edge, ring) = (@grip.radius() - 1.0, @grip.radius() * 1.5 + 3.0)
-  place = try sheet.cell_at(@at.moved(heading, ring))
+  place = try sheet.index_at(@at.moved(heading, ring))
+  if @reach is some(reach) and not reach[place] { return 0 }
   var distance = edge
   while distance < ring {
     if sheet.cell_at(@at.moved(heading, distance))?.is_waxed == true { return 0 }
     distance += 1.0
   }
 
-  place.water
+  sheet.cells[place].water
 }

@@ -137,15 +137,6 @@ test "what any tool does inside a loop is the same, however wet it is outside" (
     hold(edit dry, Grip { tool, size }, at, 2)
     hold(edit wet, Grip { tool, size }, at, 2)
     (dry_cells, wet_cells) = (cells_of(dry), cells_of(wet))
-
-    // A nib that's wide enough to reach over the wax really is in the water.
-    nib = Grip { tool: :ink, size }.radius()
-    side = dry.report().paper.width
-    for i, cell in dry_cells {
-      is_under = at.distance_to(Point(F64(i % side) + 0.5, F64(i / side) + 0.5)) < nib
-      if tool == :ink and is_under and not island[i] and not cell.is_waxed { return }
-    }
-
     for i, cell in dry_cells {
       if island[i] { expect wet_cells[i] == cell }
     }
