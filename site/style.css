@@ -52,6 +52,10 @@
 .tally table :is(th, td) { height: auto; padding: 4px 1px; background: none }
 .tally table th:first-child { width: 28% }
 
+@media (width < 1250px) {
+  .studio > footer { height: 84px }
+}
+
 @media (width < 1000px) {
   .studio {
     grid-template: "top" "desk" "tools" "advice" "side" 1fr / minmax(0, 1fr);
@@ -64,4 +68,8 @@
   .studio > footer { flex-direction: column; gap: 6px; height: auto; margin-bottom: 12px }
   .studio > footer p { min-height: 2.6em; text-align: center }
   .studio > aside { grid-template-columns: repeat(auto-fit, minmax(230px, 1fr)); align-content: start }
+}
+
+@media (width < 520px) {
+  .studio > footer p { min-height: 3.9em }
 }

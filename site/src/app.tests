@@ -114,6 +114,19 @@ test "no part of the page scrolls sideways, in a window of any usual width" {
   }
 }
 
+test "the advice says how to paint on an island, and has the room to" {
+  set_time_limit(2m)
+  tab = open_studio()
+  for tool in ["Water", "Ink", "Wax"] {
+    tab.click(tool)
+    expect tab.has_text(role(:status), "To paint on an island, begin the stroke inside it.")
+    for width in [1920, 1280, 1250, 1000, 360] {
+      tab.resize(width, 700)
+      expect tab.bounding_box(role(:status)).height <= tab.bounding_box(css("footer")).height
+    }
+  }
+}
+
 test "random clicks, keys and reloads break nothing" {
   set_time_limit(10m)
   tab = open_studio()

@@ -11,7 +11,12 @@ pub table name_of(tool: Tool) -> Str {
   :dryer   => "Hair dryer"
 }
 
-pub table advice_on(tool: Tool) -> Str {
+pub fn advice_on(tool: Tool) -> Text {
+  if tool is :blotter | :dryer { return use_of(tool) }
+  "{use_of(tool)} To paint on an island, begin the stroke inside it."
+}
+
+table use_of(tool: Tool) -> Str {
   :water   => "Brush on clear water where you want ink to bleed. Hold still to make a puddle."
   :ink     => "Ink keeps its line on dry paper, and comes apart on wet. Hold still to feed a bloom."
   :wax     => "Water can't cross wax, so a closed loop fences off an island. It only sticks to dry paper."
