@@ -4,7 +4,7 @@ import extra/undo
 import ./area { is_fenced, is_no_wetter_than, is_on_island, units_in }
 import ./cell { Cell }
 import ./dab { Dab }
-import ./dye { dye_count }
+import ./dye { dye_count, no_dyes }
 import ./packing { pack, unpack }
 import ./paper { Paper }
 import ./picture { Picture, grain_of, is_picture_of, picture_of }
@@ -19,7 +19,7 @@ import ./tool { Grip, Tool, is_fair_use }
 const undo_steps = 20
 
 // `remember` marks the moment that the next `undo` goes back to. `lesson_sheet` sets the painter's
-// own sheet aside, until `undo` brings it back or `remember` makes the lesson's theirs.
+// own sheet aside, until `undo` brings it back or `join` makes the lesson's theirs.
 pub type Command =
   | press(Grip, Point)
   | drag(Point)
@@ -29,17 +29,20 @@ pub type Command =
   | dry
   | new_sheet(Paper)
   | lesson_sheet(Paper)
+  | join
   | remember
   | undo
   | redo
 
 fn Command.swaps_sheet(self) -> Bool { self is :new_sheet(_) | :lesson_sheet(_) | :undo | :redo }
 
-// What the page needs to know about the easel, besides how it looks.
+// What the page needs to know about the easel, besides how it looks. `has_painting` is whether the
+// painter's own sheet has any dye or wax, even while a lesson's is showing.
 pub data Report {
   paper: Paper,
   wet_cells: Int = 0,
   is_pressed: Bool = false,
+  has_painting: Bool = false,
   can_undo: Bool = false,
   can_redo: Bool = false,
   on_sheet: Totals = [0; dye_count],
@@ -99,7 +102,7 @@ export fn Easel.run(edit self, command: Command) {
     :press(grip, at) => @stroke is some(stroke) and stroke.grip == grip and identical(stroke.at, at)
     :drag(to) => @stroke?.grip == old @stroke?.grip
       and not (@stroke is some(stroke) and stroke.lags_behind(to))
-    :tick | :soak | :dry | :remember =>
+    :tick | :soak | :dry | :join | :remember =>
       @stroke?.grip == old @stroke?.grip and identical(@stroke?.at, old @stroke?.at)
     :lift | :new_sheet(_) | :lesson_sheet(_) | :undo | :redo => @stroke is none
   }
@@ -118,13 +121,13 @@ export fn Easel.run(edit self, command: Command) {
 
   // Until the painter joins in, a lesson changes neither their sheet nor what Undo and Redo hold.
   spec was_lesson = old @set_aside is not none
-  claim if command is :lesson_sheet(_) or (was_lesson and command is not :remember) {
+  claim if command is :lesson_sheet(_) or (was_lesson and command is not :join) {
     @own_sheet() == old @own_sheet() and identical(@history, old @history)
   }
 
   // A lesson lasts until they join in, or go back to their own sheet.
   claim (@set_aside is not none)
-    == (command is :lesson_sheet(_) or (was_lesson and command is not :remember | :undo))
+    == (command is :lesson_sheet(_) or (was_lesson and command is not :join | :undo))
 
   // A stroke doesn't carry over to another sheet.
   if command.swaps_sheet() { @stroke = none }
@@ -140,10 +143,8 @@ export fn Easel.run(edit self, command: Command) {
       shown = replace(edit @sheet, Sheet(paper))
       if @set_aside is none { @set_aside = shown }
     }
-    :remember => {
-      if @set_aside.take() is some(own) { @history.record(own) }
-      @history.record(@sheet)
-    }
+    :join => if @set_aside.take() is some(own) { @history.record(own) }
+    :remember => if @set_aside is none { @history.record(@sheet) }
     :undo => if @set_aside.take() is some(own) { @sheet = own } else { @history.undo(edit @sheet) }
     :redo => if @set_aside is none { @history.redo(edit @sheet) }
   }
@@ -176,7 +177,7 @@ spec fn is_fair_outcome(command: Command, stroke: Stroke?, before: Sheet, after:
       and every i in 0..after.cells.size { after.cells[i] == Cell { ..before.cells[i], water: 0 } }
     :new_sheet(paper) | :lesson_sheet(paper) => after.paper == paper
       and every cell in after.cells { cell == Cell {} }
-    :lift | :remember => after == before
+    :lift | :join | :remember => after == before
     // Which sheet these bring back is only tested.
     :undo | :redo => true
   }
@@ -201,6 +202,8 @@ export fn Easel.report(self) -> Report {
   claim every d in 0..dye_count { result.on_sheet[d] == units_in(@sheet.cells, d) }
   claim result.wet_cells == @sheet.cells.count(cell => cell.water > 0)
   claim result.blotted == @sheet.blotted
+  claim result.has_painting
+    == any cell in (@set_aside else @sheet).cells { cell.is_waxed or cell.dyes != [0; dye_count] }
 
   var on_sheet = @sheet.inked
   for d in 0..dye_count { on_sheet[d] -= @sheet.blotted[d] }
@@ -208,6 +211,7 @@ export fn Easel.report(self) -> Report {
     paper: @sheet.paper,
     wet_cells: @sheet.cells.count(cell => not cell.is_dry()),
     is_pressed: @stroke is not none,
+    has_painting: @own_sheet().cells.any(cell => cell.is_waxed or cell.dyes != no_dyes),
     can_undo: @set_aside is not none or @history.can_undo(),
     can_redo: @set_aside is none and @history.can_redo(),
     on_sheet,

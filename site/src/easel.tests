@@ -85,3 +85,20 @@ test "undo goes back 20 steps" {
   for _ in 0..25 { easel.run(:undo) }
   expect easel.sheet == sheets[5]
 }
+
+test "joining a lesson is one step, and Undo brings the painter's sheet back" {
+  painted: List<Command> = [:press(pen, Point(5.0, 5.0)), :lift]
+  lesson: List<Command> = [:lesson_sheet(scrap), :soak]
+  joined = easel_after(painted + lesson + [:join])
+  expect joined.own_sheet() == easel_after(lesson).sheet
+  undone = easel_after(painted + lesson + [:join, :undo])
+  expect undone.sheet == easel_after(painted).sheet and not undone.report().can_undo
+}
+
+test "dye or wax makes a painting, but water doesn't, and nor does a lesson's ink" {
+  (tool, is_painting) = each((Tool.ink, true), (Tool.wax, true), (Tool.water, false))
+  own: List<Command> = [:press(Grip { tool, size: 1 }, Point(29.0, 19.0)), :lift]
+  lesson: List<Command> = [:lesson_sheet(scrap), :press(pen, Point(5.0, 5.0))]
+  expect easel_after(own).report().has_painting == is_painting
+  expect easel_after(own + lesson).report().has_painting == is_painting
+}

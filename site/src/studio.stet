@@ -59,6 +59,7 @@ pub fn change(command: Command) {
   if teacher.has_the_sheet {
     teacher.stop()
     send(:lift)
+    send(:join)
   }
 
   send(:remember)
