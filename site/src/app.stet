@@ -1,4 +1,5 @@
 import site
+import widgets/dialog
 import widgets/toasts
 import widgets/tooltips
 import ./desk { Desk }
@@ -27,6 +28,7 @@ view Page() {
     <Desk/>
     <footer><p role="status">{teacher.caption else advice_on(kit.tool)}</p><Wetness/></footer>
     <aside><Inkwell/><Tally/></aside>
+    <dialog.ConfirmDialog/>
     <toasts.ToastList/>
     <tooltips.Tooltips/>
   </main>

@@ -23,6 +23,7 @@ pub view Desk() {
         on.pointerup={hand.pointer_up(event)}
         on.pointercancel={hand.pointer_up(event)}
         on.pointerleave={hand.pointer_leave()}
+        on.touchend={hand.touch_end(event)}
         on.keydown={hand.key_down(event)}
         on.keyup={if event.key == " " { hand.release_space_bar() }}
         on.blur={hand.release_space_bar()}

@@ -32,6 +32,12 @@ pub fn pointer_move(event: PointerEvent) {
 
 pub fn pointer_up(event: PointerEvent) { release(:pointer(event.id)) }
 
+// A tap ends in a click on whatever is under the finger by then, which mustn't be an answer to the
+// question that the tap itself raised.
+pub fn touch_end(event: BasicEvent) {
+  if studio.is_asking { event.prevent_default() }
+}
+
 pub fn pointer_leave() {
   if @holder is none { @place = none }
 }
@@ -63,9 +69,8 @@ task release_when_away {
 
 fn press(by: Holder, at: Point) {
   if is_bystander(by) { return }
-  @holder = by
   @place = at
-  studio.change(:press(kit.grip, at))
+  if studio.change(:press(kit.grip, at)) { @holder = by }
 }
 
 fn move(by: Holder, to: Point) {

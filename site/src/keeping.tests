@@ -6,7 +6,16 @@ import ./painter { glance, kept_sheet, open_scrap, open_studio, paint, tally, th
 
 with test_tabs
 
-type Step = draw | undo | redo | watch | watch_with_finger_down | leave | new_sheet | reload
+type Step =
+  | draw
+  | undo
+  | redo
+  | watch
+  | watch_with_finger_down
+  | decline
+  | leave
+  | new_sheet
+  | reload
 
 // A sheet is known by its counts of dye, which time doesn't change.
 type Counts = List<Text>
@@ -21,18 +30,31 @@ fn Visit.add(edit self, take sheet: Counts) {
   @is_watching = false
 }
 
+fn blank() -> Counts { Dye.all.map(dye => "{dye.label} 0 0") }
+
+fn Visit.is_asked_to_join(self) -> Bool { @sheets[@at] != blank() }
+
 fn Visit.allows(self, step: Step) -> Bool {
   match step {
     :undo => @is_watching or @at > 0
     :redo => not @is_watching and @at < @sheets.size - 1
     :leave => @is_watching
+    :decline => @is_watching and @is_asked_to_join()
     else => true
   }
 }
 
 // Takes the step in the tab and in the account. Returns whether it changed the painter's own sheet.
 fn Visit.follow(edit self, step: Step, tab: BrowserTab, edit rng: random.Rng) -> Bool {
-  if @is_watching and step is :draw | :watch_with_finger_down { @add(tally(tab)) }
+  if @is_watching and step is :draw | :watch_with_finger_down {
+    if @is_asked_to_join() {
+      for target in [the_sheet(), "Replace my painting"] { tab.click(target) }
+      glance()
+    }
+
+    @add(tally(tab))
+  }
+
   match step {
     :draw => {
       paint(tab, "Ink", [(rng.between(100, 500), rng.between(100, 320))])
@@ -45,6 +67,10 @@ fn Visit.follow(edit self, step: Step, tab: BrowserTab, edit rng: random.Rng) ->
     :undo | :leave => {
       if step == :leave { tab.click("Use your own sheet") } else { tab.press("ctrl+z") }
       @is_watching = false
+      return false
+    }
+    :decline => {
+      for target in [the_sheet(), "Keep my painting"] { tab.click(target) }
       return false
     }
     :redo => {
@@ -64,7 +90,7 @@ fn Visit.follow(edit self, step: Step, tab: BrowserTab, edit rng: random.Rng) ->
     }
     :new_sheet => {
       for button in ["New sheet", "Start this sheet"] { tab.click(button) }
-      @add(Dye.all.map(dye => "{dye.label} 0 0"))
+      @add(blank())
     }
     :reload => {
       self = Visit { sheets: [kept_counts(tab)] }

@@ -1,6 +1,7 @@
 // Runs the easel. A var can't hold an Easel, so it lives in `run`, and the rest of the page sends
 // it commands and reads its report.
 import browser
+import widgets/dialog
 import widgets/toasts
 import ./canvas { Layers }
 import ./device { Stopwatch }
@@ -31,6 +32,11 @@ var is_touched = false
 
 var is_hidden = false
 
+// Until the drawer has been read, there's no telling what's in it.
+var is_set_up = false
+
+pub live is_asking = ask_to_join.running
+
 live is_still = @report.is_still() and not teacher.is_painting
 
 task follow_visibility {
@@ -54,16 +60,43 @@ pub fn send(command: Command) {
   @is_touched = true
 }
 
-// Sends a command that Undo can take back. That's also how the painter joins a lesson.
-pub fn change(command: Command) {
+// Sends a command that Undo can take back. That's also how the painter joins a lesson. If joining
+// could cost them a painting, this asks them instead, drops the command and returns false.
+pub fn change(command: Command) -> ignorable Bool {
   if teacher.has_the_sheet {
-    teacher.stop()
-    send(:lift)
-    send(:join)
+    if is_painting_at_stake() {
+      ask_to_join()
+      return false
+    }
+
+    join_lesson()
   }
 
   send(:remember)
   send(command)
+  true
+}
+
+// The report is a frame behind, so it may not show what the painter has only just done.
+fn is_painting_at_stake() -> Bool { @report.has_painting or @is_touched or not @is_set_up }
+
+action ask_to_join() {
+  skip if running
+
+  is_agreed = await dialog.confirm(
+    "Join this lesson?",
+    detail: "The kept painting will be replaced by the lesson's sheet. Undo brings it back only during this visit.",
+    accept: "Replace my painting",
+    decline: "Keep my painting",
+    is_destructive: true,
+  )
+  if is_agreed { join_lesson() }
+}
+
+fn join_lesson() {
+  teacher.stop()
+  send(:lift)
+  send(:join)
 }
 
 pub fn undo() {
@@ -136,6 +169,7 @@ fn set_up() -> Easel {
   var easel = Easel(@report.paper)
   is_back = await drawer.take_out(edit easel)
   @report = easel.report()
+  @is_set_up = true
   if not is_back and not Window.matches_media("(prefers-reduced-motion: reduce)") {
     start_lesson(:butterfly)
   }
