@@ -27,6 +27,27 @@ var unread: List<u8>? = none
 
 var has_warned = false
 
+// What the two editions' keys held when this tab opened, or last wrote to them.
+var seen_kept = Storage.get(:local, kept_edition_key)
+var seen_latest = Storage.get(:local, latest_edition_key)
+
+// Whether the sheet in the drawer is one that another tab has put there since then.
+pub var is_replaced = false
+
+var was_ever_replaced = false
+
+// Whether another tab has kept a sheet since this one opened, or is about to.
+pub fn has_other_tab_kept() -> Bool {
+  look_for_other_tabs()
+  @was_ever_replaced
+}
+
+fn look_for_other_tabs() {
+  latest = Storage.get(:local, latest_edition_key)
+  @is_replaced = Storage.get(:local, kept_edition_key) != @seen_kept
+  if @is_replaced or (latest is not none and latest != @seen_latest) { @was_ever_replaced = true }
+}
+
 // Puts the kept sheet on the easel. Returns false if there's none to put there.
 pub fn take_out(edit easel: Easel) -> Bool {
   // This is written after the sheet and read before it, so an old sheet can't pass for a newer one.
@@ -50,13 +71,21 @@ pub fn take_out(edit easel: Easel) -> Bool {
 
 // Makes this tab's sheet the latest edition.
 pub fn take_over() {
+  look_for_other_tabs()
   @edition = page.uuid()
-  if @is_stuck or Storage.set(:local, latest_edition_key, @edition) { return }
-
-  // If there's no room for the new edition's id, the old one still has to go.
-  _ = Storage.set(:local, latest_edition_key, none)
-  @edition = ""
+  if @is_stuck { return }
+  @seen_latest = store_id(latest_edition_key, @edition)
+  @edition = @seen_latest else ""
 }
+
+// Returns what the key now holds. If there's no room for the new id, the old one still has to go.
+fn store_id(id_key: Str, id: Str?) -> Text? {
+  if Storage.set(:local, id_key, id) { return id }
+  _ = Storage.set(:local, id_key, none)
+  none
+}
+
+fn is_latest(id: Str) -> Bool { id == (Storage.get(:local, latest_edition_key) else "") }
 
 pub action put_away(contents: List<u8>) {
   restart if running
@@ -64,13 +93,13 @@ pub action put_away(contents: List<u8>) {
   mine = @edition else return
 
   // A stuck tab never takes over, but its painter still has to be told.
-  if not @is_stuck and mine != (Storage.get(:local, latest_edition_key) else "") { return }
+  if not @is_stuck and not is_latest(mine) { return }
   if @unread is some(unread) and await Storage.set_file(unread_key, file_of(unread)) {
     @unread = none
   }
 
   is_kept = not @is_stuck and @unread is none and await Storage.set_file(key, file_of(contents))
-  if is_kept and not mine.is_empty() { _ = Storage.set(:local, kept_edition_key, mine) }
+  if is_kept and is_latest(mine) { tell_other_tabs() }
   if not is_kept and not @has_warned {
     toasts.show(
       "This browser can't keep your sheet, so save a picture before you go.",
@@ -79,6 +108,13 @@ pub action put_away(contents: List<u8>) {
   }
 
   @has_warned = not is_kept
+}
+
+fn tell_other_tabs() {
+  // They can only tell this sheet from theirs by its id, for which there may be room by now.
+  if @edition == "" { take_over() }
+  @seen_kept = store_id(kept_edition_key, if @edition == "" { none } else { @edition })
+  @is_replaced = false
 }
 
 fn file_of(contents: [u8]) -> File { Files.from_bytes(key, "application/octet-stream", contents) }

@@ -120,6 +120,34 @@ test "a first visit, or a sheet with only water on it, joins at once and paints"
   expect not is_asking(tab) and not is_watching(tab) and is_waxy(color(tab, 500, 340))
 }
 
+test "the opening lesson asks once another tab has kept a sheet, even one that was refused at first" {
+  set_time_limit(3m)
+  (other, tab) = (open_studio(), open_studio(with_lesson: true))
+  tab.hide()
+  other.set_storage_full(each(false, true))
+  paint(other, "Ink", [(100, 100)])
+  other.set_storage_full(false)
+  wait(6s)
+  other.close()
+  tab.show()
+  painting = tab.stored_file("sheet")
+  tab.click(the_sheet())
+  expect is_asking(tab) and tab.has_text(css("dialog"), "Undo here won't bring it back")
+  tab.click(decline)
+  glance()
+  expect painting is not none and tab.stored_file("sheet") == painting
+  for target in [the_sheet(), accept] { tab.click(target) }
+  glance()
+  expect tab.stored_file("sheet") != painting
+}
+
+test "it asks though this tab never heard of the other's sheet, or that's still being written" {
+  tab = open_studio(with_lesson: true)
+  tab.store(:local, each("sheet-edition", "sheet-owner"), "another tab's", is_heard: false)
+  tab.click(the_sheet())
+  expect is_asking(tab)
+}
+
 test "a stroke that no frame has shown yet is asked about too" {
   set_time_limit(2m)
   tab = open_scrap()

@@ -21,7 +21,12 @@ type Step =
 type Counts = List<Text>
 
 // The painter's own sheets in one tab, from the oldest. A lesson isn't one until they join in.
-data Visit { sheets: List<Counts>, at: Int = 0, is_watching: Bool = false }
+data Visit {
+  sheets: List<Counts>,
+  at: Int = 0,
+  is_watching: Bool = false,
+  has_other_kept: Bool = false,
+}
 
 fn Visit.add(edit self, take sheet: Counts) {
   @at += 1
@@ -32,7 +37,7 @@ fn Visit.add(edit self, take sheet: Counts) {
 
 fn blank() -> Counts { Dye.all.map(dye => "{dye.label} 0 0") }
 
-fn Visit.is_asked_to_join(self) -> Bool { @sheets[@at] != blank() }
+fn Visit.is_asked_to_join(self) -> Bool { @sheets[@at] != blank() or @has_other_kept }
 
 fn Visit.allows(self, step: Step) -> Bool {
   match step {
@@ -124,13 +129,15 @@ test "the browser keeps the sheet that the painter changed last, and a lesson le
     tab = tabs[which]
     edit visit = visits[which]
     steps = Step.all.filter(step => visit.allows(step))
-    if visit.follow(steps[rng.below(steps.size)], tab, edit rng) { kept = visit.sheets[visit.at] }
+    is_changed = visit.follow(steps[rng.below(steps.size)], tab, edit rng)
+    if is_changed { kept = visit.sheets[visit.at] }
     glance()
     expect kept_counts(tab) == kept
     expect tab.is_visible("Use your own sheet") == visit.is_watching
     expect visit.is_watching or tally(tab) == visit.sheets[visit.at]
     expect tab.is_disabled("Undo") != visit.allows(:undo)
     expect tab.is_disabled("Redo") != visit.allows(:redo)
+    if is_changed { visits[1 - which].has_other_kept = true }
   }
 }
 
