@@ -22,6 +22,9 @@ test "a new sheet is blank and has its own fibers, and undo brings back the old 
   paint(tab, "Ink", [(100, 100), (140, 100)])
   grain = colors_below(tab, 300, 100)
   tab.click("New sheet")
+  expect tab.is_visible(
+    "The new sheet replaces the kept one, and Undo brings that back only during this visit."
+  )
   tab.click("Mulberry")
   tab.type("Fiber seed", "42")
   tab.click("Start this sheet")
