@@ -12,6 +12,7 @@ import ./tally { Tally }
 import ./teacher
 import ./toolbox { Toolbox, advice_on }
 import ./top_bar { TopBar }
+import ./warning { Warning }
 import ./wetness { Wetness }
 
 with KeptFiles, Stopwatch = ThisDevice {}
@@ -26,6 +27,7 @@ view Page() {
     <TopBar/>
     <Toolbox/>
     <Desk/>
+    <Warning/>
     <footer><p role="status">{teacher.caption else advice_on(kit.tool)}</p><Wetness/></footer>
     <aside><Inkwell/><Tally/></aside>
     <dialog.ConfirmDialog/>

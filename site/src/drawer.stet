@@ -25,7 +25,8 @@ var is_stuck = false
 // copied to `unread_key` before they're written over.
 var unread: List<u8>? = none
 
-var has_warned = false
+// Whether the last try at keeping this tab's sheet failed.
+pub var is_refused = false
 
 // What the two editions' keys held when this tab opened, or last wrote to them.
 var seen_kept = Storage.get(:local, kept_edition_key)
@@ -35,6 +36,14 @@ var seen_latest = Storage.get(:local, latest_edition_key)
 pub var is_replaced = false
 
 var was_ever_replaced = false
+
+// A tab that's frozen doesn't hear of another's writes, so it looks again when it's shown.
+task follow_other_tabs {
+  loop {
+    await Window.wait_for(["storage", "visibilitychange", "pageshow"])
+    look_for_other_tabs()
+  }
+}
 
 // Whether another tab has kept a sheet since this one opened, or is about to.
 pub fn has_other_tab_kept() -> Bool {
@@ -100,14 +109,7 @@ pub action put_away(contents: List<u8>) {
 
   is_kept = not @is_stuck and @unread is none and await Storage.set_file(key, file_of(contents))
   if is_kept and is_latest(mine) { tell_other_tabs() }
-  if not is_kept and not @has_warned {
-    toasts.show(
-      "This browser can't keep your sheet, so save a picture before you go.",
-      kind: :warning,
-    )
-  }
-
-  @has_warned = not is_kept
+  @is_refused = not is_kept
 }
 
 fn tell_other_tabs() {

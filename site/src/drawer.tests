@@ -1,4 +1,4 @@
-import test_tabs { BrowserTab, css, wait }
+import test_tabs { BrowserTab, css, role, wait }
 import ./packing { pack }
 import ./painter {
   color, glance, is_bare, is_black, is_waxy, open_kept, open_scrap, open_studio, paint, scrap,
@@ -78,7 +78,7 @@ test "if the sheet can't be kept, the painter is told once" {
   tab.set_storage_full(true)
   paint(tab, "Wax", [(100, 100)])
   paint(tab, "Wax", [(200, 100)])
-  expect tab.count(css(".toast"), showing: "can't keep your sheet") == 1
+  expect tab.count(role(:alert), showing: "can't keep your sheet") == 1
 }
 
 test "of two tabs, the one that was painted in last is kept, though the other is still drying" {
@@ -119,7 +119,7 @@ test "a kept sheet that can't be read isn't written over, and the painter is tol
   }
 
   expect tab.stored_file("sheet") == painting
-  expect tab.count(css(".toast"), showing: "can't keep your sheet") == 1
+  expect tab.count(role(:alert), showing: "can't keep your sheet") == 1
 }
 
 test "a tab that can't read the drawer doesn't stop another from keeping its sheet"

@@ -1,6 +1,6 @@
 // Whatever the painter does, and in whichever tab, the browser has to keep the right sheet.
 import random
-import test_tabs { BrowserTab, wait }
+import test_tabs { BrowserTab, css, wait }
 import ./dye { Dye }
 import ./painter { glance, kept_sheet, open_scrap, open_studio, paint, tally, the_sheet, wetness }
 
@@ -26,6 +26,7 @@ data Visit {
   at: Int = 0,
   is_watching: Bool = false,
   has_other_kept: Bool = false,
+  is_replaced: Bool = false,
 }
 
 fn Visit.add(edit self, take sheet: Counts) {
@@ -137,7 +138,15 @@ test "the browser keeps the sheet that the painter changed last, and a lesson le
     expect visit.is_watching or tally(tab) == visit.sheets[visit.at]
     expect tab.is_disabled("Undo") != visit.allows(:undo)
     expect tab.is_disabled("Redo") != visit.allows(:redo)
-    if is_changed { visits[1 - which].has_other_kept = true }
+    if is_changed {
+      visit.is_replaced = false
+      visits[1 - which] = Visit { ..visits[1 - which], has_other_kept: true, is_replaced: true }
+    }
+
+    for i, each_visit in visits {
+      is_warned = each_visit.is_replaced and each_visit.sheets[each_visit.at] != blank()
+      expect tabs[i].count(css(".alert")) == Int(is_warned)
+    }
   }
 }
 

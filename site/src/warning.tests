@@ -1,0 +1,91 @@
+import test_tabs { BrowserTab, css, wait }
+import ./painter { color, glance, is_black, open_scrap, open_studio, paint, the_sheet }
+
+with test_tabs
+
+const refused = "This browser can't keep your sheet, so save a picture before you go."
+const replaced = "Your sheet is no longer the kept one. Another tab's has replaced it, so save a picture before you go."
+
+fn warnings(tab: BrowserTab) -> List<Text> { tab.texts(css(".alert")) }
+
+test "the warning stays until the sheet is kept again" {
+  set_time_limit(3m)
+  tab = open_scrap()
+  tab.set_storage_full(true)
+  paint(tab, "Ink", [(100, 100), (200, 100)])
+  expect warnings(tab) == [refused]
+  wait(1m)
+  expect warnings(tab) == [refused]
+  tab.set_storage_full(false)
+  paint(tab, "Ink", [(100, 250), (200, 250)])
+  expect warnings(tab).is_empty()
+  tab.reload()
+  glance()
+  expect is_black(color(tab, 150, 100)) and is_black(color(tab, 150, 250))
+  expect warnings(tab).is_empty()
+}
+
+test "of two tabs, the one whose sheet has been replaced warns" {
+  set_time_limit(3m)
+  first = open_scrap()
+  paint(first, "Ink", [(100, 100), (200, 100)])
+  first.hide()
+  second = open_studio()
+
+  // The first goes on keeping the same sheet as it dries, which replaces nothing.
+  first.show()
+  wait(6s)
+  expect warnings(first).is_empty() and warnings(second).is_empty()
+  first.hide()
+  paint(second, "Ink", [(100, 250), (200, 250)])
+  second.hide()
+  first.show()
+  expect warnings(first) == [replaced]
+  paint(first, "Wax", [(400, 100)])
+  second.show()
+  expect warnings(first).is_empty() and warnings(second) == [replaced]
+}
+
+test "a tab that never heard of the other's sheet warns when it's next shown, even in a lesson" {
+  set_time_limit(2m)
+  tab = open_scrap()
+  paint(tab, "Wax", [(100, 100)])
+  for button in ["Show me", "Water on ink"] { tab.click(button) }
+  glance()
+  tab.hide()
+  tab.store(:local, "sheet-edition", "another tab's", is_heard: false)
+  expect warnings(tab).is_empty()
+  tab.show()
+  expect warnings(tab) == [replaced]
+}
+
+test "a tab doesn't warn if it has only water to lose, or if the other's sheet was refused" {
+  set_time_limit(2m)
+  (tool, is_refused) = each(("Water", false), ("Wax", true))
+  (first, second) = (open_scrap(), open_studio())
+  paint(first, tool, [(100, 100)])
+  second.set_storage_full(is_refused)
+  paint(second, "Wax", [(300, 100)])
+  expect warnings(first).is_empty() and warnings(second).size == Int(is_refused)
+}
+
+test "the warning is in view, and neither covers nor moves the sheet, nor covers a control" {
+  set_time_limit(3m)
+  tab = open_studio()
+  sizes = [(1920, 1080), (1280, 720), (1000, 560), (999, 800), (390, 844), (320, 568)]
+  places = sizes.map(((width, height)) => {
+    tab.resize(width, height)
+    tab.bounding_box(the_sheet())
+  })
+
+  paint(tab, "Wax", [(100, 100)])
+  tab.store(:local, "sheet-edition", "another tab's")
+  for i, (width, height) in sizes {
+    tab.resize(width, height)
+    warning = tab.bounding_box(css(".alert"))
+    expect warning.x >= 0.0 and warning.x + warning.width <= F64(width)
+    expect warning.y >= 0.0 and warning.y + warning.height <= F64(height)
+    expect tab.bounding_box(the_sheet()) == places[i]
+    expect not tab.bounding_boxes(css("canvas, button, input")).any(box => box.overlaps(warning))
+  }
+}
