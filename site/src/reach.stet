@@ -34,6 +34,7 @@ pub fn mainland(cells: [Cell], width: Int) -> List<Bool> {
   // The areas that are left touch no edge, but one may be too large to be an island.
   var measured = copy land
   for at in 0..cells.size {
+    if not is_free(at, measured, cells) { continue }
     if 2 * flood(edit measured, at, cells, width) >= cells.size {
       _ = flood(edit land, at, cells, width)
     }
@@ -43,20 +44,45 @@ pub fn mainland(cells: [Cell], width: Int) -> List<Bool> {
 }
 
 // Marks the area around a cell, unless that's waxed or marked already. Returns how many it marked.
+// This runs at every press, so it goes a whole run of a row at a time, which is much quicker.
 fn flood(edit marks: List<Bool>, start: Int, cells: [Cell], width: Int) -> Int {
   require width > 0 and 0 <= start < cells.size and marks.size == cells.size
 
-  if marks[start] or cells[start].is_waxed { return 0 }
-  var next: List<Int> = [start], count = 0
-  while next.pop() is some(at) {
-    if marks[at] or cells[at].is_waxed { continue }
-    marks[at] = true
-    count += 1
-    if at >= width { next.push(at - width) }
-    if at + width < cells.size { next.push(at + width) }
-    if at % width != 0 { next.push(at - 1) }
-    if at + 1 < cells.size and (at + 1) % width != 0 { next.push(at + 1) }
+  var seeds: List<Int> = [start], count = 0
+  while seeds.pop() is some(seed) {
+    if not is_free(seed, marks, cells) { continue }
+    (from, to) = run_around(seed, marks, cells, width)
+    for at in from..to { marks[at] = true }
+    count += to - from
+    for step in [-width, width] {
+      seeds.append(run_starts(from + step, to + step, marks, cells))
+    }
   }
 
   count
+}
+
+inline fn is_free(at: Int, marks: [Bool], cells: [Cell]) -> Bool {
+  0 <= at < cells.size and not marks[at] and not cells[at].is_waxed
+}
+
+// The first of the free cells that are in a row with this one, and the one after the last.
+fn run_around(seed: Int, marks: [Bool], cells: [Cell], width: Int) -> (Int, Int) {
+  row_start = seed - seed % width
+  var from = seed, to = seed + 1
+  while from > row_start and is_free(from - 1, marks, cells) { from -= 1 }
+  while to < row_start + width and is_free(to, marks, cells) { to += 1 }
+  (from, to)
+}
+
+// The first cell of each run of free ones in a range.
+fn run_starts(from: Int, to: Int, marks: [Bool], cells: [Cell]) -> List<Int> {
+  var starts = List<Int>(), was_free = false
+  for at in from..to {
+    is_now_free = is_free(at, marks, cells)
+    if is_now_free and not was_free { starts.push(at) }
+    was_free = is_now_free
+  }
+
+  starts
 }
