@@ -8,6 +8,7 @@ import ./drawer
 import ./inkwell { Inkwell }
 import ./keys
 import ./kit
+import ./studio
 import ./tally { Tally }
 import ./teacher
 import ./toolbox { Toolbox, advice_on }
@@ -21,6 +22,9 @@ const config = site.Config { base: "./", wasm: ["site/src/easel"] }
 
 // Nothing can get round the drawer's care not to write over a painting.
 claim never uses Storage.set_file except [drawer.put_away]
+
+// Nor can anything get round the question that comes before joining a lesson.
+claim never uses studio.join_lesson except [studio.change, studio.ask_to_join]
 
 view Page() {
   <main class="studio dark" on.keydown={keys.hear(event)}>

@@ -45,12 +45,25 @@ pub spec fn is_island(area: [Bool], cells: [Cell], width: Int) -> Bool {
     and is_fenced(area, cells, width)
     and 2 * range_list(0, area.size).count(i => area[i]) < cells.size
     and every i in 0..area.size {
-      if area[i] { width <= i < cells.size - width and 0 < i % width < width - 1 }
+      if area[i] {
+        width <= i < cells.size - width and 0 < i % width < width - 1
+      }
     }
 }
 
 pub spec fn is_on_island(i: Int, cells: [Cell], width: Int) -> Bool {
   0 <= i < cells.size and any area: List<Bool> { is_island(area, cells, width) and area[i] }
+}
+
+// How many cells are in one area, and not in another.
+pub spec fn count_beyond(area: [Bool], other: [Bool]) -> Int {
+  range_list(0, min(area.size, other.size)).count(i => area[i] and not other[i])
+}
+
+// Whether every cell outside the area is just as it was.
+pub spec fn is_same_beyond(area: [Bool], before: [Cell], after: [Cell]) -> Bool {
+  after.size == before.size
+    and every i in 0..min(area.size, after.size) { area[i] or after[i] == before[i] }
 }
 
 pub spec fn is_no_wetter_than(level: Int, area: [Bool], cells: [Cell]) -> Bool {

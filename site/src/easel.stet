@@ -1,7 +1,7 @@
 // The sheet and the tool that's on it. This module runs as Wasm, and the page holds an Easel as a
 // handle, so that only commands and pictures are copied between them.
 import extra/undo
-import ./area { is_fenced, is_no_wetter_than, is_on_island, units_in }
+import ./area { is_fenced, is_island, is_no_wetter_than, is_on_island, units_in }
 import ./cell { Cell }
 import ./dab { Dab }
 import ./dye { dye_count, no_dyes }
@@ -12,7 +12,10 @@ import ./point { Point }
 import ./reach { mainland }
 import ./sheet { Sheet, Totals, is_fair_tick }
 import ./spread { most_evaporated }
-import ./stroke { Stroke, is_fair_drag, is_fair_press, wash_water }
+import ./stroke {
+  Stroke, bare_cell_under, has_kept_to_its_area, only_wax_moves_areas, is_fair_drag, is_fair_press,
+  wash_water,
+}
 import ./tool { Grip, Tool, is_fair_use }
 
 // Each step is a whole sheet, of about 3 MB.
@@ -61,6 +64,7 @@ pub unique type Easel {
   set_aside: Sheet? = none,
   history: undo.History<Sheet> = undo.History<Sheet>.new(max_steps: undo_steps),
 }
+  claim if @stroke is some(stroke) { stroke.fits(@sheet) }
 
 export fn Easel.new(paper: Paper) -> Easel { Easel { sheet: Sheet(paper) } }
 
@@ -80,6 +84,7 @@ export fn Easel.restore(edit self, contents: [u8]) -> Bool {
   claim result or @sheet == old @sheet
 
   @sheet = unpack(contents) else return false
+  @stroke = none
   true
 }
 
@@ -105,6 +110,30 @@ export fn Easel.run(edit self, command: Command) {
     :tick | :soak | :dry | :join | :remember =>
       @stroke?.grip == old @stroke?.grip and identical(@stroke?.at, old @stroke?.at)
     :lift | :new_sheet(_) | :lesson_sheet(_) | :undo | :redo => @stroke is none
+  }
+
+  // And it remembers where it was pressed.
+  claim if @stroke is some(stroke) {
+    if command is :press(_, at) {
+      identical(stroke.origin, at)
+    } else {
+      identical(some(stroke.origin), old @stroke?.origin)
+    }
+  }
+
+  // A dry island stays dry, and its dye unchanged, unless a stroke of Water or Ink begins on it.
+  claim if not command.swaps_sheet() {
+    every area: List<Bool> {
+      if is_island(area, old @sheet.cells, @sheet.paper.width)
+          and is_no_wetter_than(0, area, old @sheet.cells)
+          and not is_painting_in(area, @stroke, old @sheet) {
+        every i in 0..area.size {
+          if area[i] {
+            @sheet.cells[i].water == 0 and @sheet.cells[i].dyes == old @sheet.cells[i].dyes
+          }
+        }
+      }
+    }
   }
 
   // While the painter's hands are off the sheet, what's on a dry island inside wax is safe.
@@ -153,9 +182,11 @@ export fn Easel.run(edit self, command: Command) {
 // What a command may do to the sheet. `stroke` is the tool that was on the paper.
 spec fn is_fair_outcome(command: Command, stroke: Stroke?, before: Sheet, after: Sheet) -> Bool {
   match command {
-    :press(grip, at) => is_fair_press(grip, at, before, after)
+    :press(grip, at) =>
+      is_fair_press(grip, at, before, after) and has_kept_to_its_area(grip.tool, at, before, after)
     :drag(to) => if stroke is some(held) {
       is_fair_drag(held.grip, held.at, to, before, after)
+        and has_kept_to_its_area(held.grip.tool, held.origin, before, after)
     } else {
       after == before
     }
@@ -163,6 +194,7 @@ spec fn is_fair_outcome(command: Command, stroke: Stroke?, before: Sheet, after:
     :tick => if stroke is some(held) {
       any pressed: Sheet {
         is_fair_press(held.grip, held.at, before, pressed)
+          and has_kept_to_its_area(held.grip.tool, held.origin, before, pressed)
           and is_fair_tick(pressed, after, most_evaporated)
       }
     } else {
@@ -183,13 +215,33 @@ spec fn is_fair_outcome(command: Command, stroke: Stroke?, before: Sheet, after:
   }
 }
 
+// Whether the stroke is one of Water or Ink that began in the area.
+spec fn is_painting_in(area: [Bool], stroke: Stroke?, sheet: Sheet) -> Bool {
+  stroke is some(held)
+    and held.grip.tool is :water | :ink
+    and bare_cell_under(held.origin, sheet) is some(start)
+    and 0 <= start < area.size
+    and area[start]
+}
+
 spec fn Easel.holds(self, tool: Tool) -> Bool {
   @stroke is some(stroke) and stroke.grip.tool == tool
 }
 
 fn Easel.tick(edit self) {
+  claim is_fair_outcome(:tick, old @stroke, old @sheet, @sheet)
+
   if edit @stroke is some(stroke) { stroke.hold(edit @sheet) }
+  spec pressed = @sheet
+  prove if old @stroke is some(held) {
+    is_fair_press(held.grip, held.at, old @sheet, pressed)
+      and has_kept_to_its_area(held.grip.tool, held.origin, old @sheet, pressed)
+  }
+
   @sheet.tick()
+  proof if @stroke is some(stroke) and stroke.grip.tool is :water | :ink {
+    only_wax_moves_areas(stroke.origin, old @sheet, @sheet)
+  }
 }
 
 fn Easel.soak(edit self) {

@@ -23,7 +23,12 @@ pub view PaperShop(on.close) {
 
   <dialog.Dialog aria-label="Choose a paper" on.close={on.close()}>
     <form on.submit={start()}>
-      <hgroup><h2>"Choose a paper"</h2><p>"The new sheet replaces the kept one, and Undo brings that back only during this visit."</p></hgroup>
+      <hgroup>
+        <h2>"Choose a paper"</h2>
+        <p>
+          "The new sheet replaces the kept one, and Undo brings that back only during this visit."
+        </p>
+      </hgroup>
       <div class="papers">
         for choice in Kind.all {
           <button

@@ -1,6 +1,6 @@
 // Finds the parts of a sheet that water and ink may be put on. Each answer has a Bool for each
 // cell.
-import ./area { are_connected, is_on_island }
+import ./area { are_connected, are_joined, count_beyond, is_fenced, is_island, is_on_island }
 import ./cell { Cell }
 
 // The unwaxed cells that are joined to this one, side to side.
@@ -47,27 +47,70 @@ pub fn mainland(cells: [Cell], width: Int) -> List<Bool> {
 // This runs at every press, so it goes a whole run of a row at a time, which is much quicker.
 fn flood(edit marks: List<Bool>, start: Int, cells: [Cell], width: Int) -> Int {
   require width > 0 and 0 <= start < cells.size and marks.size == cells.size
+  claim marks.size == cells.size and result == count_beyond(marks, old marks)
+  claim every i in 0..cells.size {
+    marks[i] == old marks[i] or (marks[i] and are_connected(start, i, cells, width))
+  }
 
   var seeds: List<Int> = [start], count = 0
   while seeds.pop() is some(seed) {
+    invariant marks.size == cells.size and count == count_beyond(marks, old marks)
+    invariant every i in 0..cells.size {
+      marks[i] == old marks[i] or (marks[i] and are_connected(start, i, cells, width))
+    }
+
+    invariant every at in seeds { are_connected(start, at, cells, width) }
+
     if not is_free(seed, marks, cells) { continue }
     (from, to) = run_around(seed, marks, cells, width)
-    for at in from..to { marks[at] = true }
-    count += to - from
-    for step in [-width, width] {
-      seeds.append(run_starts(from + step, to + step, marks, cells))
+    for at in from..to {
+      invariant marks.size == cells.size and count == count_beyond(marks, old marks)
+      invariant every i in at..to { not marks[i] and not old marks[i] }
+
+      spec before = marks
+      marks[at] = true
+      count += 1
+      proof count_differs_at(
+        range_list(0, cells.size),
+        at,
+        i => before[i] and not old marks[i],
+        i => marks[i] and not old marks[i],
+      )
     }
+
+    above = run_starts(from - width, to - width, marks, cells)
+    below = run_starts(from + width, to + width, marks, cells)
+    prove every at in above {
+      are_joined(at, at + width, cells, width) and are_connected(start, at + width, cells, width)
+    }
+
+    prove every at in below {
+      are_joined(at, at - width, cells, width) and are_connected(start, at - width, cells, width)
+    }
+
+    prove every at in above { are_connected(start, at, cells, width) }
+    prove every at in below { are_connected(start, at, cells, width) }
+    seeds.extend(above)
+    seeds.extend(below)
   }
 
   count
 }
 
 inline fn is_free(at: Int, marks: [Bool], cells: [Cell]) -> Bool {
+  require marks.size == cells.size
+
   0 <= at < cells.size and not marks[at] and not cells[at].is_waxed
 }
 
 // The first of the free cells that are in a row with this one, and the one after the last.
 fn run_around(seed: Int, marks: [Bool], cells: [Cell], width: Int) -> (Int, Int) {
+  require width > 0 and marks.size == cells.size and is_free(seed, marks, cells)
+  claim 0 <= result.0 <= seed < result.1 <= cells.size
+  claim every at in result.0..result.1 {
+    is_free(at, marks, cells) and are_connected(seed, at, cells, width)
+  }
+
   row_start = seed - seed % width
   var from = seed, to = seed + 1
   while from > row_start and is_free(from - 1, marks, cells) { from -= 1 }
@@ -77,6 +120,9 @@ fn run_around(seed: Int, marks: [Bool], cells: [Cell], width: Int) -> (Int, Int)
 
 // The first cell of each run of free ones in a range.
 fn run_starts(from: Int, to: Int, marks: [Bool], cells: [Cell]) -> List<Int> {
+  require marks.size == cells.size
+  claim every at in result { from <= at < to and is_free(at, marks, cells) }
+
   var starts = List<Int>(), was_free = false
   for at in from..to {
     is_now_free = is_free(at, marks, cells)

@@ -1,6 +1,7 @@
 // A sheet of paper and all that's on it. Only this module can change one.
 import ./area {
-  amount_in, has_come_from_within, has_not_gained, is_fenced, is_near, is_no_wetter_than, units_in,
+  amount_in, has_come_from_within, has_not_gained, is_fenced, is_near, is_no_wetter_than,
+  is_same_beyond, units_in,
 }
 import ./cell { Cell, Pressure, Touch, is_fair_touch }
 import ./dab { Dab, is_same_outside }
@@ -84,9 +85,7 @@ pub fn Sheet.is_wet_under(self, dab: Dab) -> Bool {
 pub fn Sheet.dab(edit self, dab: Dab, within: [Bool]? = none) {
   require within is none or within?.size == @cells.size
   claim @paper == old @paper
-  claim if within is some(area) {
-    every i in 0..@cells.size { area[i] or @cells[i] == old @cells[i] }
-  }
+  claim if within is some(area) { is_same_beyond(area, old @cells, @cells) }
   claim every i in 0..@cells.size { is_fair_touch(old @cells[i], @cells[i], dab.touch) }
   claim is_same_outside(dab.center, dab.radius, old @cells, @cells, @paper.width)
   claim dab.touch is :blot or @blotted == old @blotted

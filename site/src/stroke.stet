@@ -1,12 +1,14 @@
 // Turns the movements of a hand into dabs.
 import math { tau }
+import ./area { are_connected, is_fenced, is_on_island, is_same_beyond }
 import ./cell { Touch }
 import ./dab { Dab, is_in_reach, is_same_outside }
+import ./dye { dye_count }
 import ./ink { dyes_of }
 import ./point { Point }
 import ./reach { area_around, mainland }
 import ./sheet { Sheet }
-import ./tool { Grip, is_fair_use }
+import ./tool { Grip, Tool, is_fair_use }
 
 // The water that a pen leaves on dry paper, that a moving brush leaves, and that a puddle holds.
 const line_water = 2700
@@ -56,6 +58,59 @@ pub spec fn is_fair_drag(grip: Grip, from: Point, to: Point, before: Sheet, afte
   }
 }
 
+// The cell under a place, unless that's on wax or off the sheet.
+pub spec fn bare_cell_under(place: Point, sheet: Sheet) -> Int? {
+  (column, row) = try sheet.paper.cell_under(place)
+  at = row * sheet.paper.width + column
+  if 0 <= at < sheet.cells.size and not sheet.cells[at].is_waxed { at } else { none }
+}
+
+// Whether Water or Ink that was pressed at `origin` may change cell `i`.
+pub spec fn is_open_to(origin: Point, i: Int, sheet: Sheet) -> Bool {
+  if bare_cell_under(origin, sheet) is some(start) {
+    are_connected(start, i, sheet.cells, sheet.paper.width)
+  } else {
+    not is_on_island(i, sheet.cells, sheet.paper.width)
+  }
+}
+
+// Whether a stroke of Water or Ink has changed only the cells that are open to it.
+pub spec fn has_kept_to_its_area(tool: Tool, origin: Point, before: Sheet, after: Sheet) -> Bool {
+  if tool is :water | :ink {
+    after.cells.size == before.cells.size and every i in 0..after.cells.size {
+      after.cells[i] == before.cells[i] or is_open_to(origin, i, before)
+    }
+  }
+}
+
+// Whether its reach is right for the wax on this sheet.
+pub spec fn Stroke.fits(self, sheet: Sheet) -> Bool {
+  if @grip.tool is :water | :ink {
+    @reach is some(reach) and reach.size == sheet.cells.size and every i in 0..reach.size {
+      if reach[i] { is_open_to(@origin, i, sheet) }
+    }
+  }
+}
+
+pub spec fn Stroke.has_stayed_in_reach(self, earlier: Stroke, before: Sheet, after: Sheet) -> Bool {
+  identical(@origin, earlier.origin)
+    and @reach == earlier.reach
+    and (if @reach is some(reach) { is_same_beyond(reach, before.cells, after.cells) })
+}
+
+pub proof fn only_wax_moves_areas(origin: Point, before: Sheet, after: Sheet) {
+  require after.paper == before.paper
+  require every i in 0..after.cells.size { after.cells[i].is_waxed == before.cells[i].is_waxed }
+  claim every i in 0..after.cells.size {
+    is_open_to(origin, i, after) == is_open_to(origin, i, before)
+  }
+
+  prove every area: List<Bool> {
+    is_fenced(area, after.cells, after.paper.width)
+      == is_fenced(area, before.cells, before.paper.width)
+  }
+}
+
 // Whether the hand is a quarter of the tool's radius away from it, or more.
 pub spec fn Stroke.lags_behind(self, hand: Point) -> Bool {
   @at.distance_to(hand) >= @grip.radius() / 4.0
@@ -76,6 +131,8 @@ pub spec fn walked(paces: Paces, length: F64, from: Point, to: Point) -> Point {
 pub fn Stroke.start(edit sheet: Sheet, grip: Grip, at: Point) -> Stroke {
   claim result.grip == grip and identical(result.at, at)
   claim is_fair_press(grip, at, old sheet, sheet)
+  claim identical(result.origin, at) and result.fits(old sheet)
+  claim has_kept_to_its_area(grip.tool, at, old sheet, sheet)
 
   reach = if grip.tool.is_wet() { some(reach_from(at, sheet)) } else { none }
   var stroke = Stroke { grip, origin: at, reach, at }
@@ -85,6 +142,11 @@ pub fn Stroke.start(edit sheet: Sheet, grip: Grip, at: Point) -> Stroke {
 
 // Only a stroke of wax can move the bounds of an area, so this holds until the tool is lifted.
 fn reach_from(origin: Point, sheet: Sheet) -> List<Bool> {
+  claim result.size == sheet.cells.size
+  claim every i in 0..result.size {
+    if result[i] { is_open_to(origin, i, sheet) }
+  }
+
   if sheet.index_at(origin) is some(start) and not sheet.cells[start].is_waxed {
     return area_around(start, sheet.cells, sheet.paper.width)
   }
@@ -96,12 +158,19 @@ fn reach_from(origin: Point, sheet: Sheet) -> List<Bool> {
 pub fn Stroke.drag(edit self, edit sheet: Sheet, to: Point) {
   claim @grip == old @grip and not @lags_behind(to)
   claim is_fair_drag(@grip, old @at, to, old sheet, sheet)
+  claim @has_stayed_in_reach(old self, old sheet, sheet)
+  claim @grip.tool == :blotter or sheet.blotted == old sheet.blotted
+  claim @grip.tool == :ink or sheet.inked == old sheet.inked
+  claim every d in 0..dye_count {
+    sheet.inked[d] >= old sheet.inked[d] and sheet.blotted[d] >= old sheet.blotted[d]
+  }
 
   spacing = @grip.radius() / 4.0
   spec var paces = Paces { count: 0 }
   while @at.distance_to(to) >= spacing {
     invariant paces.count >= 0 and identical(@at, walked(paces, spacing, old @at, to))
     invariant is_fair_drag(@grip, old @at, to, old sheet, sheet)
+    invariant @has_stayed_in_reach(old self, old sheet, sheet)
 
     spec paces = Paces { count: paces.count + 1 }
     @at = @at.toward(to, spacing / @at.distance_to(to))
@@ -114,6 +183,7 @@ pub fn Stroke.drag(edit self, edit sheet: Sheet, to: Point) {
 pub fn Stroke.hold(edit self, edit sheet: Sheet) {
   claim @grip == old @grip and identical(@at, old @at)
   claim is_fair_press(@grip, @at, old sheet, sheet)
+  claim @has_stayed_in_reach(old self, old sheet, sheet)
 
   @resting_ticks += 1
   @dab(edit sheet)
@@ -122,6 +192,7 @@ pub fn Stroke.hold(edit self, edit sheet: Sheet) {
 fn Stroke.dab(edit self, edit sheet: Sheet) {
   claim @grip == old @grip and identical(@at, old @at)
   claim is_fair_press(@grip, @at, old sheet, sheet)
+  claim @has_stayed_in_reach(old self, old sheet, sheet)
 
   radius = @grip.radius()
   rim = max(radius * @grip.tool.softness, 2.0)

@@ -78,12 +78,19 @@ pub fn change(command: Command) -> ignorable Bool {
 }
 
 // The report is a frame behind, so it may not show what the painter has only just done.
-fn is_painting_at_stake() -> Bool { drawer.has_other_tab_kept() or @report.has_painting or @is_touched or not @is_set_up }
+fn is_painting_at_stake() -> Bool {
+  drawer.has_other_tab_kept() or @report.has_painting or @is_touched or not @is_set_up
+}
 
 action ask_to_join() {
   skip if running
 
-  way_back = if drawer.is_replaced { "It was painted in another tab, so Undo here won't bring it back." } else { "Undo brings it back only during this visit." }
+  way_back = if drawer.is_replaced {
+    "It was painted in another tab, so Undo here won't bring it back."
+  } else {
+    "Undo brings it back only during this visit."
+  }
+
   is_agreed = await dialog.confirm(
     "Join this lesson?",
     detail: "The kept painting will be replaced by the lesson's sheet. {way_back}",
