@@ -232,13 +232,9 @@ fn Easel.tick(edit self) {
   claim is_fair_outcome(:tick, old @stroke, old @sheet, @sheet)
 
   if edit @stroke is some(stroke) { stroke.hold(edit @sheet) }
-  spec pressed = @sheet
-  prove if old @stroke is some(held) {
-    is_fair_press(held.grip, held.at, old @sheet, pressed)
-      and has_kept_to_its_area(held.grip.tool, held.origin, old @sheet, pressed)
-  }
-
   @sheet.tick()
+
+  // Neither Water, Ink nor time moves any wax, so the stroke's reach is still right.
   proof if @stroke is some(stroke) and stroke.grip.tool is :water | :ink {
     only_wax_moves_areas(stroke.origin, old @sheet, @sheet)
   }

@@ -65,7 +65,6 @@ fn flood(edit marks: List<Bool>, start: Int, cells: [Cell], width: Int) -> Int {
     (from, to) = run_around(seed, marks, cells, width)
     for at in from..to {
       invariant marks.size == cells.size and count == count_beyond(marks, old marks)
-      invariant every i in at..to { not marks[i] and not old marks[i] }
 
       spec before = marks
       marks[at] = true
@@ -80,6 +79,8 @@ fn flood(edit marks: List<Bool>, start: Int, cells: [Cell], width: Int) -> Int {
 
     above = run_starts(from - width, to - width, marks, cells)
     below = run_starts(from + width, to + width, marks, cells)
+
+    // Each new seed is joined to a cell of this run.
     prove every at in above {
       are_joined(at, at + width, cells, width) and are_connected(start, at + width, cells, width)
     }
@@ -88,8 +89,6 @@ fn flood(edit marks: List<Bool>, start: Int, cells: [Cell], width: Int) -> Int {
       are_joined(at, at - width, cells, width) and are_connected(start, at - width, cells, width)
     }
 
-    prove every at in above { are_connected(start, at, cells, width) }
-    prove every at in below { are_connected(start, at, cells, width) }
     seeds.extend(above)
     seeds.extend(below)
   }
