@@ -79,6 +79,11 @@ cells trade water, the wetter gives to the drier, and they never change places. 
 area of any shape that wax fences off gains no water and no dye. Those four steps can't touch wax,
 so water has to go around even a line that fences nothing off. (`Sheet`, `is_fair_tick`)
 
+**A dry island stays dry, and its dye unchanged, unless a stroke of Water or Ink begins on it.** A
+stroke of Water or Ink changes no area but the one that it was pressed in, whether it's dragged or
+held. One that's pressed on wax or off the sheet changes no island, and nor does **Wet it all**.
+(`Easel.run`, `has_kept_to_its_area`, `is_island`)
+
 **A dry area stays unchanged until it's wetted again.** Time changes nothing about a dry cell unless
 it gets wet, and that takes water within four steps. No tool changes its dye without wetting it.
 (`is_fair_tick`, `is_fair_use`)
@@ -90,8 +95,9 @@ changes no cell beyond its radius, and none once it's lifted. **Wet it all** onl
 `is_fair_drag`)
 
 **A lesson leaves your own sheet alone.** Until you join in, it changes neither that sheet nor what
-Undo and Redo hold, and yours is the one that the page is given to keep. (`Easel.run`,
-`Easel.packed`)
+Undo and Redo hold, and yours is the one that the page is given to keep. The page is told rightly
+whether yours has any dye or wax. Asking before you join is only tested. (`Easel.run`,
+`Easel.packed`, `Easel.report`)
 
 It's also proved that a new sheet is blank, and that the picture that's given to the page has each
 cell's color in that cell's place. (`Easel.run`, `Easel.picture`)
@@ -103,6 +109,9 @@ These are only tested:
 - **That anything happens.** A sheet on which nothing moved, with tools that left no mark, would
   keep the rules too. Tests show that water spreads along the fibers, that the dyes separate in
   order, that the paper dries, and that **Wet it all** reaches every corner.
+- **That a stroke reaches all of its area,** and **Wet it all** every area that isn't an island.
+  Areas and islands are compared with a slow search on generated sheets, and painted at full size.
+  The claims share the code's own `Paper.cell_under`, which finds the cell under a press.
 - **That a whole tick only trades between neighbors.** Its claims would let nearby wet cells swap
   their water, or pass dye over up to three dry cells. Tests of whole ticks catch both, on given and
   generated lines of cells with wax all around.
@@ -115,15 +124,17 @@ These are only tested:
   same however wet it is outside.
 - **Which sheet a swap brings, and which is kept.** Undo and Redo are compared with a plain list of
   sheets, and so are sessions in two tabs, with lessons and reloads. That includes what counts as
-  joining a lesson.
+  joining a lesson, when that asks first, and which tab warns.
 - **The colors.** That includes a saved picture, which is decoded and compared with every cell.
 - **All of the page,** such as which commands it sends, what it shows and the lessons. Tests cover
   a window that loses the focus in mid-stroke, a slow device, and a kept sheet that can't be read.
   The last two use fakes of the ports in device.stet, so no test has a real browser fail a read.
+  Nor can a test hold up a read, so asking while the kept sheet is still loading was tried by hand.
 - **That nothing panics.** Indexes and the ranges of types are checked at run time, wherever the
   compiler hasn't ruled a mistake out. No rule above relies on a check of its own answer.
 
-The compiler checks that only `drawer.put_away` writes the kept sheet.
+The compiler checks that only `drawer.put_away` writes the kept sheet, and that only `studio.change`
+and its question call `studio.join_lesson`.
 
 ## Where the brief was silent
 
@@ -133,6 +144,14 @@ The compiler checks that only `drawer.put_away` writes the kept sheet.
   it, doesn't stick to wet paper, and can't be scraped off.
 - Water also leaves by evaporating. A wash dries in about 22 seconds, and a puddle takes longer. On
   a slow device time runs slower, and in a hidden tab it stops.
+- A pen only feels the water in the areas that its stroke may change, so a wash outside an island
+  doesn't pull a puddle onto it.
+- A lesson plays on behind its question. Joining also asks if the kept sheet hasn't been read yet,
+  or if no frame has shown your last change. If the kept painting is another tab's, Undo brings back
+  this tab's old sheet and not that one, and the question says so.
+- A tab that only goes on keeping the same sheet as it dries hasn't kept another, so that raises no
+  question or warning elsewhere. Tabs know each other's sheets by ids in local storage, so they
+  can't notice each other in a browser that stores files but has never had room for an id.
 - If the browser fails to read the kept sheet, that tab never writes over it, and says that it can't
   keep the new one. If it's read but turns out not to be a sheet, the page says so, and copies it to
   the key "sheet.unread" before the next painting replaces it. Nothing reads that copy back.
@@ -144,12 +163,12 @@ It's all in site/src.
 
 | Part | Files |
 |-|-|
-| The rules, with no vars or views | `dye`, `cell`, `seep`, `spread`, `dab`, `sheet`, and `area` for the claims' terms |
+| The rules, with no vars or views | `dye`, `cell`, `seep`, `spread`, `dab`, `reach`, `sheet`, and `area` for the claims' terms |
 | Paper, tools and color | `paper`, `point`, `ink`, `tool`, `stroke`, `picture`, `packing` |
 | The way in to those, which runs as Wasm | `easel` |
 | The lessons | `script`, `lesson` |
 | The page's state and effects | `studio`, `hand`, `kit`, `teacher`, `canvas`, `drawer`, `saving`, `device` |
-| The views | `app`, `desk`, `toolbox`, `inkwell`, `strip`, `swatch`, `tally`, `wetness`, `top_bar`, `paper_shop`, `keys` |
+| The views | `app`, `desk`, `toolbox`, `inkwell`, `strip`, `swatch`, `tally`, `wetness`, `warning`, `top_bar`, `paper_shop`, `keys` |
 
 It uses Stet's look, icons, dialog, menus, toasts, tooltips, shortcuts, data table and undo.
 It leaves out extra/zoomable, since a drag on the sheet has to paint and can't also pan.
