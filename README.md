@@ -151,7 +151,7 @@ and its question call `studio.join_lesson`.
   this tab's old sheet and not that one, and the question says so.
 - A tab that only goes on keeping the same sheet as it dries hasn't kept another, so that raises no
   question or warning elsewhere. Tabs know each other's sheets by ids in local storage, so they
-  can't notice each other in a browser that stores files but has never had room for an id.
+  can miss each other in a browser that stores files but has no room for an id.
 - If the browser fails to read the kept sheet, that tab never writes over it, and says that it can't
   keep the new one. If it's read but turns out not to be a sheet, the page says so, and copies it to
   the key "sheet.unread" before the next painting replaces it. Nothing reads that copy back.
