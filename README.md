@@ -12,11 +12,12 @@ has only been tried in Chromium.
 ## Using it
 
 The page opens by painting a butterfly in black ink. Join in, or choose **Use your own sheet**.
-**Show me** has three more lessons.
+**Show me** has four more lessons.
 
 - Brush on **Water**, and draw through it with **Ink**. On dry paper the ink keeps its line. Hold
   the brush still to make a puddle, which wakes even dry ink.
 - Pick one of six inks, or mix your own from five dyes. The test strip shows how it will bleed.
+- Brush the ink on thinly with **Wash**, for a flat wash, a graded sky or a glaze.
 - Draw with **Wax** first, to keep some paper white. To paint on an island, begin the stroke inside
   it.
 - Stop a bleed with the **Hair dryer**, or with the **Blotter**, which lifts color too. Wet paper
@@ -25,15 +26,39 @@ The page opens by painting a butterfly in black ink. Join in, or choose **Use yo
 - The keyboard button lists the shortcuts. The arrow keys and Space paint too, and Shift makes the
   arrows' steps small.
 
+On a phone that's held sideways, the whole sheet, the six tools and any warning show without
+scrolling. A lesson's invitation covers none of the sheet.
+
+## Washes
+
+Wash has Water's nine sizes. A *coat* is 20 units of each dye, times its drops, times the
+**Strength**, which goes from 1 to 9.
+
+- A stroke adds one coat to each cell that it covers, on top of the dye that's there. It never adds
+  more, however it's moved or held, and it makes no puddle. The next stroke adds another coat.
+- Only the brush's outermost three cells may get less, where the edge follows the paper's fibers. A
+  later pass of that stroke makes them up to one coat.
+- A cell holds at most 65,535 units of a dye. It takes what fits, and only that is counted.
+- **Wet** leaves as much water as a moving Water brush, so its colors run and it wakes dry ink.
+  **Damp** leaves too little to flow, so on a dry sheet it moves no dye, then or as it dries. Neither
+  takes water from paper that's wetter already.
+- A **Graded** coat is whole in the row where the stroke was pressed. Above and below, it falls
+  evenly to nothing at half the sheet's height from that row, with each dye rounded down. Further
+  off, the brush leaves only its water.
+- A stroke keeps the settings that it was pressed with, and leaves waxed cells alone.
+- Choosing an ink or changing its drops keeps Wash in hand. From any other tool it picks Ink.
+- While Wash is in hand its three controls show, without moving the sheet, and the test strip shows
+  one, two and three coats.
+
 ## Islands
 
 An *area* is all the unwaxed cells that are joined side to side. An *island* is an area that touches
 no edge of the sheet, and has fewer than half of the sheet's cells.
 
-- A dry island stays dry, and its dye unchanged, unless a stroke of Water or Ink begins on it.
-- A stroke of Water or Ink changes only the area that was under its middle when it was pressed,
-  however far it's dragged and however long it's held. If it's pressed on wax, or off the sheet, it
-  may change any area that isn't an island.
+- A dry island stays dry, and its dye unchanged, unless a stroke of Water, Ink or Wash begins on it.
+- A stroke of Water, Ink or Wash changes only the area that was under its middle when it was
+  pressed, however far it's dragged and however long it's held. If it's pressed on wax, or off the
+  sheet, it may change any area that isn't an island.
 - **Wet it all** wets every area that isn't an island, and leaves islands as they are.
 - The other tools and **Dry it now** work on islands as they do anywhere else.
 
@@ -49,7 +74,7 @@ tool, Undo, Redo or a new sheet.
   nothing, and the lesson goes on. Accepting makes the lesson's sheet yours, and one Undo brings
   your old one back.
 - A new sheet replaces the kept one, and Undo brings it back only during this visit. Its dialog says
-  so.
+  so, or that Undo won't bring it back if it's another tab's.
 - While the browser can't keep the sheet, the page says so and advises saving a picture, until the
   sheet is kept again. A tab whose own sheet has dye or wax warns likewise once another tab's has
   replaced it, at the latest when it's next shown. The warning covers neither the sheet nor a
