@@ -94,8 +94,8 @@ export fn Easel.run(edit self, command: Command) {
     every d in 0..dye_count { units_in(@sheet.cells, d) >= units_in(old @sheet.cells, d) }
   }
 
-  // And nothing but the pen adds any.
-  claim if not command.swaps_sheet() and not @holds(:ink) {
+  // And nothing but Ink and Wash adds any.
+  claim if not command.swaps_sheet() and not @holds(:ink) and not @holds(:wash) {
     every d in 0..dye_count { units_in(@sheet.cells, d) <= units_in(old @sheet.cells, d) }
   }
 
@@ -121,7 +121,7 @@ export fn Easel.run(edit self, command: Command) {
     }
   }
 
-  // A dry island stays dry, and its dye unchanged, unless a stroke of Water or Ink begins on it.
+  // A dry island stays dry, and its dye unchanged, unless Water, Ink or Wash begins on it.
   claim if not command.swaps_sheet() {
     every area: List<Bool> {
       if is_island(area, old @sheet.cells, @sheet.paper.width)
@@ -215,10 +215,10 @@ spec fn is_fair_outcome(command: Command, stroke: Stroke?, before: Sheet, after:
   }
 }
 
-// Whether the stroke is one of Water or Ink that began in the area.
+// Whether the stroke is one of Water, Ink or Wash that began in the area.
 spec fn is_painting_in(area: [Bool], stroke: Stroke?, sheet: Sheet) -> Bool {
   stroke is some(held)
-    and held.grip.tool is :water | :ink
+    and held.grip.tool is :water | :ink | :wash
     and bare_cell_under(held.origin, sheet) is some(start)
     and 0 <= start < area.size
     and area[start]
@@ -234,8 +234,8 @@ fn Easel.tick(edit self) {
   if edit @stroke is some(stroke) { stroke.hold(edit @sheet) }
   @sheet.tick()
 
-  // Neither Water, Ink nor time moves any wax, so the stroke's reach is still right.
-  proof if @stroke is some(stroke) and stroke.grip.tool is :water | :ink {
+  // Neither a wet tool nor time moves any wax, so the stroke's reach is still right.
+  proof if @stroke is some(stroke) and stroke.grip.tool is :water | :ink | :wash {
     only_wax_moves_areas(stroke.origin, old @sheet, @sheet)
   }
 }

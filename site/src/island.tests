@@ -2,46 +2,18 @@
 import ./cell { Cell }
 import ./dye { no_dyes }
 import ./easel { Easel }
-import ./packing { unpack }
-import ./paper { Paper }
+import ./full_sheet { cell_at, cells_where, draw, full, pass }
 import ./point { Point }
 import ./tool { Grip, Tool }
 
-const full = Paper { kind: :cotton, seed: 7, width: 540, height: 360 }
 const wax = Grip { tool: :wax, size: 4 }
 const brush = Grip { tool: :water, size: 8 }
 const pen = Grip { tool: :ink, size: 4 }
-
-fn draw(edit easel: Easel, grip: Grip, path: [(Int, Int)], held_ticks: Int = 1) {
-  points = path.map(((x, y)) => Point(F64(x), F64(y)))
-  easel.run(:press(grip, points[0]))
-  for point in points { easel.run(:drag(point)) }
-  pass(edit easel, held_ticks)
-  easel.run(:lift)
-}
-
-fn pass(edit easel: Easel, ticks: Int) {
-  for _ in 0..ticks { easel.run(:tick) }
-}
 
 fn with_box() -> Easel {
   var easel = Easel(full)
   draw(edit easel, wax, [(230, 130), (310, 130), (310, 210), (230, 210), (230, 130)])
   easel
-}
-
-fn cells_where(easel: Easel, is_wanted: fn(Int, Int) -> Bool) -> List<Cell> {
-  sheet = unpack(easel.packed()) else panic("an easel's sheet can be unpacked")
-  var found = List<Cell>()
-  for i, cell in sheet.cells {
-    if is_wanted(i % 540, i / 540) { found.push(cell) }
-  }
-
-  found
-}
-
-fn cell_at(easel: Easel, column: Int, row: Int) -> Cell {
-  cells_where(easel, (x, y) => (x, y) == (column, row))[0]
 }
 
 fn inside(easel: Easel) -> List<Cell> {

@@ -12,6 +12,7 @@ type Shortcut = pick(Tool) | resize(by: Int) | soak | dry | undo | redo | save
 const commands: List<Command<Shortcut>> = [
   Command { id: :pick(:water), label: "Water", keys: "w" },
   Command { id: :pick(:ink), label: "Ink", keys: "i" },
+  Command { id: :pick(:wash), label: "Wash", keys: "s" },
   Command { id: :pick(:wax), label: "Wax", keys: "x" },
   Command { id: :pick(:blotter), label: "Blotter", keys: "b" },
   Command { id: :pick(:dryer), label: "Hair dryer", keys: "h" },

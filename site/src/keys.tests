@@ -11,7 +11,8 @@ test "the shortcuts do what their list says" {
   set_time_limit(2m)
   tab = open_studio()
   for (key, tool) in [
-    ("i", "Ink"), ("x", "Wax"), ("b", "Blotter"), ("h", "Hair dryer"), ("w", "Water"),
+    ("i", "Ink"), ("s", "Wash"), ("x", "Wax"), ("b", "Blotter"), ("h", "Hair dryer"),
+    ("w", "Water"),
   ] {
     tab.press(key)
     expect tab.texts(css(".tool[aria-pressed=true]")) == [tool]

@@ -7,7 +7,7 @@ pub var tool = Tool.water
 pub var mix = Ink.black.mix
 
 // Each tool keeps its own size.
-var sizes: List<ToolSize> = [8, 4, 4, 7, 6]
+var sizes: List<ToolSize> = [8, 4, 8, 4, 7, 6]
 
 pub live grip = Grip { tool: @tool, size: @sizes[Int(@tool)], mix: @mix }
 

@@ -5,10 +5,11 @@ import ./area {
 }
 import ./cell { Cell, Pressure, Touch, is_fair_touch }
 import ./dab { Dab, is_same_outside }
-import ./dye { dye_count }
+import ./dye { Dyes, dye_count }
 import ./paper { Paper, Web }
 import ./point { Point }
 import ./spread { evaporate, most_evaporated, spread }
+import ./wash { Coat }
 
 // This is 2^16 divided by the golden ratio, so its multiples are spread evenly over a u16.
 const dither_step = 40_503
@@ -36,8 +37,8 @@ pub type Sheet {
   claim every cell in @cells {
     if cell.is_waxed { cell.water == 0 }
   }
-  // Only a dab changes how much of a dye there is, whatever methods are added later.
-  claim every method except [dab, touch] { @inked == old @inked and @blotted == old @blotted }
+  // Only a dab or a coat changes how much of a dye there is, whatever methods are added later.
+  claim every method except [dab, touch, lay_coat, add_dyes] { @inked == old @inked and @blotted == old @blotted }
 
 pub fn Sheet.new(paper: Paper) -> Sheet {
   Sheet { paper, cells: List.filled(paper.cell_count(), Cell {}), web: paper.web() }
@@ -111,6 +112,30 @@ fn Sheet.touch(edit self, at: Int, touch: Touch, pressure: Pressure) {
   for d in 0..dye_count {
     gained = Int(@cells[at].dyes[d]) - before.dyes[d]
     if gained > 0 { @inked[d] += gained } else { @blotted[d] -= gained }
+  }
+}
+
+// Lays a stroke's coat under a dab that has just wetted the paper. Wax is never wet, so it gets none.
+pub fn Sheet.lay_coat(edit self, edit coat: Coat, dab: Dab, within: [Bool]) {
+  require within.size == @cells.size and coat.laid.size == @cells.size
+
+  (left, right) = dab.columns(@paper.width)
+  (top, bottom) = dab.rows(@paper.height)
+  for row in top..bottom {
+    for column in left..right {
+      at = row * @paper.width + column
+      if not within[at] or @cells[at].is_dry() or dab.pressure_at(column, row) == 0 { continue }
+      @add_dyes(at, coat.top_up(at))
+    }
+  }
+}
+
+// A cell takes what fits, and only that is counted.
+fn Sheet.add_dyes(edit self, at: Int, dyes: Dyes) {
+  for d in 0..dye_count {
+    taken = min(dyes[d], u16.max_value() - @cells[at].dyes[d])
+    @cells[at].dyes[d] += taken
+    @inked[d] += taken
   }
 }
 

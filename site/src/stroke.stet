@@ -9,6 +9,7 @@ import ./point { Point }
 import ./reach { area_around, mainland }
 import ./sheet { Sheet }
 import ./tool { Grip, Tool, is_fair_use }
+import ./wash { Coat }
 
 // The water that a pen leaves on dry paper, that a moving brush leaves, and that a puddle holds.
 const line_water = 2700
@@ -23,14 +24,15 @@ const pause_ticks = 25
 
 const dryer_water_per_dab = 800
 
-// A tool that's on the paper. It was pressed at `origin`, and `at` is where it last dabbed. Water
-// and Ink only change the cells in their `reach`, and the other tools have no such limit. Wax
-// `has_slid` once it has met wet paper, where it leaves a gap.
+// A tool that's on the paper. It was pressed at `origin`, and `at` is where it last dabbed. Water,
+// Ink and Wash only change the cells in their `reach`, and the other tools have no such limit. Only
+// Wash has a `coat`. Wax `has_slid` once it has met wet paper, where it leaves a gap.
 pub type Stroke {
   pub readonly grip: Grip,
   pub readonly origin: Point,
   pub readonly reach: List<Bool>?,
   pub readonly at: Point,
+  pub readonly coat: Coat?,
   pub readonly has_slid: Bool = false,
   resting_ticks: Int = 0,
 }
@@ -65,7 +67,7 @@ pub spec fn bare_cell_under(place: Point, sheet: Sheet) -> Int? {
   if 0 <= at < sheet.cells.size and not sheet.cells[at].is_waxed { at } else { none }
 }
 
-// Whether Water or Ink that was pressed at `origin` may change cell `i`.
+// Whether Water, Ink or Wash that was pressed at `origin` may change cell `i`.
 pub spec fn is_open_to(origin: Point, i: Int, sheet: Sheet) -> Bool {
   if bare_cell_under(origin, sheet) is some(start) {
     are_connected(start, i, sheet.cells, sheet.paper.width)
@@ -74,9 +76,9 @@ pub spec fn is_open_to(origin: Point, i: Int, sheet: Sheet) -> Bool {
   }
 }
 
-// Whether a stroke of Water or Ink has changed only the cells that are open to it.
+// Whether a stroke of Water, Ink or Wash has changed only the cells that are open to it.
 pub spec fn has_kept_to_its_area(tool: Tool, origin: Point, before: Sheet, after: Sheet) -> Bool {
-  if tool is :water | :ink {
+  if tool is :water | :ink | :wash {
     after.cells.size == before.cells.size and every i in 0..after.cells.size {
       after.cells[i] == before.cells[i] or is_open_to(origin, i, before)
     }
@@ -85,7 +87,7 @@ pub spec fn has_kept_to_its_area(tool: Tool, origin: Point, before: Sheet, after
 
 // Whether its reach is right for the wax on this sheet.
 pub spec fn Stroke.fits(self, sheet: Sheet) -> Bool {
-  if @grip.tool is :water | :ink {
+  if @grip.tool is :water | :ink | :wash {
     @reach is some(reach) and reach.size == sheet.cells.size and every i in 0..reach.size {
       if reach[i] { is_open_to(@origin, i, sheet) }
     }
@@ -135,7 +137,8 @@ pub fn Stroke.start(edit sheet: Sheet, grip: Grip, at: Point) -> Stroke {
   claim has_kept_to_its_area(grip.tool, at, old sheet, sheet)
 
   reach = if grip.tool.is_wet() { some(reach_from(at, sheet)) } else { none }
-  var stroke = Stroke { grip, origin: at, reach, at }
+  coat = if grip.tool == :wash { some(Coat(grip.wash, grip.mix, sheet.paper)) } else { none }
+  var stroke = Stroke { grip, origin: at, reach, at, coat }
   stroke.dab(edit sheet)
   stroke
 }
@@ -160,7 +163,7 @@ pub fn Stroke.drag(edit self, edit sheet: Sheet, to: Point) {
   claim is_fair_drag(@grip, old @at, to, old sheet, sheet)
   claim @has_stayed_in_reach(old self, old sheet, sheet)
   claim @grip.tool == :blotter or sheet.blotted == old sheet.blotted
-  claim @grip.tool == :ink or sheet.inked == old sheet.inked
+  claim @grip.tool is :ink | :wash or sheet.inked == old sheet.inked
   claim every d in 0..dye_count {
     sheet.inked[d] >= old sheet.inked[d] and sheet.blotted[d] >= old sheet.blotted[d]
   }
@@ -199,12 +202,14 @@ fn Stroke.dab(edit self, edit sheet: Sheet) {
   dab = Dab { touch: @touch(sheet), center: @at, radius, rim }
   if dab.touch is :wax and sheet.is_wet_under(dab) { @has_slid = true }
   sheet.dab(dab, within: @reach)
+  if edit @coat is some(coat) and @reach is some(reach) { sheet.lay_coat(edit coat, dab, reach) }
 }
 
 fn Stroke.touch(self, sheet: Sheet) -> Touch {
   match @grip.tool {
     :water => :water(@brush_water())
     :ink => :ink(@pen_water(sheet), dyes_of(@grip.mix))
+    :wash => :water(wash_water)
     :wax => :wax
     :blotter => :blot
     :dryer => :heat(dryer_water_per_dab)

@@ -46,7 +46,7 @@ test "a stroke in any direction marks the cells along it, and no others" (
   end: (Percent, Percent),
 ) {
   (from, to) = (place(start.0, start.1), place(end.0, end.1))
-  for tool in [Tool.water, :ink, :wax] {
+  for tool in [Tool.water, :ink, :wash, :wax] {
     grip = Grip { tool, size }
     var sheet = Sheet(scrap)
     draw_line(edit sheet, grip, from, to)

@@ -2,17 +2,19 @@
 import ./cell { Cell }
 import ./dye { dye_count }
 import ./ink { Ink, Mix }
+import ./wash { Wash }
 
 // The radii are in cells. `softness` is the share of the radius over which the pressure fades.
 pub table Tool | least_radius: F64 | most_radius: F64 | softness: F64 {
   water        | 6.0               | 60.0             | 0.2
   ink          | 2.0               | 12.0             | 0.45
+  wash         | 6.0               | 60.0             | 0.2
   wax          | 2.0               | 18.0             | 0.0
   blotter      | 8.0               | 50.0             | 0.6
   dryer        | 25.0              | 110.0            | 0.7
 }
 
-pub fn Tool.is_wet(self) -> Bool { self is :water | :ink }
+pub fn Tool.is_wet(self) -> Bool { self is :water | :ink | :wash }
 
 // What a tool may do to a cell, however often it passes over it.
 pub spec fn is_fair_use(tool: Tool, before: Cell, after: Cell) -> Bool {
@@ -21,7 +23,7 @@ pub spec fn is_fair_use(tool: Tool, before: Cell, after: Cell) -> Bool {
       :water => after.water > before.water and after == Cell { ..before, water: after.water }
       :dryer => after.water < before.water and after == Cell { ..before, water: after.water }
       :wax => before.water == 0 and after == Cell { ..before, is_waxed: true }
-      :ink => after.water >= max(before.water, 1)
+      :ink | :wash => after.water >= max(before.water, 1)
         and not after.is_waxed
         and every d in 0..dye_count { after.dyes[d] >= before.dyes[d] }
       :blotter => after.water < before.water
@@ -32,8 +34,8 @@ pub spec fn is_fair_use(tool: Tool, before: Cell, after: Cell) -> Bool {
 
 pub type ToolSize = Int where 1 <= it <= 9
 
-// A tool as it's held. Only ink uses the mix.
-pub data Grip { tool: Tool, size: ToolSize = 5, mix: Mix = Ink.black.mix }
+// A tool as it's held. Only Ink and Wash use the mix.
+pub data Grip { tool: Tool, size: ToolSize = 5, mix: Mix = Ink.black.mix, wash: Wash = Wash {} }
 
 // Each size is larger than the last by the same factor.
 pub fn Grip.radius(self) -> F64 {

@@ -26,7 +26,7 @@
 .size input { width: 100%; min-width: 0 }
 
 @media (width < 1000px) {
-  .toolbox { grid-template-columns: repeat(5, 1fr); gap: 4px }
+  .toolbox { grid-template-columns: repeat(6, 1fr); gap: 4px }
   .tool { padding: 8px 0 5px }
   .size { grid-column: 1 / -1; display: flex; align-items: center; gap: 12px; margin: 0 }
 }

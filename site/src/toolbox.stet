@@ -6,6 +6,7 @@ import ./tool { Tool }
 pub table name_of(tool: Tool) -> Str {
   :water   => "Water"
   :ink     => "Ink"
+  :wash    => "Wash"
   :wax     => "Wax"
   :blotter => "Blotter"
   :dryer   => "Hair dryer"
@@ -19,6 +20,7 @@ pub fn advice_on(tool: Tool) -> Text {
 table use_of(tool: Tool) -> Str {
   :water   => "Brush on clear water where you want ink to bleed. Hold still to make a puddle."
   :ink     => "Ink keeps its line on dry paper, and comes apart on wet. Hold still to feed a bloom."
+  :wash    => "Each stroke adds one thin coat of the ink."
   :wax     => "Water can't cross wax, so a closed loop fences off an island. It only sticks to dry paper."
   :blotter => "Press on wet ink to stop it and lift some of its color. Dry ink stays put."
   :dryer   => "Hold it over a bleed to stop it there, with all of its color."
@@ -27,6 +29,7 @@ table use_of(tool: Tool) -> Str {
 table icon_of(tool: Tool) -> Drawing {
   :water   => icons.brush
   :ink     => icons.pen_tool
+  :wash    => icons.paintbrush_vertical
   :wax     => icons.pencil
   :blotter => icons.stamp
   :dryer   => icons.wind
