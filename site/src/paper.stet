@@ -29,6 +29,14 @@ pub data Fiber { points: List<Point>, wick: Int }
 // How well each cell is joined to the cell on its right, and to the one below it.
 pub data Web { across: List<u8>, down: List<u8> }
 
+// How much a cell's fibers stand out from the pulp. Any stout fiber is the most prominent.
+pub const most_prominent = 80
+pub type Prominence = Int where 0 <= it <= most_prominent
+
+pub fn Web.prominence(self, at: Int, kind: Kind) -> Prominence {
+  (Int(max(@across[at], @down[at])) - kind.pulp).clamp(0, most_prominent)
+}
+
 pub fn Paper.cell_count(self) -> Int { @width * @height }
 
 pub fn Paper.center(self) -> Point { Point(F64(@width) / 2.0, F64(@height) / 2.0) }

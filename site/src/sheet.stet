@@ -9,7 +9,7 @@ import ./dye { Dyes, dye_count }
 import ./paper { Paper, Web }
 import ./point { Point }
 import ./spread { evaporate, most_evaporated, spread }
-import ./wash { Coat }
+import ./wash { Coat, edge_width, share_at_edge }
 
 // This is 2^16 divided by the golden ratio, so its multiples are spread evenly over a u16.
 const dither_step = 40_503
@@ -119,13 +119,16 @@ fn Sheet.touch(edit self, at: Int, touch: Touch, pressure: Pressure) {
 pub fn Sheet.lay_coat(edit self, edit coat: Coat, dab: Dab, within: [Bool]) {
   require within.size == @cells.size and coat.laid.size == @cells.size
 
+  edge = Dab { ..dab, rim: edge_width }
   (left, right) = dab.columns(@paper.width)
   (top, bottom) = dab.rows(@paper.height)
   for row in top..bottom {
     for column in left..right {
       at = row * @paper.width + column
-      if not within[at] or @cells[at].is_dry() or dab.pressure_at(column, row) == 0 { continue }
-      @add_dyes(at, coat.top_up(at))
+      pressure = edge.pressure_at(column, row)
+      if pressure == 0 or not within[at] or @cells[at].is_dry() { continue }
+      share = share_at_edge(pressure, @web.prominence(at, @paper.kind))
+      @add_dyes(at, coat.top_up(at, share))
     }
   }
 }

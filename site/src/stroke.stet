@@ -49,14 +49,16 @@ pub spec fn is_fair_drag(grip: Grip, from: Point, to: Point, before: Sheet, afte
   width = before.paper.width
   after.paper == before.paper and every i in 0..after.cells.size {
     is_fair_use(grip.tool, before.cells[i], after.cells[i])
-      and (after.cells[i] == before.cells[i] or any paces: Paces {
-        is_in_reach(
-          i % width,
-          i / width,
-          walked(paces, grip.radius() / 4.0, from, to),
-          grip.radius(),
-        )
-      })
+      and (after.cells[i] == before.cells[i]
+        or (grip.tool == :wash and is_in_reach(i % width, i / width, to, grip.radius()))
+        or any paces: Paces {
+          is_in_reach(
+            i % width,
+            i / width,
+            walked(paces, grip.radius() / 4.0, from, to),
+            grip.radius(),
+          )
+        })
   }
 }
 
@@ -113,8 +115,9 @@ pub proof fn only_wax_moves_areas(origin: Point, before: Sheet, after: Sheet) {
   }
 }
 
-// Whether the hand is a quarter of the tool's radius away from it, or more.
+// Whether the hand is a quarter of the tool's radius away from it, or more. Wash mayn't lag at all.
 pub spec fn Stroke.lags_behind(self, hand: Point) -> Bool {
+  if @grip.tool == :wash { return not identical(@at, hand) }
   @at.distance_to(hand) >= @grip.radius() / 4.0
 }
 
@@ -178,6 +181,12 @@ pub fn Stroke.drag(edit self, edit sheet: Sheet, to: Point) {
     spec paces = Paces { count: paces.count + 1 }
     @at = @at.toward(to, spacing / @at.distance_to(to))
     @resting_ticks = 0
+    @dab(edit sheet)
+  }
+
+  // A coat has a crisp edge, so it would show if the brush stopped short or cut a corner.
+  if @grip.tool == :wash {
+    @at = to
     @dab(edit sheet)
   }
 }

@@ -1,4 +1,5 @@
-import ./paper { Paper }
+import ./cell { Cell }
+import ./paper { Kind, Paper }
 import ./tool { Tool, ToolSize }
 
 const scrap = Paper { kind: :cotton, seed: 7, width: 60, height: 40 }
@@ -58,6 +59,25 @@ test "a stroke in any direction marks the cells along it, and no others" (
       if distance < grip.radius() * 0.74 { expect is_marked }
       if distance >= grip.radius() { expect not is_marked }
     }
+  }
+}
+
+test "Wash lays a whole coat to within three cells of its outline, along any path" (
+  kind: Kind,
+  size: ToolSize,
+  corners: [(Percent, Percent); 4],
+) {
+  grip = Grip { tool: :wash, size, mix: [0, 0, 0, 0, 9] }
+  path = corners.map(((x, y)) => place(x, y))
+  var sheet = Sheet(Paper { ..scrap, kind })
+  var stroke = Stroke.start(edit sheet, grip, path[0])
+  for corner in path { stroke.drag(edit sheet, corner) }
+  for i, cell in sheet.cells {
+    (x, y) = (F64(i % 60) + 0.5, F64(i / 60) + 0.5)
+    distances = List.filled_by(3, leg => distance_from_line(x, y, path[leg], path[leg + 1]))
+    expect cell.dyes[4] <= 540
+    if distances.any(it => it <= grip.radius() - 3.0) { expect cell.dyes[4] == 540 }
+    if distances.all(it => it >= grip.radius()) { expect cell == Cell {} }
   }
 }
 

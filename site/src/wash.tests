@@ -1,6 +1,7 @@
 import ./cell { Cell }
 import ./easel { Easel }
 import ./full_sheet { cell_at, cells_where, draw, full, pass }
+import ./paper { Kind }
 import ./point { Point }
 import ./tool { Grip }
 
@@ -46,4 +47,38 @@ test "Wet wakes a dry line of ink" {
   draw(edit easel, wet(yellow), across)
   pass(edit easel, 500)
   expect cell_at(easel, 250, 108).dyes[4] > 0
+}
+
+fn blue_in_row(easel: Easel, row: Int) -> List<Int> {
+  cells_where(easel, (x, y) => 100 <= x <= 400 and y == row).map(cell => Int(cell.dyes[4]))
+}
+
+test "the largest brush leaves only three cells short of a coat, wherever they fall" {
+  var easel = Easel(full)
+  y = 100.0 + F64(each(0..4)) / 4.0
+  easel.run(:press(Grip { ..wet(blue), size: 9 }, Point(100.0, y)))
+  easel.run(:drag(Point(400.0, y)))
+  last_whole_row = (y + 57.0 - 0.5).to_int_clamped()
+  expect blue_in_row(easel, last_whole_row).all(units => units == 540)
+}
+
+test "the edge goes further along the fibers, and a later pass leaves no seam" {
+  paper = Paper { ..full, kind: each(Kind.cotton, :mulberry, :filter) }
+  var easel = Easel(paper)
+  easel.run(:press(wet(blue), Point(100.0, 100.0)))
+  easel.run(:drag(Point(400.0, 100.0)))
+
+  // These cells are a cell and a half inside the brush. No link of bare pulp is 32 above the least.
+  (edge, web) = (blue_in_row(easel, 143), paper.web())
+  var on_fibers = List<Int>(), on_pulp = List<Int>()
+  for i, units in edge {
+    link = Int(max(web.across[143 * 540 + 100 + i], web.down[143 * 540 + 100 + i]))
+    if link >= paper.kind.pulp + 62 { on_fibers.push(units) }
+    if link < paper.kind.pulp + 32 { on_pulp.push(units) }
+  }
+
+  expect on_fibers.size > 30 and on_pulp.size > 30
+  expect on_fibers.all(more => on_pulp.all(less => more > less))
+  for x in [400.0, 100.0] { easel.run(:drag(Point(x, 180.0))) }
+  for row in 130..150 { expect blue_in_row(easel, row).all(units => units == 540) }
 }
