@@ -5,6 +5,7 @@ import ./easel { Easel }
 import ./full_sheet { cell_at, cells_where, draw, full, pass }
 import ./point { Point }
 import ./tool { Grip, Tool }
+import ./wash { Wash }
 
 const wax = Grip { tool: :wax, size: 4 }
 const brush = Grip { tool: :water, size: 8 }
@@ -38,6 +39,33 @@ test "water and ink go around the box and over it, and leave its inside untouche
   expect inside(easel) == untouched
   pass(edit easel, 100)
   expect inside(easel) == untouched
+}
+
+test "Wash keeps off the box and its wax, and stays in it if it's pressed there" {
+  set_time_limit(2m)
+  var easel = with_box()
+  draw(edit easel, Grip { tool: :wash, size: 8, mix: [0, 0, 0, 0, 9] }, [(40, 170), (500, 170)])
+  expect cell_at(easel, 200, 170).dyes[4] > 0 and cell_at(easel, 340, 170).dyes[4] > 0
+  for ticks in [0, 100] {
+    pass(edit easel, ticks)
+    box = cells_where(easel, (x, y) => 230 <= x <= 310 and 130 <= y <= 210)
+    expect box.all(it => it.is_dry() and it.dyes == no_dyes)
+    expect cells_where(easel, (_, _) => true).all(it => not it.is_waxed or it.dyes == no_dyes)
+  }
+
+  easel.run(:dry)
+  before = outside(easel)
+  glaze = Grip { tool: :wash, size: 8, mix: [0, 0, 0, 9, 0], wash: Wash { is_damp: true } }
+  draw(edit easel, glaze, [(270, 170), (400, 170)])
+  expect cell_at(easel, 270, 170).dyes == [0, 0, 0, 540, 0] and outside(easel) == before
+}
+
+test "Wash that's pressed on the wax or off the sheet leaves a damp island as it is" {
+  var easel = with_box()
+  draw(edit easel, pen, [(250, 170), (290, 170)])
+  before = inside(easel)
+  draw(edit easel, Grip { tool: :wash }, [(each(230, -5), 170), (500, 170)], held_ticks: 0)
+  expect inside(easel) == before and cell_at(easel, 340, 170).dyes != no_dyes
 }
 
 test "a stroke that begins in the box stays in it, and Wet it all stays out" {

@@ -1,7 +1,7 @@
 // Turns the movements of a hand into dabs.
 import math { tau }
 import ./area { are_connected, is_fenced, is_on_island, is_same_beyond }
-import ./cell { Touch }
+import ./cell { Touch, damp }
 import ./dab { Dab, is_in_reach, is_same_outside }
 import ./dye { dye_count }
 import ./ink { dyes_of }
@@ -218,7 +218,7 @@ fn Stroke.touch(self, sheet: Sheet) -> Touch {
   match @grip.tool {
     :water => :water(@brush_water())
     :ink => :ink(@pen_water(sheet), dyes_of(@grip.mix))
-    :wash => :water(wash_water)
+    :wash => :water(if @grip.wash.is_damp { damp } else { wash_water })
     :wax => :wax
     :blotter => :blot
     :dryer => :heat(dryer_water_per_dab)

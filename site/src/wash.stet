@@ -18,7 +18,7 @@ const fading_pressure = full_pressure - pulp_pressure
 pub type Strength = Int where 1 <= it <= 9
 
 // How the painter has set the brush.
-pub data Wash { strength: Strength = 3 }
+pub data Wash { strength: Strength = 3, is_damp: Bool = false }
 
 // One stroke's coat, and how much of it has been `laid` on each cell. The sheet can't tell that,
 // since the dye may have run off by the time that the brush comes back.

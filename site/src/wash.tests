@@ -2,6 +2,7 @@ import ./cell { Cell }
 import ./easel { Easel }
 import ./full_sheet { cell_at, cells_where, draw, full, pass }
 import ./paper { Kind }
+import ./picture { color_of }
 import ./point { Point }
 import ./tool { Grip }
 
@@ -10,6 +11,10 @@ const yellow: Mix = [0, 0, 0, 9, 0]
 const across = [(100, 100), (400, 100)]
 
 fn wet(mix: Mix) -> Grip { Grip { tool: :wash, size: 8, mix } }
+
+fn damp(mix: Mix, strength: Strength = 3) -> Grip {
+  Grip { ..wet(mix), wash: Wash { strength, is_damp: true } }
+}
 
 fn all_cells(easel: Easel) -> List<Cell> { cells_where(easel, (_, _) => true) }
 
@@ -81,4 +86,73 @@ test "the edge goes further along the fibers, and a later pass leaves no seam" {
   expect on_fibers.all(more => on_pulp.all(less => more > less))
   for x in [400.0, 100.0] { easel.run(:drag(Point(x, 180.0))) }
   for row in 130..150 { expect blue_in_row(easel, row).all(units => units == 540) }
+}
+
+test "a Damp stroke that crosses itself and then rests leaves one flat coat" {
+  set_time_limit(5m)
+  var easel = Easel(full)
+  path = [(100, 100), (400, 100), (400, 140), (100, 140), (100, 100), (400, 140)]
+  easel.run(:press(damp(blue), Point(100.0, 100.0)))
+  for (x, y) in path { easel.run(:drag(Point(F64(x), F64(y)))) }
+  expect middle_of(easel).all(cell => not cell.is_dry())
+  pass(edit easel, 200)
+  easel.run(:lift)
+  lifted = all_cells(easel).map(cell => cell.dyes)
+  expect middle_of(easel).all(cell => cell.dyes == [0, 0, 0, 0, 540])
+  expect lifted.all(dyes => dyes[4] <= 540) and cell_at(easel, 250, 40) == Cell {}
+  pass(edit easel, 400)
+  expect easel.report().is_still() and all_cells(easel).map(cell => cell.dyes) == lifted
+}
+
+fn middle_of(easel: Easel) -> List<Cell> {
+  cells_where(easel, (x, y) => 100 <= x <= 400 and 80 <= y <= 160)
+}
+
+test "each stroke glazes another coat, and yellow over blue looks green" {
+  var easel = Easel(full)
+  draw(edit easel, damp(blue), across)
+  if each(false, true) { easel.run(:dry) }
+  easel.run(:remember)
+  draw(edit easel, damp(blue), across)
+  expect cell_at(easel, 250, 100).dyes == [0, 0, 0, 0, 1080]
+  easel.run(:undo)
+  expect cell_at(easel, 250, 100).dyes == [0, 0, 0, 0, 540]
+  draw(edit easel, damp(yellow), [(250, 40), (250, 250)])
+  expect cell_at(easel, 250, 100).dyes == [0, 0, 0, 540, 540]
+  expect cell_at(easel, 250, 220).dyes == [0, 0, 0, 540, 0]
+  seen = color_of(cell_at(easel, 250, 100))
+  expect seen[1] > max(seen[0], seen[2]) + 30
+}
+
+test "Damp glazes a dry line of ink without smearing it" {
+  set_time_limit(5m)
+  var easel = Easel(full)
+  draw(edit easel, Grip { tool: :ink, size: 4 }, across)
+  easel.run(:dry)
+  before = all_cells(easel)
+  draw(edit easel, damp(yellow), across)
+  pass(edit easel, 400)
+  expect easel.report().is_still() and cell_at(easel, 250, 100).dyes[3] == 540
+  for i, cell in all_cells(easel) {
+    for d in [0, 1, 2, 4] { expect cell.dyes[d] == before[i].dyes[d] }
+  }
+}
+
+test "neither Wet nor Damp takes water from a puddle" {
+  var easel = Easel(Paper { ..full, width: 20, height: 20 })
+  draw(edit easel, Grip { tool: :water, size: 8 }, [(10, 10)], held_ticks: 60)
+  before = all_cells(easel)
+  easel.run(:press(if each(false, true) { damp(blue) } else { wet(blue) }, Point(10.0, 10.0)))
+  expect before.all(cell => cell.water > 5800)
+  expect all_cells(easel) == before.map(cell => Cell { ..cell, dyes: [0, 0, 0, 0, 540] })
+}
+
+test "a full cell takes what fits, and only that is counted" {
+  set_time_limit(2m)
+  var easel = Easel(full)
+  for _ in 0..40 { draw(edit easel, damp(blue, strength: 9), [(270, 180)]) }
+  expect cell_at(easel, 270, 180).dyes[4] == 64_800
+  draw(edit easel, damp(blue, strength: 9), [(270, 180)])
+  expect cell_at(easel, 270, 180).dyes[4] == 65_535
+  expect easel.report().on_sheet[4] == all_cells(easel).sum(cell => Int(cell.dyes[4]))
 }
