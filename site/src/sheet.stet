@@ -123,12 +123,13 @@ pub fn Sheet.lay_coat(edit self, edit coat: Coat, dab: Dab, within: [Bool]) {
   (left, right) = dab.columns(@paper.width)
   (top, bottom) = dab.rows(@paper.height)
   for row in top..bottom {
+    in_row = coat.in_row(row, @paper.height)
     for column in left..right {
       at = row * @paper.width + column
       pressure = edge.pressure_at(column, row)
       if pressure == 0 or not within[at] or @cells[at].is_dry() { continue }
       share = share_at_edge(pressure, @web.prominence(at, @paper.kind))
-      @add_dyes(at, coat.top_up(at, share))
+      @add_dyes(at, coat.top_up(at, in_row, share))
     }
   }
 }

@@ -140,7 +140,7 @@ pub fn Stroke.start(edit sheet: Sheet, grip: Grip, at: Point) -> Stroke {
   claim has_kept_to_its_area(grip.tool, at, old sheet, sheet)
 
   reach = if grip.tool.is_wet() { some(reach_from(at, sheet)) } else { none }
-  coat = if grip.tool == :wash { some(Coat(grip.wash, grip.mix, sheet.paper)) } else { none }
+  coat = if grip.tool == :wash { some(Coat(grip.wash, grip.mix, sheet.paper, at)) } else { none }
   var stroke = Stroke { grip, origin: at, reach, at, coat }
   stroke.dab(edit sheet)
   stroke

@@ -2,7 +2,8 @@
 import ./cell { Pressure, full_pressure, pressed }
 import ./dye { Dyes, dye_count, no_dyes }
 import ./ink { Mix }
-import ./paper { Paper, Prominence, most_prominent }
+import ./paper { Paper, Prominence, Side, most_prominent }
+import ./point { Point }
 
 // How many units of a dye each drop in the mix leaves in a cell, at a strength of 1.
 const units_per_drop = 20
@@ -18,16 +19,28 @@ const fading_pressure = full_pressure - pulp_pressure
 pub type Strength = Int where 1 <= it <= 9
 
 // How the painter has set the brush.
-pub data Wash { strength: Strength = 3, is_damp: Bool = false }
+pub data Wash { strength: Strength = 3, is_damp: Bool = false, is_graded: Bool = false }
 
 // One stroke's coat, and how much of it has been `laid` on each cell. The sheet can't tell that,
-// since the dye may have run off by the time that the brush comes back.
-pub type Coat { pub readonly whole: Dyes, pub readonly laid: List<Dyes> }
+// since the dye may have run off by the time that the brush comes back. A graded coat is only
+// `whole` in the row that it's `graded_from`.
+pub type Coat { pub readonly whole: Dyes, pub readonly laid: List<Dyes>, graded_from: Int? }
 
-pub fn Coat.new(wash: Wash, mix: Mix, paper: Paper) -> Coat {
+pub fn Coat.new(wash: Wash, mix: Mix, paper: Paper, origin: Point) -> Coat {
   var whole = no_dyes
   for d, drops in mix { whole[d] = u16(units_per_drop * drops * wash.strength) }
-  Coat { whole, laid: List.filled(paper.cell_count(), no_dyes) }
+  graded_from = if wash.is_graded { some(origin.y.floor().to_int_clamped()) } else { none }
+  Coat { whole, laid: List.filled(paper.cell_count(), no_dyes), graded_from }
+}
+
+// A graded coat falls evenly to nothing, at half the sheet's height from where it's whole.
+pub fn Coat.in_row(self, row: Int, height: Side) -> Dyes {
+  from = @graded_from else return @whole
+  if from <= row - height or from >= row + height { return no_dyes }
+  remaining = max(height - 2 * (row - from).abs(), 0)
+  var dyes = no_dyes
+  for d in 0..dye_count { dyes[d] = u16(Int(@whole[d]) * remaining / height) }
+  dyes
 }
 
 // The part of a coat that a cell takes at the brush's edge. A fiber draws it further out than the
@@ -37,11 +50,11 @@ pub fn share_at_edge(pressure: Pressure, fiber: Prominence) -> Pressure {
   ((pressure - least) * full_pressure / fading_pressure).clamp(0, full_pressure)
 }
 
-// Makes a cell up to a share of one coat, and returns the dye that this takes.
-pub fn Coat.top_up(edit self, at: Int, share: Pressure) -> Dyes {
+// Makes a cell up to a share of its row's coat, and returns the dye that this takes.
+pub fn Coat.top_up(edit self, at: Int, in_row: Dyes, share: Pressure) -> Dyes {
   var owed = no_dyes
   for d in 0..dye_count {
-    owed[d] = max(pressed(@whole[d], share), @laid[at][d]) - @laid[at][d]
+    owed[d] = max(pressed(in_row[d], share), @laid[at][d]) - @laid[at][d]
     @laid[at][d] += owed[d]
   }
 

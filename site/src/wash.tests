@@ -1,10 +1,11 @@
 import ./cell { Cell }
 import ./easel { Easel }
 import ./full_sheet { cell_at, cells_where, draw, full, pass }
+import ./ink { Ink }
 import ./paper { Kind }
 import ./picture { color_of }
 import ./point { Point }
-import ./tool { Grip }
+import ./tool { Grip, ToolSize }
 
 const blue: Mix = [0, 0, 0, 0, 9]
 const yellow: Mix = [0, 0, 0, 9, 0]
@@ -155,4 +156,68 @@ test "a full cell takes what fits, and only that is counted" {
   draw(edit easel, damp(blue, strength: 9), [(270, 180)])
   expect cell_at(easel, 270, 180).dyes[4] == 65_535
   expect easel.report().on_sheet[4] == all_cells(easel).sum(cell => Int(cell.dyes[4]))
+}
+
+fn graded(mix: Mix, strength: Strength) -> Grip {
+  Grip { ..wet(mix), wash: Wash { strength, is_damp: true, is_graded: true } }
+}
+
+test "a graded coat falls evenly from the row where it was pressed, and then leaves only water" {
+  var easel = Easel(full)
+  draw(edit easel, graded(blue, 9), [(270, 20), (270, 300)])
+  column = cells_where(easel, (x, _) => x == 270)
+  expect [20, 10, 30, 110, 199].map(row => column[row].dyes[4]) == [1620, 1530, 1530, 810, 9]
+  expect column[200..301].all(cell => not cell.is_dry() and cell.dyes == no_dyes)
+}
+
+test "each dye of a graded coat is rounded down" {
+  var easel = Easel(full)
+  draw(edit easel, graded(Ink.black.mix, 1), [(270, 20), (270, 300)])
+  expect cell_at(easel, 270, 120).dyes == [35, 0, 80, 0, 53]
+}
+
+test "a graded stroke may be pressed off the sheet, however far" {
+  (y, units) = each((-0.5, 1611), (-20.0, 1440), (-1e30, 0), (1e30, 0))
+  coat = Coat(Wash { strength: 9, is_graded: true }, blue, full, Point(0.0, y))
+  expect coat.in_row(0, 360)[4] == units
+}
+
+// The ticket's rule, worked out in another way than the code's.
+fn expected_coat(mix: Mix, wash: Wash, rows_away: Int, height: Int) -> List<Int> {
+  share = if wash.is_graded { max(1.0 - F64(rows_away) / (F64(height) / 2.0), 0.0) } else { 1.0 }
+  mix.map(drops => (F64(20 * drops * wash.strength) * share + 1e-6).to_int_clamped())
+}
+
+data Move { x: u8, y: u8, ticks: u8 }
+
+test "however a stroke is moved or held, it comes to exactly one coat once it has been everywhere" (
+  mix: Mix,
+  wash: Wash,
+  size: ToolSize,
+  start: (u8, u8),
+  moves: List<Move>,
+) {
+  set_time_limit(2m)
+  paper = Paper { ..full, width: 20, height: 15 }
+  var easel = Easel(paper)
+  pressed_row = Int(start.1 % 25) - 5
+  origin = Point(F64(start.0 % 30) - 5.0, F64(pressed_row) + 0.75)
+  easel.run(:press(Grip { tool: :wash, size, mix, wash }, origin))
+  for move in moves {
+    easel.run(:drag(Point(F64(move.x) / 8.0 - 5.0, F64(move.y) / 10.0 - 5.0)))
+    pass(edit easel, move.ticks % 8)
+  }
+
+  for y in 0..=15 by 3 {
+    for x in [0.0, 20.0] { easel.run(:drag(Point(x, F64(y)))) }
+  }
+
+  coats = List.filled_by(300, i => expected_coat(mix, wash, (i / 20 - pressed_row).abs(), 15))
+  for d in 0..dye_count {
+    expect easel.report().on_sheet[d] == coats.sum(coat => coat[d])
+  }
+
+  if wash.is_damp {
+    expect all_cells(easel).map(cell => cell.dyes.map(units => Int(units))) == coats
+  }
 }
