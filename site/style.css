@@ -69,6 +69,9 @@
 }
 
 @media (width < 1000px) {
+  /* A scroll bar that came with Wash's controls would move the sheet. */
+  :root { scrollbar-gutter: stable }
+
   .studio {
     grid-template: "top" "desk" "tools" "advice" "side" 1fr / minmax(0, 1fr);
     gap: 10px;

@@ -14,6 +14,7 @@ import ./teacher
 import ./toolbox { Toolbox, advice_on }
 import ./top_bar { TopBar }
 import ./warning { Warning }
+import ./wash_controls { WashControls }
 import ./wetness { Wetness }
 
 with KeptFiles, Stopwatch = ThisDevice {}
@@ -33,7 +34,11 @@ view Page() {
     <Desk/>
     <Warning/>
     <footer><p role="status">{teacher.caption else advice_on(kit.tool)}</p><Wetness/></footer>
-    <aside><Inkwell/><Tally/></aside>
+    <aside>
+      if kit.tool == :wash { <WashControls/> }
+      <Inkwell/>
+      <Tally/>
+    </aside>
     <dialog.ConfirmDialog/>
     <toasts.ToastList/>
     <tooltips.Tooltips/>

@@ -117,7 +117,7 @@ test "no part of the page scrolls sideways, in a window of any usual width" {
 test "the advice says how to paint on an island, and has the room to" {
   set_time_limit(2m)
   tab = open_studio()
-  for tool in ["Water", "Ink", "Wax"] {
+  for tool in ["Water", "Ink", "Wash", "Wax"] {
     tab.click(tool)
     expect tab.has_text(role(:status), "To paint on an island, begin the stroke inside it.")
     for width in [1920, 1280, 1250, 1000, 360] {

@@ -2,26 +2,34 @@
 import ./dye { Dye }
 import ./ink { Ink, Mix, max_drops }
 import ./tool { Grip, Tool, ToolSize }
+import ./wash { Wash }
 
 pub var tool = Tool.water
 pub var mix = Ink.black.mix
+pub var wash = Wash {}
 
 // Each tool keeps its own size.
 var sizes: List<ToolSize> = [8, 4, 8, 4, 7, 6]
 
-pub live grip = Grip { tool: @tool, size: @sizes[Int(@tool)], mix: @mix }
+pub live grip = Grip { tool: @tool, size: @sizes[Int(@tool)], mix: @mix, wash: @wash }
 
 pub fn pick_tool(choice: Tool) { @tool = choice }
 
 pub fn resize(size: Int) { @sizes[Int(@tool)] = size.clamp(1, 9) }
 
-// Whoever chooses an ink means to draw with it.
+pub fn set_wash(choice: Wash) { @wash = choice }
+
 pub fn pick_mix(choice: Mix) {
   @mix = choice
-  @tool = :ink
+  take_up_ink()
 }
 
 pub fn set_drops(dye: Dye, drops: Int) {
   @mix[Int(dye)] = drops.clamp(0, max_drops)
-  @tool = :ink
+  take_up_ink()
+}
+
+// Whoever chooses an ink means to draw with it, unless they're already brushing it on.
+fn take_up_ink() {
+  if @tool != :wash { @tool = :ink }
 }

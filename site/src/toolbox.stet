@@ -20,7 +20,7 @@ pub fn advice_on(tool: Tool) -> Text {
 table use_of(tool: Tool) -> Str {
   :water   => "Brush on clear water where you want ink to bleed. Hold still to make a puddle."
   :ink     => "Ink keeps its line on dry paper, and comes apart on wet. Hold still to feed a bloom."
-  :wash    => "Each stroke adds one thin coat of the ink."
+  :wash    => "Each stroke adds a coat. Wet runs and wakes dry ink, and Damp stays put on dry paper."
   :wax     => "Water can't cross wax, so a closed loop fences off an island. It only sticks to dry paper."
   :blotter => "Press on wet ink to stop it and lift some of its color. Dry ink stays put."
   :dryer   => "Hold it over a bleed to stop it there, with all of its color."

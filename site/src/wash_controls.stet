@@ -1,0 +1,39 @@
+// How strong a coat of Wash is, how wet, and whether it's graded.
+import ./kit
+import ./wash { Wash }
+
+pub view WashControls() {
+  <section class="wash-controls" aria-label="Wash settings">
+    <div class="strength">
+      "Strength"
+      <input
+        type="range"
+        aria-label="Strength"
+        min="1"
+        max="9"
+        value={Int(kit.wash.strength)}
+        on.input={kit.set_wash(Wash { ..kit.wash, strength: value.clamp(1, 9) })}
+      />
+      <span class="figure">"{kit.wash.strength}"</span>
+    </div>
+    <div class="segmented" role="group" aria-label="Wet or Damp">
+      for is_damp in [false, true] {
+        <button
+          aria-pressed={kit.wash.is_damp == is_damp}
+          on.click={kit.set_wash(Wash { ..kit.wash, is_damp })}
+        >
+          if is_damp { "Damp" } else { "Wet" }
+        </button>
+      }
+    </div>
+    <label>
+      <input
+        type="checkbox"
+        role="switch"
+        checked={kit.wash.is_graded}
+        on.change={kit.set_wash(Wash { ..kit.wash, is_graded: checked })}
+      />
+      "Graded"
+    </label>
+  </section>
+}
