@@ -2,11 +2,13 @@
 import ./dye { Dye }
 import ./ink { Ink, max_drops }
 import ./kit
-import ./strip { Strip }
+import ./strip { CoatStrip, Strip }
 import ./studio
 import ./swatch { DyeName, InkDrop }
 
 pub view Inkwell() {
+  live paper = studio.report.paper
+
   <section>
     <h2>"Inks"</h2>
     <div class="bottles">
@@ -23,8 +25,13 @@ pub view Inkwell() {
     </div>
   </section>
   <section>
-    <h2>"What's hiding in it"</h2>
-    <Strip kind={studio.report.paper.kind} seed={studio.report.paper.seed} mix={kit.mix}/>
+    if kit.tool == :wash {
+      <h2>"One, two and three coats"</h2>
+      <CoatStrip kind={@paper.kind} seed={@paper.seed} mix={kit.mix} wash={kit.wash}/>
+    } else {
+      <h2>"What's hiding in it"</h2>
+      <Strip kind={@paper.kind} seed={@paper.seed} mix={kit.mix}/>
+    }
     for dye in Dye.all { <Dropper dye={dye}/> }
     <p class="note">
       if kit.mix.all(drops => drops == 0) {

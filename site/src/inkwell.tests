@@ -1,5 +1,7 @@
 import test_tabs { BrowserTab, TestColor, css, wait }
+import ./cell { Cell }
 import ./painter { glance, is_blue, is_orange, open_studio, tally, the_sheet }
+import ./picture { color_of }
 
 with test_tabs
 
@@ -37,4 +39,29 @@ test "an ink with no dye says so" {
   }
 
   expect tab.is_visible("With no dye in it, this ink is only water.")
+}
+
+// The red in each third of the strip. The fibers are darker, so it's the median of a patch.
+fn reds_of_thirds(tab: BrowserTab) -> List<Int> {
+  [35.0, 120.0, 205.0].map(left => {
+    places = List.filled_by(15, i => (left + 12.0 * F64(i % 3), 8.0 + 10.0 * F64(i / 3)))
+    places.map(((x, y)) => Int(tab.color_at(css("aside canvas"), x, y).r)).sorted()[7]
+  })
+}
+
+test "with Wash in hand, the test strip shows one, two and three coats of the chosen strength" {
+  set_time_limit(3m)
+  tab = open_studio()
+  for button in ["Wash", each("Wet", "Damp")] { tab.click(button) }
+  for strength in [3, 1] {
+    tab.type("Strength", "{strength}")
+    wait(3s)
+    for i, red in reds_of_thirds(tab) {
+      drop = u16(20 * strength * (i + 1))
+      expect (red - color_of(Cell { dyes: [4 * drop, 0, 9 * drop, 0, 6 * drop] })[0]).abs() <= 12
+    }
+  }
+
+  tab.click("Ink")
+  expect tab.name_of(css("aside canvas")) == "The ink bleeding on a strip of cotton paper"
 }
