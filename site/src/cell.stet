@@ -77,4 +77,6 @@ fn Cell.blot(edit self, pressure: Pressure) {
   }
 }
 
-pub fn pressed(amount: u16, pressure: Pressure) -> u16 { u16(Int(amount) * pressure / full_pressure) }
+pub fn pressed(amount: u16, pressure: Pressure) -> u16 {
+  u16(Int(amount) * pressure / full_pressure)
+}

@@ -1,14 +1,16 @@
-// Four small paintings, each of which shows a way to use the tools.
-import ./ink { Ink }
+// Five small paintings, each of which shows a way to use the tools.
+import ./ink { Ink, Mix }
 import ./paper { Kind, Paper }
 import ./script { Script }
 import ./tool { Grip, ToolSize }
+import ./wash { Strength, Wash }
 
 pub table Lesson | title: Str         | kind: Kind {
   butterfly      | "Hidden colors"    | :cotton
   moon           | "A moon of wax"    | :cotton
   feathers       | "The right moment" | :mulberry
   rings          | "Water on ink"     | :filter
+  hills          | "Sky and hills"    | :cotton
 }
 
 pub fn Lesson.script(self, paper: Paper) -> Script {
@@ -18,6 +20,7 @@ pub fn Lesson.script(self, paper: Paper) -> Script {
     :moon => paint_moon(edit script)
     :feathers => paint_feathers(edit script)
     :rings => paint_rings(edit script)
+    :hills => paint_hills(edit script)
   }
 
   script.run(:dry)
@@ -131,4 +134,46 @@ fn paint_rings(edit script: Script) {
   script.say("Hold a small wet brush still in each one, and its puddle pushes the dyes outward.")
   for (_, place) in rings { script.dot(brush(3), place, ticks: 240) }
   script.wait(400)
+}
+
+fn graded(mix: Mix, strength: Strength) -> Grip {
+  Grip { tool: :wash, size: 9, mix, wash: Wash { strength, is_graded: true } }
+}
+
+fn glaze(mix: Mix, strength: Strength) -> Grip {
+  Grip { tool: :wash, size: 8, mix, wash: Wash { strength, is_damp: true } }
+}
+
+fn paint_hills(edit script: Script) {
+  paint_sky(edit script)
+
+  script.say("Dry the sheet. A Damp wash stays where it's put, and lets the sky show through.")
+  script.run(:dry)
+  ridge = [(-8, 80), (12, 40), (30, 38), (38, 115), (62, 50), (84, 60), (108, 72)]
+  script.sweep(glaze([0, 3, 0, 0, 9], 2), ridge, [0, 18, 36])
+
+  script.say("Each stroke is another coat, so the hills darken where their glazes overlap.")
+  left = [(-8, 82), (14, 62), (30, 72), (55, 104), (108, 104)]
+  script.sweep(glaze([0, 0, 0, 5, 8], 2), left, [0, 18])
+  right = [(108, 80), (86, 62), (66, 78), (45, 104), (-8, 106)]
+  script.sweep(glaze([0, 0, 0, 9, 3], 3), right, [0, 18])
+  script.curve(glaze(Ink.moss.mix, 3), [(-8, 98), (22, 90), (55, 116), (108, 101)])
+}
+
+fn paint_sky(edit script: Script) {
+  clouds: List<(ToolSize, (Int, Int))> = [
+    (3, (11, 20)), (5, (15, 18)), (6, (20, 15)), (6, (25, 17)), (4, (30, 19)), (3, (34, 20)),
+    (3, (77, 14)), (5, (81, 12)), (4, (85, 13)), (2, (88, 14)),
+  ]
+  line = [(-5, 0), (105, 0)]
+  script.say("Save a sun with wax. A Wet, Graded wash fades away from the row where it begins.")
+  script.ring(Grip { tool: :wax, size: 9 }, (66, 35), 10.0)
+  script.run(:soak)
+  script.sweep(graded([0, 1, 0, 0, 9], 5), line, [0, 22, 44])
+
+  script.say("Grade a warm color out from the horizon, and blot some clouds while it's all wet.")
+  script.sweep(graded([0, 4, 1, 4, 0], 2), line, [62, 87, 37, 12])
+  for (size, place) in clouds { script.dot(Grip { tool: :blotter, size }, place) }
+  script.run(:soak)
+  script.wait(250)
 }

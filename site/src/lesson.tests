@@ -1,4 +1,6 @@
 import ./easel { Easel }
+import ./packing { unpack }
+import ./picture { color_of }
 
 test "each lesson explains itself, and ends with a dry painting and the tool lifted" {
   set_time_limit(2m)
@@ -22,4 +24,24 @@ test "each caption stays for three seconds or more" (lesson: Lesson) {
   }
 
   expect ticks.all(count => count >= 300)
+}
+
+test "the sky fades around a bare sun, and the hills are darkest where they overlap" {
+  set_time_limit(5m)
+  (width, height) = each((540, 360), (400, 420))
+  paper = Paper { kind: :cotton, seed: 1, width, height }
+  var easel = Easel(paper)
+  for step in Lesson.hills.script(paper).steps {
+    if step is :run(command) { easel.run(command) }
+  }
+
+  cells = (unpack(easel.packed()) else panic("an easel's sheet can be unpacked")).cells
+  places = [(66, 35), (52, 2), (52, 25), (52, 45), (52, 65), (25, 72), (80, 72), (52, 85)]
+  [sun, high, middle, low, far, left, right, both] = places.map(
+    ((x, y)) => cells[y * height / 100 * width + x * width / 100]
+  ) else panic("there are eight places")
+  expect sun.is_waxed and sun.dyes == [0; 5]
+  expect high.dyes[4] > middle.dyes[4] + 200 and middle.dyes[4] > low.dyes[4] + 200
+  tones = [low, far, left, right, both].map(cell => color_of(cell).sum())
+  expect tones[0] > tones[1] > max(tones[2], tones[3]) and min(tones[2], tones[3]) > tones[4]
 }

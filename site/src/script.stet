@@ -33,12 +33,25 @@ pub fn Script.ring(edit self, grip: Grip, center: (Int, Int), radius: F64) {
 }
 
 // A Bézier curve from the first place to the last, which leans toward those in between.
-pub fn Script.curve(edit self, grip: Grip, places: [(Int, Int)]) {
+pub fn Script.curve(edit self, grip: Grip, places: [(Int, Int)]) { @trace(grip, @path(places)) }
+
+// One stroke that goes to and fro along a curve, which is lowered by each of the `drops` in turn.
+pub fn Script.sweep(edit self, grip: Grip, places: [(Int, Int)], drops: [Int]) {
+  var path = List<Point>()
+  for pass, drop in drops {
+    lowered = @path(places.map(((x, y)) => (x, y + drop)))
+    path.extend(if pass % 2 == 0 { lowered } else { lowered.reversed() })
+  }
+
+  @trace(grip, path)
+}
+
+fn Script.path(self, places: [(Int, Int)]) -> List<Point> {
   guides = places.map(place => @point(place))
   var length = 0.0
   for i in 1..guides.size { length += guides[i - 1].distance_to(guides[i]) }
   moves = (length / cells_per_tick).to_int_clamped(8, 1000)
-  @trace(grip, List.filled_by(moves + 1, i => along(guides, F64(i) / F64(moves))))
+  List.filled_by(moves + 1, i => along(guides, F64(i) / F64(moves)))
 }
 
 fn along(guides: [Point], share: F64) -> Point {

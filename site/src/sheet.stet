@@ -38,7 +38,9 @@ pub type Sheet {
     if cell.is_waxed { cell.water == 0 }
   }
   // Only a dab or a coat changes how much of a dye there is, whatever methods are added later.
-  claim every method except [dab, touch, lay_coat, add_dyes] { @inked == old @inked and @blotted == old @blotted }
+  claim every method except [dab, touch, lay_coat, add_dyes] {
+    @inked == old @inked and @blotted == old @blotted
+  }
 
 pub fn Sheet.new(paper: Paper) -> Sheet {
   Sheet { paper, cells: List.filled(paper.cell_count(), Cell {}), web: paper.web() }
@@ -115,7 +117,8 @@ fn Sheet.touch(edit self, at: Int, touch: Touch, pressure: Pressure) {
   }
 }
 
-// Lays a stroke's coat under a dab that has just wetted the paper. Wax is never wet, so it gets none.
+// Lays a stroke's coat under a dab that has just wetted the paper. Wax is never wet, so it gets
+// none.
 pub fn Sheet.lay_coat(edit self, edit coat: Coat, dab: Dab, within: [Bool]) {
   require within.size == @cells.size and coat.laid.size == @cells.size
 
