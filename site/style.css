@@ -70,7 +70,7 @@
 
 @media (width < 1000px) {
   /* A scroll bar that came with Wash's controls would move the sheet. */
-  :root { scrollbar-gutter: stable }
+  :root { overflow-y: scroll }
 
   .studio {
     grid-template: "top" "desk" "tools" "advice" "side" 1fr / minmax(0, 1fr);
