@@ -22,17 +22,19 @@
   background: radial-gradient(ellipse at 45% 40%, #3a342e, #1c1917 85%);
 }
 
-/* The warning takes its room from the side panel, so the sheet doesn't move under a stroke. */
-.studio:has(> .alert) {
+/* A notice takes its room from the side panel, so the sheet doesn't move under a stroke. */
+.studio:has(> .notices > *) {
   grid-template:
     "top   top    top"     auto
-    "tools desk   warning" auto
+    "tools desk   notices" auto
     "tools desk   side"    minmax(0, 1fr)
     "tools advice side"    auto
     / 80px minmax(0, 1fr) 256px;
 }
 
-.studio > .alert { grid-area: warning; margin: 0 }
+.notices { grid-area: notices; z-index: 1; display: grid; gap: 6px }
+.notices:not(:has(*)) { display: none }
+.notices .alert { margin: 0 }
 
 .studio > footer {
   grid-area: advice;
@@ -80,8 +82,8 @@
     padding: 10px 12px 24px;
   }
 
-  .studio:has(> .alert) {
-    grid-template: "top" "desk" "warning" "tools" "advice" "side" 1fr / minmax(0, 1fr);
+  .studio:has(> .notices > *) {
+    grid-template: "top" "desk" "notices" "tools" "advice" "side" 1fr / minmax(0, 1fr);
   }
 
   .studio > footer { flex-direction: column; gap: 6px; height: auto; margin-bottom: 12px }

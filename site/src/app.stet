@@ -6,6 +6,7 @@ import ./desk { Desk }
 import ./device { KeptFiles, Stopwatch, ThisDevice }
 import ./drawer
 import ./inkwell { Inkwell }
+import ./invitation { Invitation }
 import ./keys
 import ./kit
 import ./studio
@@ -32,7 +33,7 @@ view Page() {
     <TopBar/>
     <Toolbox/>
     <Desk/>
-    <Warning/>
+    <div class="notices"><Warning/><Invitation/></div>
     <footer><p role="status">{teacher.caption else advice_on(kit.tool)}</p><Wetness/></footer>
     <aside>
       if kit.tool == :wash { <WashControls/> }

@@ -27,26 +27,7 @@ circle { fill: none; vector-effect: non-scaling-stroke }
 .halo { stroke: #fff7; stroke-width: 3 }
 .outline { stroke: #332d28aa; stroke-width: 1 }
 
-.invitation {
-  position: absolute;
-  top: 0;
-  left: 50%;
-  translate: -50% -62%;
-  display: flex;
-  align-items: center;
-  gap: 8px;
-  padding: 5px 5px 5px 14px;
-  border-radius: 99px;
-  background: #221e1b;
-  box-shadow: 0 0 0 1px #fff2, 0 2px 8px #0005;
-  font-size: 13px;
-  white-space: nowrap;
-}
-
-.invitation button { border-radius: 99px }
-
 @media (width < 1000px) {
   .desk { container-type: inline-size }
   .sheet { width: min(100cqw, 76svh * var(--shape)) }
-  .invitation { translate: -50% -25% }
 }

@@ -32,14 +32,6 @@ pub view Desk() {
         if hand.place is some(place) { <Outline grip={kit.grip} place={place}/> }
         if teacher.tool is some((grip, place)) { <Outline grip={grip} place={place}/> }
       </svg>
-      if teacher.has_the_sheet {
-        <p class="invitation">
-          "Join in on this one, or"
-          <button class="small primary" on.click={studio.leave_lesson()}>
-            "Use your own sheet"
-          </button>
-        </p>
-      }
     </div>
   </div>
 }
