@@ -70,7 +70,7 @@
   .studio > footer { height: 84px }
 }
 
-@media (width < 1000px) {
+@media (width < 1000px) and ((height >= 500px) or (orientation: portrait)) {
   /* A scroll bar that came with Wash's controls would move the sheet. */
   :root { overflow-y: scroll }
 
@@ -93,4 +93,26 @@
 
 @media (width < 520px) {
   .studio > footer p { min-height: 3.9em }
+}
+
+/* A phone that's held sideways. Only the side panel scrolls. */
+@media (height < 500px) and (orientation: landscape) {
+  .studio, .studio:has(> .notices > *) {
+    grid-template:
+      "top    top    top"     auto
+      "tools  desk   notices" auto
+      "tools  desk   side"    minmax(0, 1fr)
+      "advice advice advice"  auto
+      / 124px minmax(0, 1fr) clamp(180px, 26vw, 256px);
+    gap: 0 10px;
+    min-height: 0;
+    padding: 4px 10px;
+  }
+
+  .notices { margin-bottom: 8px; gap: 4px }
+  .notices .alert { padding: 6px 8px; font-size: 12px; line-height: 1.3 }
+  .studio > footer { height: 44px; margin-top: 4px }
+  .studio > footer p { max-height: 100%; min-height: 0; overflow-y: auto; font-size: 13px; line-height: 1.1 }
+  .studio > aside { gap: 12px; margin-block: 0; padding-block: 0 }
+  .studio > aside h2 { font-size: 16px }
 }

@@ -27,7 +27,7 @@ circle { fill: none; vector-effect: non-scaling-stroke }
 .halo { stroke: #fff7; stroke-width: 3 }
 .outline { stroke: #332d28aa; stroke-width: 1 }
 
-@media (width < 1000px) {
+@media (width < 1000px) and ((height >= 500px) or (orientation: portrait)) {
   .desk { container-type: inline-size }
   .sheet { width: min(100cqw, 76svh * var(--shape)) }
 }

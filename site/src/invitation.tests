@@ -7,7 +7,10 @@ test "the invitation is in view and covers nothing, and the sheet stays put when
   set_time_limit(3m)
   tab = open_studio(with_lesson: true)
   glance()
-  sizes = [(1920, 1080), (1280, 800), (1000, 560), (768, 1024), (390, 844), (320, 568)]
+  sizes = [
+    (1920, 1080), (1280, 800), (1000, 560), (768, 1024), (390, 844), (320, 568), (844, 390),
+    (568, 320),
+  ]
   places = sizes.map(((width, height)) => {
     tab.resize(width, height)
     box = tab.bounding_box(css(".invitation"))

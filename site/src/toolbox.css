@@ -25,8 +25,14 @@
 .size { margin-top: 10px; color: var(--muted-foreground); font-size: 13px; text-align: center }
 .size input { width: 100%; min-width: 0 }
 
-@media (width < 1000px) {
+@media (width < 1000px) and ((height >= 500px) or (orientation: portrait)) {
   .toolbox { grid-template-columns: repeat(6, 1fr); gap: 4px }
   .tool { padding: 8px 0 5px }
   .size { grid-column: 1 / -1; display: flex; align-items: center; gap: 12px; margin: 0 }
+}
+
+@media (height < 500px) and (orientation: landscape) {
+  .toolbox { grid-template-columns: 1fr 1fr; gap: 2px }
+  .tool { padding: 7px 0 4px; font-size: 12px }
+  .size { grid-column: 1 / -1; display: flex; align-items: center; gap: 8px; margin-top: 6px }
 }

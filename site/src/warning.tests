@@ -1,4 +1,4 @@
-import test_tabs { BrowserTab, css, wait }
+import test_tabs { BrowserTab, css, open_blank_tab, wait }
 import ./painter { color, glance, is_black, open_scrap, open_studio, paint, the_sheet }
 
 with test_tabs
@@ -72,7 +72,7 @@ test "a tab doesn't warn if it has only water to lose, or if the other's sheet w
 test "the warning is in view, and neither covers nor moves the sheet, nor covers a control" {
   set_time_limit(3m)
   tab = open_studio()
-  sizes = [(1920, 1080), (1280, 720), (1000, 560), (999, 800), (390, 844), (320, 568)]
+  sizes = [(1920, 1080), (1280, 720), (1000, 560), (999, 800), (390, 844), (320, 568), (844, 390)]
   places = sizes.map(((width, height)) => {
     tab.resize(width, height)
     tab.bounding_box(the_sheet())
@@ -87,5 +87,34 @@ test "the warning is in view, and neither covers nor moves the sheet, nor covers
     expect warning.y >= 0.0 and warning.y + warning.height <= F64(height)
     expect tab.bounding_box(the_sheet()) == places[i]
     expect not tab.bounding_boxes(css("canvas, button, input")).any(box => box.overlaps(warning))
+  }
+}
+
+test "on a phone that's held sideways, the sheet, the six tools and the warning are all in view" {
+  set_time_limit(3m)
+  tab = open_blank_tab()
+  tab.add_touch_screen()
+  tab.set_reduced_motion(true)
+
+  // A phone that was upright when the page opened has a taller sheet.
+  if each(false, true) { tab.resize(390, 844) }
+  tab.visit("/")
+  tab.set_frame_rate(5)
+  paint(tab, "Wash", [(100, 100)])
+  tab.store(:local, "sheet-edition", "another tab's")
+  for button in ["Show me", "Sky and hills"] { tab.click(button) }
+  for (width, height) in [(844, 390), (932, 430), (1096, 411), (844, 320), (667, 375), (568, 320)] {
+    tab.resize(width, height)
+    boxes = tab.bounding_boxes(css("#sheet, .tool, .alert, .invitation, .size, header, footer"))
+    expect boxes.size == 12 and tab.bounding_box(css(".studio")).height == F64(height)
+    for i, box in boxes {
+      expect box.x >= 0.0 and box.x + box.width <= F64(width)
+      expect box.y >= 0.0 and box.y + box.height <= F64(height)
+      expect not boxes[..i].any(other => other.overlaps(box))
+    }
+
+    expect tab.bounding_box(the_sheet()).height > F64(height) * 0.45
+    expect not tab.overflows_horizontally(css("html"))
+    expect not tab.overflows_horizontally(css("aside"))
   }
 }
