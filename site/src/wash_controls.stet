@@ -1,9 +1,10 @@
 // How strong a coat of Wash is, how wet, and whether it's graded.
+import browser
 import ./kit
 import ./wash { Wash }
 
 pub view WashControls() {
-  <section class="wash-controls" aria-label="Wash settings">
+  <section class="wash-controls" aria-label="Wash settings" on.mount={scroll_panel_to_top(element)}>
     <div class="strength">
       "Strength"
       <input
@@ -36,4 +37,9 @@ pub view WashControls() {
       "Graded"
     </label>
   </section>
+}
+
+// In a short window the side panel may have been scrolled past their place.
+fn scroll_panel_to_top(controls: HTMLElement) {
+  if controls.parent_element is some(panel) { panel.scroll_top = 0.0 }
 }

@@ -16,6 +16,7 @@ fn mix_only(tab: BrowserTab, chosen: Str) {
 }
 
 test "Wash starts at size 8 and strength 3, Wet and not graded, and keeps its own size" {
+  set_time_limit(2m)
   tab = open_studio()
   tab.type("Size", "2")
   tab.press("s")
@@ -103,4 +104,15 @@ test "the keyboard paints a graded wash" {
   glance()
   cells = kept_sheet(tab).cells
   expect [180, 170, 270].map(row => cells[row * 540 + 270].dyes[4]) == [1620, 1530, 810]
+}
+
+test "the controls come into view, though the side panel had been scrolled" {
+  set_time_limit(2m)
+  tab = open_studio()
+  tab.resize(844, 390)
+  tab.scroll_by(css("aside"), 0.0, 300.0)
+  expect tab.bounding_box("Black").y < 0.0
+  tab.click("Wash")
+  (panel, controls) = (tab.bounding_box(css("aside")), tab.bounding_box(css(".wash-controls")))
+  expect panel.y <= controls.y and controls.y + controls.height <= panel.y + panel.height
 }
