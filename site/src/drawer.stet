@@ -51,7 +51,7 @@ pub fn has_other_tab_kept() -> Bool {
   @was_ever_replaced
 }
 
-fn look_for_other_tabs() {
+pub fn look_for_other_tabs() {
   latest = Storage.get(:local, latest_edition_key)
   @is_replaced = Storage.get(:local, kept_edition_key) != @seen_kept
   if @is_replaced or (latest is not none and latest != @seen_latest) { @was_ever_replaced = true }

@@ -1,5 +1,6 @@
 // The dialog in which the painter chooses a new sheet.
 import widgets/dialog
+import ./drawer
 import ./kit
 import ./paper { Kind, Paper, Seed }
 import ./strip { Strip }
@@ -15,6 +16,9 @@ pub view PaperShop(on.close) {
   var kind = studio.report.paper.kind
   var seed: Seed? = Seed.of(1 + Random.below(9999))
 
+  // This tab may not have heard yet of a sheet that another has kept.
+  task look_again { drawer.look_for_other_tabs() }
+
   fn start() {
     chosen = @seed else return
     studio.start_sheet(Paper { ..studio.report.paper, kind: @kind, seed: chosen })
@@ -26,7 +30,11 @@ pub view PaperShop(on.close) {
       <hgroup>
         <h2>"Choose a paper"</h2>
         <p>
-          "The new sheet replaces the kept one, and Undo brings that back only during this visit."
+          if drawer.is_replaced {
+            "The new sheet replaces the kept painting. It was painted in another tab, so Undo here won't bring it back."
+          } else {
+            "The new sheet replaces the kept one, and Undo brings that back only during this visit."
+          }
         </p>
       </hgroup>
       <div class="papers">
