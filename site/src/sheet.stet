@@ -103,6 +103,9 @@ pub fn Sheet.dab(edit self, dab: Dab, within: [Bool]? = none) {
     for column in left..right {
       at = row * @paper.width + column
       if within is some(area) and not area[at] { continue }
+
+      // Most of what's under a moving brush is as wet as it would make it.
+      if dab.touch is :water(level) and @cells[at].water >= level { continue }
       @touch(at, dab.touch, dab.pressure_at(column, row))
     }
   }
@@ -129,8 +132,9 @@ pub fn Sheet.lay_coat(edit self, edit coat: Coat, dab: Dab, within: [Bool]) {
     in_row = coat.in_row(row, @paper.height)
     for column in left..right {
       at = row * @paper.width + column
+      if coat.laid[at] == in_row or not within[at] or @cells[at].is_dry() { continue }
       pressure = edge.pressure_at(column, row)
-      if pressure == 0 or not within[at] or @cells[at].is_dry() { continue }
+      if pressure == 0 { continue }
       share = share_at_edge(pressure, @web.prominence(at, @paper.kind))
       @add_dyes(at, coat.top_up(at, in_row, share))
     }
