@@ -15,8 +15,18 @@ const dry_resistance = 9
 // Shares are fractions of this.
 const whole = 65536
 
-const rides: List<u8> = Dye.all.map(dye => dye.ride)
-const drifts: List<u8> = Dye.all.map(dye => dye.drift)
+// A wash puts dye in most of the sheet's cells, so all five are traded at once, in a vector that
+// has room to spare.
+const lanes = 8
+
+const rides = in_lanes(Dye.all.map(dye => dye.ride))
+const drifts = in_lanes(Dye.all.map(dye => dye.drift))
+
+fn in_lanes(paces: [u8]) -> [u8; lanes] {
+  var row: [u8; lanes] = [0; lanes]
+  for d, pace in paces { row[d] = pace }
+  row
+}
 
 // `link` is how well the fibers join the two cells. A fraction of a unit of dye can't move, so it's
 // rounded up or down by `dither`, which the caller varies from one tick to the next.
@@ -61,11 +71,14 @@ inline fn carry_dyes(edit a: Cell, edit b: Cell, poured: u16, link: u8, dither: 
   riding = u16(u32(poured) * film * (whole / open_water) / max(a.water, b.water))
   drifting = u16(film * link / 16)
   (a_riding, b_riding) = (riding * u16(a.water > b.water), riding * u16(b.water > a.water))
-  for d in 0..dye_count {
-    if (a.dyes[d] | b.dyes[d]) == 0 { continue }
+  var in_a: [u16; lanes] = [0; lanes], in_b: [u16; lanes] = [0; lanes]
+  for d in 0..dye_count { (in_a[d], in_b[d]) = (a.dyes[d], b.dyes[d]) }
+  for d in 0..lanes {
     (a_share, b_share) = (dye_share(d, a_riding, drifting), dye_share(d, b_riding, drifting))
-    trade(edit a.dyes[d], edit b.dyes[d], a_share, b_share, dither)
+    trade(edit in_a[d], edit in_b[d], a_share, b_share, dither)
   }
+
+  for d in 0..dye_count { (a.dyes[d], b.dyes[d]) = (in_a[d], in_b[d]) }
 }
 
 inline fn dye_share(d: Int, riding: u16, drifting: u16) -> u16 {

@@ -68,7 +68,7 @@ pub fn spread(edit cells: List<Cell>, web: Web, width: Int, dither: u16) {
 }
 
 // Pairs every other column, from the `first`, with the one on its right.
-fn seep_across(edit cells: List<Cell>, links: [u8], width: Int, first: Size, dither: u16) {
+simd fn seep_across(edit cells: List<Cell>, links: [u8], width: Int, first: Size, dither: u16) {
   require width > 0
   claim is_fair_spread(old cells, cells, width)
   claim is_one_step(old cells, cells, width)
@@ -89,7 +89,7 @@ fn seep_across(edit cells: List<Cell>, links: [u8], width: Int, first: Size, dit
 }
 
 // Pairs every other row, from the `first`, with the one below it.
-fn seep_down(edit cells: List<Cell>, links: [u8], width: Int, first: Size, dither: u16) {
+simd fn seep_down(edit cells: List<Cell>, links: [u8], width: Int, first: Size, dither: u16) {
   require width > 0
   claim is_fair_spread(old cells, cells, width)
   claim is_one_step(old cells, cells, width)
