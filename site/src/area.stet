@@ -2,7 +2,7 @@
 //
 // An area here is a list with a Bool for each cell, which is true for those that are in it. So it
 // can have any shape at all. README.md's areas are the smallest of these that wax fences off.
-import ./cell { Cell }
+import ./cell { Cell, damp }
 import ./dye { dye_count }
 
 // `water_above` is what would have to be skimmed off to leave no cell wetter than that level. Any
@@ -70,6 +70,11 @@ pub spec fn is_no_wetter_than(level: Int, area: [Bool], cells: [Cell]) -> Bool {
   every i in 0..min(area.size, cells.size) {
     if area[i] { cells[i].water <= level }
   }
+}
+
+// Whether no cell has enough water to flow.
+pub spec fn is_at_most_damp(cells: [Cell]) -> Bool {
+  every cell in cells { cell.water <= damp }
 }
 
 pub spec fn amount_in(stuff: Stuff, area: [Bool], cells: [Cell]) -> Int {

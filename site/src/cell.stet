@@ -34,6 +34,8 @@ pub spec fn is_fair_touch(before: Cell, after: Cell, touch: Touch) -> Bool {
     // Only a brush or a pen adds water, and only a blotter or heat takes any away.
     and (touch is :water(_) | :ink(_, _) or after.water <= before.water)
     and (touch is :blot | :heat(_) or after.water >= before.water)
+    // A brush leaves no more than its own level.
+    and (if touch is :water(level) { after.water <= max(before.water, level) })
     // A blotter only lifts dye along with water.
     and (if touch is :blot and after.water == before.water { after.dyes == before.dyes })
     // Nothing gets through wax, or takes it off.

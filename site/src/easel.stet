@@ -1,7 +1,7 @@
 // The sheet and the tool that's on it. This module runs as Wasm, and the page holds an Easel as a
 // handle, so that only commands and pictures are copied between them.
 import extra/undo
-import ./area { is_fenced, is_island, is_no_wetter_than, is_on_island, units_in }
+import ./area { is_at_most_damp, is_fenced, is_island, is_no_wetter_than, is_on_island, units_in }
 import ./cell { Cell }
 import ./dab { Dab }
 import ./dye { dye_count, no_dyes }
@@ -17,6 +17,7 @@ import ./stroke {
   wash_water,
 }
 import ./tool { Grip, Tool, is_fair_use }
+import ./wash { has_taken, laid_on, units_in_coat }
 
 // Each step is a whole sheet, of about 3 MB.
 const undo_steps = 20
@@ -121,6 +122,37 @@ export fn Easel.run(edit self, command: Command) {
     }
   }
 
+  // Wash adds to each cell just what it counts as laid there, from the press until the lift.
+  claim if @stroke is some(stroke) {
+    is_fair_wash(command, old @stroke, stroke, old @sheet, @sheet)
+  }
+
+  // And that never comes to more than one coat.
+  claim if @stroke is some(stroke) {
+    every i in 0..@sheet.cells.size {
+      every d in 0..dye_count {
+        laid_on(stroke.coat, i, d) <= units_in_coat(stroke.grip.wash, stroke.grip.mix, d)
+      }
+    }
+  }
+
+  // Damp leaves a dry sheet no more than damp, and no dye moves on such a sheet, then or as it
+  // dries.
+  claim if not command.swaps_sheet()
+      and command is not :soak
+      and is_at_most_damp(old @sheet.cells) {
+    if @stroke is some(stroke) {
+      if stroke.grip.tool == :wash and stroke.grip.wash.is_damp {
+        earlier = if command is :press(_, _) { none } else { old @stroke?.coat }
+        is_at_most_damp(@sheet.cells)
+          and has_taken(earlier, stroke.coat, old @sheet.cells, @sheet.cells)
+      }
+    } else {
+      is_at_most_damp(@sheet.cells)
+        and every i in 0..@sheet.cells.size { @sheet.cells[i].dyes == old @sheet.cells[i].dyes }
+    }
+  }
+
   // A dry island stays dry, and its dye unchanged, unless Water, Ink or Wash begins on it.
   claim if not command.swaps_sheet() {
     every area: List<Bool> {
@@ -215,6 +247,25 @@ spec fn is_fair_outcome(command: Command, stroke: Stroke?, before: Sheet, after:
   }
 }
 
+// What a command may do with a stroke's coat. The stroke `was` on the paper before it, and is
+// `now`.
+spec fn is_fair_wash(
+  command: Command,
+  was: Stroke?,
+  now: Stroke,
+  before: Sheet,
+  after: Sheet,
+) -> Bool {
+  match command {
+    :press(_, _) => now.has_washed(none, before, after)
+    :drag(_) => now.has_washed(was?.coat, before, after)
+    :tick => any pressed: Sheet {
+      now.has_washed(was?.coat, before, pressed) and is_fair_tick(pressed, after, most_evaporated)
+    }
+    else => now.coat == was?.coat
+  }
+}
+
 // Whether the stroke is one of Water, Ink or Wash that began in the area.
 spec fn is_painting_in(area: [Bool], stroke: Stroke?, sheet: Sheet) -> Bool {
   stroke is some(held)
@@ -230,6 +281,7 @@ spec fn Easel.holds(self, tool: Tool) -> Bool {
 
 fn Easel.tick(edit self) {
   claim is_fair_outcome(:tick, old @stroke, old @sheet, @sheet)
+  claim if @stroke is some(stroke) { is_fair_wash(:tick, old @stroke, stroke, old @sheet, @sheet) }
 
   if edit @stroke is some(stroke) { stroke.hold(edit @sheet) }
   @sheet.tick()

@@ -46,6 +46,9 @@ pub inline fn seep(edit a: Cell, edit b: Cell, link: u8, dither: u16) {
   // Dye only moves between cells that both end up wet.
   claim if a.water == 0 or b.water == 0 { a == old a and b == old b }
 
+  // Nothing moves on paper that's only damp.
+  claim if old a.water <= damp and old b.water <= damp { a == old a and b == old b }
+
   (wetter, drier) = (max(a.water, b.water), min(a.water, b.water))
   if wetter <= damp or a.is_waxed or b.is_waxed { return }
 

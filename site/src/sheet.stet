@@ -1,7 +1,7 @@
 // A sheet of paper and all that's on it. Only this module can change one.
 import ./area {
-  amount_in, has_come_from_within, has_not_gained, is_fenced, is_near, is_no_wetter_than,
-  is_same_beyond, units_in,
+  amount_in, has_come_from_within, has_not_gained, is_at_most_damp, is_fenced, is_near,
+  is_no_wetter_than, is_same_beyond, units_in,
 }
 import ./cell { Cell, Pressure, Touch, is_fair_touch }
 import ./dab { Dab, is_same_outside }
@@ -9,7 +9,7 @@ import ./dye { Dyes, dye_count }
 import ./paper { Paper, Web }
 import ./point { Point }
 import ./spread { evaporate, most_evaporated, spread }
-import ./wash { Coat, edge_width, share_at_edge }
+import ./wash { Coat, edge_width, has_taken, share_at_edge }
 
 // This is 2^16 divided by the golden ratio, so its multiples are spread evenly over a u16.
 const dither_step = 40_503
@@ -124,6 +124,15 @@ fn Sheet.touch(edit self, at: Int, touch: Touch, pressure: Pressure) {
 // none.
 pub fn Sheet.lay_coat(edit self, edit coat: Coat, dab: Dab, within: [Bool]) {
   require within.size == @cells.size and coat.laid.size == @cells.size
+  claim @paper == old @paper and @blotted == old @blotted
+  claim every d in 0..dye_count { @inked[d] >= old @inked[d] }
+  claim coat.whole == old coat.whole and has_taken(old coat, coat, old @cells, @cells)
+  claim is_same_beyond(within, old @cells, @cells)
+  claim is_same_outside(dab.center, dab.radius, old @cells, @cells, @paper.width)
+  claim every i in 0..@cells.size {
+    @cells[i] == old @cells[i]
+      or (@cells[i].water > 0 and @cells[i] == Cell { ..old @cells[i], dyes: @cells[i].dyes })
+  }
 
   edge = Dab { ..dab, rim: edge_width }
   (left, right) = dab.columns(@paper.width)
@@ -143,6 +152,14 @@ pub fn Sheet.lay_coat(edit self, edit coat: Coat, dab: Dab, within: [Bool]) {
 
 // A cell takes what fits, and only that is counted.
 fn Sheet.add_dyes(edit self, at: Int, dyes: Dyes) {
+  claim @paper == old @paper and @blotted == old @blotted
+  claim every i in 0..@cells.size { i == at or @cells[i] == old @cells[i] }
+  claim @cells[at] == Cell { ..old @cells[at], dyes: @cells[at].dyes }
+  claim every d in 0..dye_count {
+    @cells[at].dyes[d] == min(old @cells[at].dyes[d] + dyes[d], 65_535)
+      and @inked[d] >= old @inked[d]
+  }
+
   for d in 0..dye_count {
     taken = min(dyes[d], u16.max_value() - @cells[at].dyes[d])
     @cells[at].dyes[d] += taken
@@ -178,6 +195,10 @@ pub spec fn is_fair_tick(before: Sheet, after: Sheet, loss: u16) -> Bool {
     and (every i in 0..now.size { now[i] == was[i] or is_near(:water, i, 4, was, width) })
     // A dry sheet doesn't change at all.
     and (if every cell in was { cell.water == 0 } { now == was })
+    // One that's no more than damp only dries.
+    and (if is_at_most_damp(was) {
+      every i in 0..now.size { now[i].dyes == was[i].dyes and now[i].water <= was[i].water }
+    })
     // A dry island inside wax stays dry, however wet it is outside.
     and (every area: List<Bool> {
       if is_fenced(area, was, width) and is_no_wetter_than(0, area, was) {

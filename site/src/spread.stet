@@ -1,7 +1,7 @@
 // What a moment of time does to a whole grid of cells.
 import ./area {
-  Stuff, amount_after_trade, amount_in, are_neighbors, has_come_from_within, is_fenced,
-  is_no_wetter_than, is_one_step, one_step_further, units_in,
+  Stuff, amount_after_trade, amount_in, are_neighbors, has_come_from_within, is_at_most_damp,
+  is_fenced, is_no_wetter_than, is_one_step, one_step_further, units_in,
 }
 import ./cell { Cell, damp }
 import ./dye { dye_count }
@@ -20,8 +20,8 @@ pub spec fn is_fair_spread(before: [Cell], after: [Cell], width: Int) -> Bool {
     and (every i in 0..after.size {
       if after[i].is_waxed or after[i].water == 0 { after[i] == before[i] }
     })
-    // Water doesn't come from nowhere.
-    and (if every cell in before { cell.water == 0 } { after == before })
+    // Water doesn't come from nowhere, and damp paper holds on to what it has.
+    and (if is_at_most_damp(before) { after == before })
     // Neither water nor dye has crossed a fence of wax, and water has only leveled out.
     and (every area: List<Bool> {
       every stuff: Stuff {

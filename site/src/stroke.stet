@@ -9,7 +9,7 @@ import ./point { Point }
 import ./reach { area_around, mainland }
 import ./sheet { Sheet }
 import ./tool { Grip, Tool, is_fair_use }
-import ./wash { Coat }
+import ./wash { Coat, has_taken, units_in_coat }
 
 // The water that a pen leaves on dry paper, that a moving brush leaves, and that a puddle holds.
 const line_water = 2700
@@ -36,6 +36,11 @@ pub type Stroke {
   pub readonly has_slid: Bool = false,
   resting_ticks: Int = 0,
 }
+  claim (@coat is not none) == (@grip.tool == :wash)
+  claim if @coat is some(coat) {
+    @reach is not none
+      and every d in 0..dye_count { coat.whole[d] == units_in_coat(@grip.wash, @grip.mix, d) }
+  }
 
 // Whether a tool has only done its own job, and only to the cells under it.
 pub spec fn is_fair_press(grip: Grip, at: Point, before: Sheet, after: Sheet) -> Bool {
@@ -102,6 +107,16 @@ pub spec fn Stroke.has_stayed_in_reach(self, earlier: Stroke, before: Sheet, aft
     and (if @reach is some(reach) { is_same_beyond(reach, before.cells, after.cells) })
 }
 
+// Whether Wash has added just the dye that it has laid since its coat was `earlier`, and no puddle.
+pub spec fn Stroke.has_washed(self, earlier: Coat?, before: Sheet, after: Sheet) -> Bool {
+  if @grip.tool == :wash {
+    has_taken(earlier, @coat, before.cells, after.cells) and every i in 0..after.cells.size {
+      after.cells[i].water
+        <= max(before.cells[i].water, if @grip.wash.is_damp { damp } else { wash_water })
+    }
+  }
+}
+
 pub proof fn only_wax_moves_areas(origin: Point, before: Sheet, after: Sheet) {
   require after.paper == before.paper
   require every i in 0..after.cells.size { after.cells[i].is_waxed == before.cells[i].is_waxed }
@@ -138,6 +153,7 @@ pub fn Stroke.start(edit sheet: Sheet, grip: Grip, at: Point) -> Stroke {
   claim is_fair_press(grip, at, old sheet, sheet)
   claim identical(result.origin, at) and result.fits(old sheet)
   claim has_kept_to_its_area(grip.tool, at, old sheet, sheet)
+  claim result.has_washed(none, old sheet, sheet)
 
   reach = if grip.tool.is_wet() { some(reach_from(at, sheet)) } else { none }
   coat = if grip.tool == :wash { some(Coat(grip.wash, grip.mix, sheet.paper, at)) } else { none }
@@ -165,6 +181,7 @@ pub fn Stroke.drag(edit self, edit sheet: Sheet, to: Point) {
   claim @grip == old @grip and not @lags_behind(to)
   claim is_fair_drag(@grip, old @at, to, old sheet, sheet)
   claim @has_stayed_in_reach(old self, old sheet, sheet)
+  claim @has_washed(old @coat, old sheet, sheet)
   claim @grip.tool == :blotter or sheet.blotted == old sheet.blotted
   claim @grip.tool is :ink | :wash or sheet.inked == old sheet.inked
   claim every d in 0..dye_count {
@@ -177,6 +194,7 @@ pub fn Stroke.drag(edit self, edit sheet: Sheet, to: Point) {
     invariant paces.count >= 0 and identical(@at, walked(paces, spacing, old @at, to))
     invariant is_fair_drag(@grip, old @at, to, old sheet, sheet)
     invariant @has_stayed_in_reach(old self, old sheet, sheet)
+    invariant @has_washed(old @coat, old sheet, sheet)
 
     spec paces = Paces { count: paces.count + 1 }
     @at = @at.toward(to, spacing / @at.distance_to(to))
@@ -196,6 +214,7 @@ pub fn Stroke.hold(edit self, edit sheet: Sheet) {
   claim @grip == old @grip and identical(@at, old @at)
   claim is_fair_press(@grip, @at, old sheet, sheet)
   claim @has_stayed_in_reach(old self, old sheet, sheet)
+  claim @has_washed(old @coat, old sheet, sheet)
 
   @resting_ticks += 1
   @dab(edit sheet)
@@ -205,6 +224,7 @@ fn Stroke.dab(edit self, edit sheet: Sheet) {
   claim @grip == old @grip and identical(@at, old @at)
   claim is_fair_press(@grip, @at, old sheet, sheet)
   claim @has_stayed_in_reach(old self, old sheet, sheet)
+  claim @has_washed(old @coat, old sheet, sheet)
 
   radius = @grip.radius()
   rim = max(radius * @grip.tool.softness, 2.0)

@@ -1,5 +1,5 @@
 // Ink that's thinned and brushed on, a coat at a time.
-import ./cell { Pressure, full_pressure, pressed }
+import ./cell { Cell, Pressure, full_pressure, pressed }
 import ./dye { Dyes, dye_count, no_dyes }
 import ./ink { Mix }
 import ./paper { Paper, Prominence, Side, most_prominent }
@@ -25,8 +25,35 @@ pub data Wash { strength: Strength = 3, is_damp: Bool = false, is_graded: Bool =
 // since the dye may have run off by the time that the brush comes back. A graded coat is only
 // `whole` in the row that it's `graded_from`.
 pub type Coat { pub readonly whole: Dyes, pub readonly laid: List<Dyes>, graded_from: Int? }
+  claim every dyes in @laid {
+    every d in 0..dye_count { dyes[d] <= @whole[d] }
+  }
+
+pub spec fn units_in_coat(wash: Wash, mix: Mix, d: Int) -> Int {
+  require 0 <= d < dye_count
+
+  20 * mix[d] * wash.strength
+}
+
+// The units of a dye that have been laid on cell `i`.
+pub spec fn laid_on(coat: Coat?, i: Int, d: Int) -> Int {
+  if coat is some(it) and 0 <= i < it.laid.size and 0 <= d < dye_count { it.laid[i][d] } else { 0 }
+}
+
+// Whether each cell has gained just what was laid on it between two moments, as far as that fits.
+pub spec fn has_taken(earlier: Coat?, later: Coat?, before: [Cell], after: [Cell]) -> Bool {
+  after.size == before.size and every i in 0..after.size {
+    every d in 0..dye_count {
+      added = laid_on(later, i, d) - laid_on(earlier, i, d)
+      added >= 0 and after[i].dyes[d] == min(before[i].dyes[d] + added, 65_535)
+    }
+  }
+}
 
 pub fn Coat.new(wash: Wash, mix: Mix, paper: Paper, origin: Point) -> Coat {
+  claim every d in 0..dye_count { result.whole[d] == units_in_coat(wash, mix, d) }
+  claim every dyes in result.laid { dyes == no_dyes }
+
   var whole = no_dyes
   for d, drops in mix { whole[d] = u16(units_per_drop * drops * wash.strength) }
   graded_from = if wash.is_graded { some(origin.y.floor().to_int_clamped()) } else { none }
@@ -35,6 +62,8 @@ pub fn Coat.new(wash: Wash, mix: Mix, paper: Paper, origin: Point) -> Coat {
 
 // A graded coat falls evenly to nothing, at half the sheet's height from where it's whole.
 pub fn Coat.in_row(self, row: Int, height: Side) -> Dyes {
+  claim every d in 0..dye_count { result[d] <= @whole[d] }
+
   from = @graded_from else return @whole
   if from <= row - height or from >= row + height { return no_dyes }
   remaining = max(height - 2 * (row - from).abs(), 0)
@@ -52,6 +81,11 @@ pub fn share_at_edge(pressure: Pressure, fiber: Prominence) -> Pressure {
 
 // Makes a cell up to a share of its row's coat, and returns the dye that this takes.
 pub fn Coat.top_up(edit self, at: Int, in_row: Dyes, share: Pressure) -> Dyes {
+  proved require every d in 0..dye_count { in_row[d] <= @whole[d] }
+  claim @whole == old @whole and @laid.size == old @laid.size
+  claim every i in 0..@laid.size { i == at or @laid[i] == old @laid[i] }
+  claim every d in 0..dye_count { @laid[at][d] == old @laid[at][d] + result[d] }
+
   var owed = no_dyes
   for d in 0..dye_count {
     owed[d] = max(pressed(in_row[d], share), @laid[at][d]) - @laid[at][d]
