@@ -209,6 +209,18 @@ export fn Easel.run(edit self, command: Command) {
     :undo => if @set_aside.take() is some(own) { @sheet = own } else { @history.undo(edit @sheet) }
     :redo => if @set_aside is none { @history.redo(edit @sheet) }
   }
+
+  // A sheet's dye is what was inked less what was blotted, so those counts settle the totals.
+  prove if not command.swaps_sheet() and not @holds(:ink) and not @holds(:wash) {
+    every d in 0..dye_count {
+      @sheet.inked[d] == old @sheet.inked[d] and @sheet.blotted[d] >= old @sheet.blotted[d]
+    }
+  }
+
+  // No wax moves while a wet tool is on the paper, so its reach is still right.
+  proof if @stroke is some(stroke) and stroke.grip.tool is :water | :ink | :wash {
+    only_wax_moves_areas(stroke.origin, old @sheet, @sheet)
+  }
 }
 
 // What a command may do to the sheet. `stroke` is the tool that was on the paper.
