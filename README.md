@@ -79,8 +79,8 @@ tool, Undo, Redo or a new sheet.
   sheet is kept again. A tab whose own sheet has dye or wax warns likewise once another tab's has
   replaced it, at the latest when it's next shown. The warning covers neither the sheet nor a
   control.
-- Undo's steps and your own mix aren't kept, and a stroke may be lost if the tab closes in the
-  middle of it.
+- Undo's steps, your own mix and the tools' settings aren't kept, and a stroke may be lost if the
+  tab closes in the middle of it.
 
 ## The rules, and what's proved
 
@@ -90,8 +90,8 @@ the sheet, for calls that return. A tool that's held down presses again before e
 said of time applies after that. Start reading at `is_fair_outcome` in easel.stet.
 
 **Each dye is counted in whole units, and only blotting removes any.** As time passes, the total of
-each dye stays exactly the same. Only the blotter lowers it, and only the pen raises it. The counts
-of dye on the sheet and of wet cells that are given to the page are right. (`Easel.run`,
+each dye stays exactly the same. Only the blotter lowers it, and only Ink and Wash raise it. The
+counts of dye on the sheet and of wet cells that are given to the page are right. (`Easel.run`,
 `Easel.report`)
 
 **Water moves from wetter paper to drier.** Time only makes a cell wetter if one within four steps
@@ -104,8 +104,8 @@ cells trade water, the wetter gives to the drier, and they never change places. 
 area of any shape that wax fences off gains no water and no dye. Those four steps can't touch wax,
 so water has to go around even a line that fences nothing off. (`Sheet`, `is_fair_tick`)
 
-**A dry island stays dry, and its dye unchanged, unless a stroke of Water or Ink begins on it.** A
-stroke of Water or Ink changes no area but the one that it was pressed in, whether it's dragged or
+**A dry island stays dry, and its dye unchanged, unless a stroke of Water, Ink or Wash begins on
+it.** Such a stroke changes no area but the one that it was pressed in, whether it's dragged or
 held. One that's pressed on wax or off the sheet changes no island, and nor does **Wet it all**.
 (`Easel.run`, `has_kept_to_its_area`, `is_island`)
 
@@ -113,11 +113,19 @@ held. One that's pressed on wax or off the sheet changes no island, and nor does
 it gets wet, and that takes water within four steps. No tool changes its dye without wetting it.
 (`is_fair_tick`, `is_fair_use`)
 
-**Each tool does only its own job, and only under itself.** The brush adds water, the pen adds water
+**Each tool does only its own job, and only under itself.** Water adds water, Ink and Wash add water
 and dye, the dryer takes water, the blotter takes water and dye, and wax coats dry paper. A tool
 changes no cell beyond its radius, and none once it's lifted. **Wet it all** only adds water, and
 **Dry it now** takes all the water and changes nothing else. (`is_fair_use`, `is_fair_press`,
 `is_fair_drag`)
+
+**One stroke of Wash never adds more than one coat to a cell,** however it's moved or held, at the
+strength and mix that it was pressed with. It raises no cell's water above what a moving Water brush
+leaves. Wet paper can still carry more dye into a cell from its neighbors. That a cell gets the
+*whole* coat is only tested. (`Easel.run`, `is_fair_wash`, `has_taken`)
+
+**A Damp stroke on a dry sheet moves no dye, then or as it dries.** It leaves the sheet no more than
+damp, and on such a sheet time changes no cell's dye. (`Easel.run`, `is_fair_tick`)
 
 **A lesson leaves your own sheet alone.** Until you join in, it changes neither that sheet nor what
 Undo and Redo hold, and yours is the one that the page is given to keep. The page is told rightly
@@ -137,6 +145,9 @@ These are only tested:
 - **That a stroke reaches all of its area,** and **Wet it all** every area that isn't an island.
   Areas and islands are compared with a slow search on generated sheets, and painted at full size.
   The claims share the code's own `Paper.cell_under`, which finds the cell under a press.
+- **How much of a coat a cell gets.** Generated strokes are measured against plain lines for the
+  three cells of the edge, and against the rule for a graded coat. The claims only hold a graded
+  stroke to a whole coat. Tests also show that the edge follows the fibers, and that Wet wakes ink.
 - **That a whole tick only trades between neighbors.** Its claims would let nearby wet cells swap
   their water, or pass dye over up to three dry cells. Tests of whole ticks catch both, on given and
   generated lines of cells with wax all around.
@@ -171,6 +182,12 @@ and its question call `studio.join_lesson`.
   a slow device time runs slower, and in a hidden tab it stops.
 - A pen only feels the water in the areas that its stroke may change, so a wash outside an island
   doesn't pull a puddle onto it.
+- Wash stays right under the hand, where the other tools trail it by up to a quarter of their
+  radius, since a coat's crisp edge would show that. Held still, it keeps the paper as wet as it
+  left it. A Damp coat dries in about three seconds.
+- A graded stroke that's pressed off the sheet fades from that row all the same.
+- The test strip's coats are Wet, Damp or Graded as the brush is, and are dried in between. New
+  sheet's dialog shows the ink bleeding whichever tool is in hand.
 - A lesson plays on behind its question. Joining also asks if the kept sheet hasn't been read yet,
   or if no frame has shown your last change. If the kept painting is another tab's, Undo brings back
   this tab's old sheet and not that one, and the question says so.
@@ -189,11 +206,11 @@ It's all in site/src.
 | Part | Files |
 |-|-|
 | The rules, with no vars or views | `dye`, `cell`, `seep`, `spread`, `dab`, `reach`, `sheet`, and `area` for the claims' terms |
-| Paper, tools and color | `paper`, `point`, `ink`, `tool`, `stroke`, `picture`, `packing` |
+| Paper, tools and color | `paper`, `point`, `ink`, `wash`, `tool`, `stroke`, `picture`, `packing` |
 | The way in to those, which runs as Wasm | `easel` |
 | The lessons | `script`, `lesson` |
 | The page's state and effects | `studio`, `hand`, `kit`, `teacher`, `canvas`, `drawer`, `saving`, `device` |
-| The views | `app`, `desk`, `toolbox`, `inkwell`, `strip`, `swatch`, `tally`, `wetness`, `warning`, `top_bar`, `paper_shop`, `keys` |
+| The views | `app`, `desk`, `toolbox`, `wash_controls`, `inkwell`, `strip`, `swatch`, `tally`, `wetness`, `warning`, `invitation`, `top_bar`, `paper_shop`, `keys` |
 
 It uses Stet's look, icons, dialog, menus, toasts, tooltips, shortcuts, data table and undo.
 It leaves out extra/zoomable, since a drag on the sheet has to paint and can't also pan.
