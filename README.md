@@ -20,13 +20,14 @@ The page opens by painting a butterfly in black ink. Join in, or choose **Use yo
 - Brush the ink on thinly with **Wash**, for a flat wash, a graded sky or a glaze.
 - Draw with **Wax** first, to keep some paper white. To paint on an island, begin the stroke inside
   it.
+- Switch on **Mirror**, or press M, to paint both wings of a butterfly at once.
 - Stop a bleed with the **Hair dryer**, or with the **Blotter**, which lifts color too. Wet paper
   nearby will seep back in, so to stop everything at once, press **Dry it now**.
 - **Save picture** downloads a PNG. **New sheet** offers three papers, and a seed for their fibers.
 - The keyboard button lists the shortcuts. The arrow keys and Space paint too, and Shift makes the
   arrows' steps small.
 
-On a phone that's held sideways, the whole sheet, the six tools and any warning show without
+On a phone that's held sideways, the whole sheet, the six tools, Mirror and any warning show without
 scrolling. A lesson's invitation covers none of the sheet.
 
 ## Washes
@@ -61,6 +62,25 @@ no edge of the sheet, and has fewer than half of the sheet's cells.
   sheet, it may change any area that isn't an island.
 - **Wet it all** wets every area that isn't an island, and leaves islands as they are.
 - The other tools and **Dry it now** work on islands as they do anywhere else.
+
+## Mirror
+
+While **Mirror** is on, any tool also works at the *mirrored place*, which is in the same row, and
+as far from the right edge as your hand is from the left. It has the same size, ink and settings
+there. The switch sits with the tools, is in view wherever they are, and starts off at each visit.
+
+- Both sides appear as you paint. What's on the sheet isn't copied, and each side bleeds along its
+  own fibers, so the wings come out alike but not identical.
+- A stroke stays mirrored, or not, as it was when you pressed.
+- It's one stroke. So one Undo takes back both sides, and Wash adds only one coat where they
+  overlap.
+- It begins in two places, and the rules of islands go for each side by itself. Each keeps to the
+  area that was under its own middle at the press, so the mirrored side paints an island only if it
+  begins on that island.
+- A faint line shows the sheet's middle, and a second outline shows the mirrored place. Neither is
+  ever in a saved picture.
+- Switching it changes nothing on the sheet, isn't a step of Undo, and doesn't join a lesson.
+  Lessons and test strips are never mirrored.
 
 ## Keeping a painting
 
