@@ -5,6 +5,7 @@ import ./area { is_at_most_damp, is_fenced, is_island, is_no_wetter_than, is_on_
 import ./cell { Cell }
 import ./dab { Dab }
 import ./dye { dye_count, no_dyes }
+import ./mirror { Wing }
 import ./packing { pack, unpack }
 import ./paper { Paper }
 import ./picture { Picture, grain_of, is_picture_of, picture_of }
@@ -227,10 +228,10 @@ export fn Easel.run(edit self, command: Command) {
 spec fn is_fair_outcome(command: Command, stroke: Stroke?, before: Sheet, after: Sheet) -> Bool {
   match command {
     :press(grip, at) =>
-      is_fair_press(grip, at, before, after) and has_kept_to_its_area(grip.tool, at, before, after)
+      is_fair_press(grip, at, before, after) and has_kept_to_its_area(grip, at, before, after)
     :drag(to) => if stroke is some(held) {
       is_fair_drag(held.grip, held.at, to, before, after)
-        and has_kept_to_its_area(held.grip.tool, held.origin, before, after)
+        and has_kept_to_its_area(held.grip, held.origin, before, after)
     } else {
       after == before
     }
@@ -238,7 +239,7 @@ spec fn is_fair_outcome(command: Command, stroke: Stroke?, before: Sheet, after:
     :tick => if stroke is some(held) {
       any pressed: Sheet {
         is_fair_press(held.grip, held.at, before, pressed)
-          and has_kept_to_its_area(held.grip.tool, held.origin, before, pressed)
+          and has_kept_to_its_area(held.grip, held.origin, before, pressed)
           and is_fair_tick(pressed, after, most_evaporated)
       }
     } else {
@@ -278,13 +279,14 @@ spec fn is_fair_wash(
   }
 }
 
-// Whether the stroke is one of Water, Ink or Wash that began in the area.
+// Whether the stroke is one of Water, Ink or Wash that began in the area, with either of its wings.
 spec fn is_painting_in(area: [Bool], stroke: Stroke?, sheet: Sheet) -> Bool {
-  stroke is some(held)
-    and held.grip.tool is :water | :ink | :wash
-    and bare_cell_under(held.origin, sheet) is some(start)
-    and 0 <= start < area.size
-    and area[start]
+  stroke is some(held) and held.grip.tool is :water | :ink | :wash and any wing: Wing {
+    (wing == :hand or held.grip.is_mirrored)
+      and bare_cell_under(wing, held.origin, sheet) is some(start)
+      and 0 <= start < area.size
+      and area[start]
+  }
 }
 
 spec fn Easel.holds(self, tool: Tool) -> Bool {

@@ -1,8 +1,11 @@
 // Mirrored strokes, painted by the commands that the page sends.
 import fnv
+import ./cell { Cell }
 import ./easel { Easel }
-import ./full_sheet { draw, full }
-import ./tool { Grip, Tool }
+import ./full_sheet { cell_at, cells_where, draw, full }
+import ./point { Point }
+import ./tool { Grip, Tool, ToolSize }
+import ./wash { Wash }
 import ./paper { Paper }
 
 // The hashes were taken before there was a Mirror. They only have to change if a tool is meant to.
@@ -16,4 +19,139 @@ test "with Mirror off, every tool paints just as it did" {
   }
 
   expect hashes == [3835293438, 1201215341, 3964916930, 3109760912, 940739896, 2058672127]
+}
+
+const pen = Grip { tool: :ink, size: 4, is_mirrored: true }
+const wax = Grip { tool: :wax, size: 4, is_mirrored: true }
+const wet_blue = Grip { tool: :wash, size: 8, mix: [0, 0, 0, 0, 9], is_mirrored: true }
+const damp_blue = Grip { ..wet_blue, wash: Wash { is_damp: true } }
+const left_box = [(80, 130), (160, 130), (160, 210), (80, 210), (80, 130)]
+
+fn all_cells(easel: Easel) -> List<Cell> { cells_where(easel, (_, _) => true) }
+
+fn blue_at(easel: Easel, places: [(Int, Int)]) -> List<Int> {
+  places.map(((x, y)) => Int(cell_at(easel, x, y).dyes[4]))
+}
+
+test "Wash lays the same coat on both sides, flat or graded" {
+  var flat = Easel(full), graded = Easel(full)
+  draw(edit flat, damp_blue, [(60, 100), (160, 100)])
+  expect blue_at(flat, [(110, 100), (429, 100)]) == [540, 540]
+  expect cell_at(flat, 270, 100) == Cell {}
+  wash = Wash { strength: 9, is_damp: true, is_graded: true }
+  draw(edit graded, Grip { ..damp_blue, wash }, [(100, 20), (100, 300)])
+  expect blue_at(graded, [(100, 110), (439, 110)]) == [810, 810]
+}
+
+test "Wash leaves one coat where its two sides overlap or cross" {
+  var easel = Easel(full)
+  draw(edit easel, damp_blue, [(each(100, 260, 270), 100), (400, 100)], held_ticks: 5)
+  expect blue_at(easel, [(139, 100), (269, 100), (270, 100), (400, 100)]) == [540, 540, 540, 540]
+  expect all_cells(easel).all(cell => cell.dyes[4] <= 540)
+}
+
+test "one loop of wax makes two islands" {
+  var easel = Easel(full)
+  draw(edit easel, wax, left_box)
+  easel.run(:soak)
+  expect [80, 459].all(x => cell_at(easel, x, 170).is_waxed)
+  expect [120, 419].all(x => cell_at(easel, x, 170).is_dry())
+  expect not cell_at(easel, 270, 170).is_dry()
+}
+
+test "the blotter, Water and the hair dryer work on both sides" {
+  set_time_limit(5m)
+  var easel = Easel(full)
+  draw(edit easel, wet_blue, [(100, 100)])
+  (before, total) = (blue_at(easel, [(100, 100), (439, 100)]), easel.report().on_sheet[4])
+  draw(edit easel, Grip { tool: :blotter, size: 7, is_mirrored: true }, [(100, 100)])
+  for i, units in blue_at(easel, [(100, 100), (439, 100)]) { expect units < before[i] }
+  expect easel.report().on_sheet[4] + easel.report().blotted[4] == total
+
+  draw(edit easel, Grip { tool: :water, size: 4, is_mirrored: true }, [(100, 280)])
+  expect [100, 439].all(x => not cell_at(easel, x, 280).is_dry())
+  dryer = Grip { tool: :dryer, size: 6, is_mirrored: true }
+  draw(edit easel, dryer, [(100, 280)], held_ticks: 200)
+  expect [100, 439].all(x => cell_at(easel, x, 280).is_dry())
+}
+
+test "each side keeps to the area that it began in, though both cross the island" {
+  var easel = Easel(full)
+  draw(edit easel, Grip { ..wax, is_mirrored: false }, left_box)
+
+  // One side begins in the box and leaves it. The other ends in it, lower down.
+  path = [(120, 150), (270, 150), (270, 190), (420, 190)]
+  grip = Grip { ..each(pen, damp_blue), size: 2 }
+  draw(edit easel, grip, if each(false, true) { path.map(((x, y)) => (540 - x, y)) } else { path })
+  expect blue_at(easel, [(140, 150), (399, 150), (200, 190)]).all(units => units > 0)
+  expect [(200, 150), (339, 190), (140, 190)].all(((x, y)) => cell_at(easel, x, y) == Cell {})
+}
+
+test "a press just inside the wax, on the line between two cells, begins inside on both sides" {
+  var easel = Easel(full)
+  draw(edit easel, wax, left_box)
+  row = cells_where(easel, (x, y) => x >= 80 and y == 170)
+  wax_cells = row.find_where(cell => not cell.is_waxed) else panic("the box is hollow")
+  draw(edit easel, damp_blue, [(80 + wax_cells, 170)])
+  expect blue_at(easel, [(100, 170), (439, 170), (60, 170), (479, 170)]) == [540, 540, 0, 0]
+}
+
+test "each pen feels the water on its own side" {
+  var easel = Easel(full)
+  wet_x = each(100, 439)
+  draw(edit easel, Grip { tool: :water }, [(wet_x, 100)])
+  draw(edit easel, pen, [(100, 100)], held_ticks: 0)
+  expect [wet_x, 539 - wet_x].map(x => cell_at(easel, x, 100).water) == [44_000, 2700]
+}
+
+test "wax that slides on the mirrored side alone is reported" {
+  var easel = Easel(full)
+  draw(edit easel, Grip { tool: :water }, [(439, 100)])
+  is_mirrored = each(false, true)
+  easel.run(:press(Grip { ..wax, is_mirrored }, Point(100.0, 100.0)))
+  expect easel.has_wax_slid() == is_mirrored
+}
+
+// A hundredth of the way across a small sheet and its margin. None is on a line between cells.
+type Percent = Int where 0 <= it <= 100
+
+fn place(x: Percent, y: Percent) -> Point { Point(F64(x) * 0.6713 - 3.01, F64(y) * 0.4717 - 3.01) }
+
+// A damp sheet with a little ink, a lopsided island and a fence, after one more stroke.
+fn after_stroke(grip: Grip, path: [Point]) -> List<Cell> {
+  var easel = Easel(Paper { ..full, width: 61, height: 40 })
+  thin = Grip { tool: :wax, size: 1 }
+  draw(edit easel, thin, [(4, 4), (36, 4), (22, 34), (4, 34), (4, 4)])
+  draw(edit easel, thin, [(50, -1), (45, 41)])
+  draw(edit easel, Grip { tool: :ink, size: 5 }, [(-1, 25), (62, 20)], held_ticks: 0)
+  if not path.is_empty() { easel.run(:press(grip, path[0])) }
+  for point in path { easel.run(:drag(point)) }
+  all_cells(easel)
+}
+
+test "a mirrored stroke does what two plain ones would, each by itself" (
+  size: ToolSize,
+  wash: Wash,
+  corners: [(Percent, Percent); 3],
+) {
+  set_time_limit(5m)
+  path = corners.map(((x, y)) => place(x, y))
+  before = after_stroke(pen, [])
+  for tool in Tool.all {
+    plain = Grip { tool, size, mix: [1, 9, 0, 4, 0], wash }
+    near = after_stroke(plain, path)
+    far = after_stroke(plain, path.map(point => Point(61.0 - point.x, point.y)))
+    for i, cell in after_stroke(Grip { ..plain, is_mirrored: true }, path) {
+      if near[i] == before[i] {
+        expect cell == far[i]
+      } else if far[i] == before[i] {
+        expect cell == near[i]
+      } else if tool is :blotter | :dryer {
+        expect cell.water <= min(near[i].water, far[i].water)
+      } else {
+        expect cell.water == max(near[i].water, far[i].water) and cell.is_waxed == near[i].is_waxed
+        for d, units in cell.dyes { expect units == max(near[i].dyes[d], far[i].dyes[d]) }
+      }
+    }
+  }
 }

@@ -1,10 +1,12 @@
 // Turns the movements of a hand into dabs.
 import math { tau }
-import ./area { are_connected, is_fenced, is_on_island, is_same_beyond }
+import ./area { are_connected, is_fenced, is_on_island }
 import ./cell { Touch, damp }
-import ./dab { Dab, is_in_reach, is_same_outside }
+import ./dab { Dab, is_in_reach }
 import ./dye { dye_count }
 import ./ink { dyes_of }
+import ./mirror { Wing }
+import ./paper { Side }
 import ./point { Point }
 import ./reach { area_around, mainland }
 import ./sheet { Sheet }
@@ -24,13 +26,14 @@ const pause_ticks = 25
 
 const dryer_water_per_dab = 800
 
-// A tool that's on the paper. It was pressed at `origin`, and `at` is where it last dabbed. Water,
-// Ink and Wash only change the cells in their `reach`, and the other tools have no such limit. Only
-// Wash has a `coat`. Wax `has_slid` once it has met wet paper, where it leaves a gap.
+// A tool that's on the paper. It was pressed at `origin`, and `at` is where it last dabbed. Each
+// wing of Water, Ink and Wash only changes the cells in its own one of the `reaches`, and the other
+// tools have no such limit. Only Wash has a `coat`, which the wings share, so that they leave just
+// one where they overlap. Wax `has_slid` once it has met wet paper, where it leaves a gap.
 pub type Stroke {
   pub readonly grip: Grip,
   pub readonly origin: Point,
-  pub readonly reach: List<Bool>?,
+  pub readonly reaches: [List<Bool>?; 2],
   pub readonly at: Point,
   pub readonly coat: Coat?,
   pub readonly has_slid: Bool = false,
@@ -38,15 +41,25 @@ pub type Stroke {
 }
   claim (@coat is not none) == (@grip.tool == :wash)
   claim if @coat is some(coat) {
-    @reach is not none
-      and every d in 0..dye_count { coat.whole[d] == units_in_coat(@grip.wash, @grip.mix, d) }
+    every d in 0..dye_count { coat.whole[d] == units_in_coat(@grip.wash, @grip.mix, d) }
   }
+  claim every wing: Wing {
+    (@reaches[Int(wing)] is not none) == (@grip.tool.is_wet() and @grip.has(wing))
+  }
+
+// Whether cell `i` is under a tool, or under its mirrored place if it's mirrored.
+pub spec fn is_under(grip: Grip, at: Point, i: Int, width: Side) -> Bool {
+  is_in_reach(i % width, i / width, at, grip.radius())
+    or (grip.is_mirrored
+      and is_in_reach(i % width, i / width, Point(F64(width) - at.x, at.y), grip.radius()))
+}
 
 // Whether a tool has only done its own job, and only to the cells under it.
 pub spec fn is_fair_press(grip: Grip, at: Point, before: Sheet, after: Sheet) -> Bool {
-  after.paper == before.paper
-    and is_same_outside(at, grip.radius(), before.cells, after.cells, before.paper.width)
-    and every i in 0..after.cells.size { is_fair_use(grip.tool, before.cells[i], after.cells[i]) }
+  after.paper == before.paper and every i in 0..after.cells.size {
+    is_fair_use(grip.tool, before.cells[i], after.cells[i])
+      and (after.cells[i] == before.cells[i] or is_under(grip, at, i, before.paper.width))
+  }
 }
 
 // The same for a tool that's drawn from one place toward another.
@@ -55,28 +68,24 @@ pub spec fn is_fair_drag(grip: Grip, from: Point, to: Point, before: Sheet, afte
   after.paper == before.paper and every i in 0..after.cells.size {
     is_fair_use(grip.tool, before.cells[i], after.cells[i])
       and (after.cells[i] == before.cells[i]
-        or (grip.tool == :wash and is_in_reach(i % width, i / width, to, grip.radius()))
+        or (grip.tool == :wash and is_under(grip, to, i, width))
         or any paces: Paces {
-          is_in_reach(
-            i % width,
-            i / width,
-            walked(paces, grip.radius() / 4.0, from, to),
-            grip.radius(),
-          )
+          is_under(grip, walked(paces, grip.radius() / 4.0, from, to), i, width)
         })
   }
 }
 
-// The cell under a place, unless that's on wax or off the sheet.
-pub spec fn bare_cell_under(place: Point, sheet: Sheet) -> Int? {
-  (column, row) = try sheet.paper.cell_under(place)
-  at = row * sheet.paper.width + column
+// The cell under a wing when the hand is at a place, unless that's on wax or off the sheet.
+pub spec fn bare_cell_under(wing: Wing, hand: Point, sheet: Sheet) -> Int? {
+  (column, row) = try sheet.paper.cell_under(hand)
+  width = sheet.paper.width
+  at = row * width + (if wing == :mirror { width - 1 - column } else { column })
   if 0 <= at < sheet.cells.size and not sheet.cells[at].is_waxed { at } else { none }
 }
 
-// Whether Water, Ink or Wash that was pressed at `origin` may change cell `i`.
-pub spec fn is_open_to(origin: Point, i: Int, sheet: Sheet) -> Bool {
-  if bare_cell_under(origin, sheet) is some(start) {
+// Whether a wing of Water, Ink or Wash that was pressed at `origin` may change cell `i`.
+pub spec fn is_open_to(wing: Wing, origin: Point, i: Int, sheet: Sheet) -> Bool {
+  if bare_cell_under(wing, origin, sheet) is some(start) {
     are_connected(start, i, sheet.cells, sheet.paper.width)
   } else {
     not is_on_island(i, sheet.cells, sheet.paper.width)
@@ -84,27 +93,39 @@ pub spec fn is_open_to(origin: Point, i: Int, sheet: Sheet) -> Bool {
 }
 
 // Whether a stroke of Water, Ink or Wash has changed only the cells that are open to it.
-pub spec fn has_kept_to_its_area(tool: Tool, origin: Point, before: Sheet, after: Sheet) -> Bool {
-  if tool is :water | :ink | :wash {
+pub spec fn has_kept_to_its_area(grip: Grip, origin: Point, before: Sheet, after: Sheet) -> Bool {
+  if grip.tool is :water | :ink | :wash {
     after.cells.size == before.cells.size and every i in 0..after.cells.size {
-      after.cells[i] == before.cells[i] or is_open_to(origin, i, before)
+      after.cells[i] == before.cells[i]
+        or is_open_to(:hand, origin, i, before)
+        or (grip.is_mirrored and is_open_to(:mirror, origin, i, before))
     }
   }
 }
 
-// Whether its reach is right for the wax on this sheet.
+// Whether its reaches are right for the wax on this sheet.
 pub spec fn Stroke.fits(self, sheet: Sheet) -> Bool {
-  if @grip.tool is :water | :ink | :wash {
-    @reach is some(reach) and reach.size == sheet.cells.size and every i in 0..reach.size {
-      if reach[i] { is_open_to(@origin, i, sheet) }
+  every wing: Wing {
+    if @reaches[Int(wing)] is some(reach) {
+      reach.size == sheet.cells.size and every i in 0..reach.size {
+        if reach[i] { is_open_to(wing, @origin, i, sheet) }
+      }
     }
   }
 }
 
 pub spec fn Stroke.has_stayed_in_reach(self, earlier: Stroke, before: Sheet, after: Sheet) -> Bool {
   identical(@origin, earlier.origin)
-    and @reach == earlier.reach
-    and (if @reach is some(reach) { is_same_beyond(reach, before.cells, after.cells) })
+    and @reaches == earlier.reaches
+    and (if @grip.tool.is_wet() {
+      after.cells.size == before.cells.size and every i in 0..after.cells.size {
+        after.cells[i] == before.cells[i] or @may_change(:hand, i) or @may_change(:mirror, i)
+      }
+    })
+}
+
+pub spec fn Stroke.may_change(self, wing: Wing, i: Int) -> Bool {
+  @reaches[Int(wing)] is some(reach) and (if 0 <= i < reach.size { reach[i] })
 }
 
 // Whether Wash has added just the dye that it has laid since its coat was `earlier`, and no puddle.
@@ -121,7 +142,9 @@ pub proof fn only_wax_moves_areas(origin: Point, before: Sheet, after: Sheet) {
   require after.paper == before.paper
   require every i in 0..after.cells.size { after.cells[i].is_waxed == before.cells[i].is_waxed }
   claim every i in 0..after.cells.size {
-    is_open_to(origin, i, after) == is_open_to(origin, i, before)
+    every wing: Wing {
+      is_open_to(wing, origin, i, after) == is_open_to(wing, origin, i, before)
+    }
   }
 
   prove every area: List<Bool> {
@@ -152,28 +175,33 @@ pub fn Stroke.start(edit sheet: Sheet, grip: Grip, at: Point) -> Stroke {
   claim result.grip == grip and identical(result.at, at)
   claim is_fair_press(grip, at, old sheet, sheet)
   claim identical(result.origin, at) and result.fits(old sheet)
-  claim has_kept_to_its_area(grip.tool, at, old sheet, sheet)
+  claim has_kept_to_its_area(grip, at, old sheet, sheet)
   claim result.has_washed(none, old sheet, sheet)
 
-  reach = if grip.tool.is_wet() { some(reach_from(at, sheet)) } else { none }
+  reaches = [reach_from(grip, :hand, at, sheet), reach_from(grip, :mirror, at, sheet)]
   coat = if grip.tool == :wash { some(Coat(grip.wash, grip.mix, sheet.paper, at)) } else { none }
-  var stroke = Stroke { grip, origin: at, reach, at, coat }
+  var stroke = Stroke { grip, origin: at, reaches, at, coat }
   stroke.dab(edit sheet)
   stroke
 }
 
 // Only a stroke of wax can move the bounds of an area, so this holds until the tool is lifted.
-fn reach_from(origin: Point, sheet: Sheet) -> List<Bool> {
-  claim result.size == sheet.cells.size
-  claim every i in 0..result.size {
-    if result[i] { is_open_to(origin, i, sheet) }
+fn reach_from(grip: Grip, wing: Wing, origin: Point, sheet: Sheet) -> List<Bool>? {
+  claim (result is not none) == (grip.tool.is_wet() and grip.has(wing))
+  claim if result is some(reach) {
+    reach.size == sheet.cells.size and every i in 0..reach.size {
+      if reach[i] { is_open_to(wing, origin, i, sheet) }
+    }
   }
 
-  if sheet.index_at(origin) is some(start) and not sheet.cells[start].is_waxed {
-    return area_around(start, sheet.cells, sheet.paper.width)
+  if not grip.tool.is_wet() or not grip.has(wing) { return none }
+  width = sheet.paper.width
+  if sheet.paper.cell_under(origin) is some((column, row)) {
+    start = row * width + wing.column(column, width)
+    if not sheet.cells[start].is_waxed { return area_around(start, sheet.cells, width) }
   }
 
-  mainland(sheet.cells, sheet.paper.width)
+  mainland(sheet.cells, width)
 }
 
 // The dabs are evenly spaced however fast the hand goes, so a line of wax has no gaps.
@@ -226,18 +254,31 @@ fn Stroke.dab(edit self, edit sheet: Sheet) {
   claim @has_stayed_in_reach(old self, old sheet, sheet)
   claim @has_washed(old @coat, old sheet, sheet)
 
-  radius = @grip.radius()
-  rim = max(radius * @grip.tool.softness, 2.0)
-  dab = Dab { touch: @touch(sheet), center: @at, radius, rim }
-  if dab.touch is :wax and sheet.is_wet_under(dab) { @has_slid = true }
-  sheet.dab(dab, within: @reach)
-  if edit @coat is some(coat) and @reach is some(reach) { sheet.lay_coat(edit coat, dab, reach) }
+  @dab_wing(edit sheet, :hand)
+  if @grip.is_mirrored { @dab_wing(edit sheet, :mirror) }
 }
 
-fn Stroke.touch(self, sheet: Sheet) -> Touch {
+fn Stroke.dab_wing(edit self, edit sheet: Sheet, wing: Wing) {
+  require @grip.has(wing)
+  claim @grip == old @grip and identical(@at, old @at)
+  claim is_fair_press(@grip, @at, old sheet, sheet)
+  claim @has_stayed_in_reach(old self, old sheet, sheet)
+  claim @has_washed(old @coat, old sheet, sheet)
+
+  radius = @grip.radius()
+  rim = max(radius * @grip.tool.softness, 2.0)
+  dab = Dab { touch: @touch(sheet, wing), center: wing.place(@at, sheet.paper.width), radius, rim }
+  if dab.touch is :wax and sheet.is_wet_under(dab) { @has_slid = true }
+  sheet.dab(dab, within: @reaches[Int(wing)])
+  if edit @coat is some(coat) and @reaches[Int(wing)] is some(reach) {
+    sheet.lay_coat(edit coat, dab, reach)
+  }
+}
+
+fn Stroke.touch(self, sheet: Sheet, wing: Wing) -> Touch {
   match @grip.tool {
     :water => :water(@brush_water())
-    :ink => :ink(@pen_water(sheet), dyes_of(@grip.mix))
+    :ink => :ink(@pen_water(sheet, wing), dyes_of(@grip.mix))
     :wash => :water(if @grip.wash.is_damp { damp } else { wash_water })
     :wax => :wax
     :blotter => :blot
@@ -250,27 +291,28 @@ fn Stroke.brush_water(self) -> u16 {
 }
 
 // Wet paper pulls ink out of a pen, and the wetter it is the harder it pulls.
-fn Stroke.pen_water(self, sheet: Sheet) -> u16 {
-  u16(min(line_water + max(@water_around(sheet) - line_water, 0) * 22, puddle_water))
+fn Stroke.pen_water(self, sheet: Sheet, wing: Wing) -> u16 {
+  u16(min(line_water + max(@water_around(sheet, wing) - line_water, 0) * 22, puddle_water))
 }
 
 // How wet the paper is just outside the tool. It's the lower median of a ring of places, so that
 // the wet line behind a pen doesn't count.
-fn Stroke.water_around(self, sheet: Sheet) -> Int {
+fn Stroke.water_around(self, sheet: Sheet, wing: Wing) -> Int {
   headings = List.filled_by(8, i => F64(i) * tau / 8.0)
-  levels = headings.filter_map(heading => @water_toward(sheet, heading)).sorted()
+  levels = headings.filter_map(heading => @water_toward(sheet, wing, heading)).sorted()
   if levels.is_empty() { 0 } else { levels[(levels.size - 1) / 2] }
 }
 
 // The water at one place on that ring, or none if it's off the sheet. Water that's behind wax, or
-// out of the stroke's reach, can't pull at the pen, so that place counts as dry.
-fn Stroke.water_toward(self, sheet: Sheet, heading: F64) -> u16? {
+// out of the wing's reach, can't pull at the pen, so that place counts as dry.
+fn Stroke.water_toward(self, sheet: Sheet, wing: Wing, heading: F64) -> u16? {
+  center = wing.place(@at, sheet.paper.width)
   (edge, ring) = (@grip.radius() - 1.0, @grip.radius() * 1.5 + 3.0)
-  place = try sheet.index_at(@at.moved(heading, ring))
-  if @reach is some(reach) and not reach[place] { return 0 }
+  place = try sheet.index_at(center.moved(heading, ring))
+  if @reaches[Int(wing)] is some(reach) and not reach[place] { return 0 }
   var distance = edge
   while distance < ring {
-    if sheet.cell_at(@at.moved(heading, distance))?.is_waxed == true { return 0 }
+    if sheet.cell_at(center.moved(heading, distance))?.is_waxed == true { return 0 }
     distance += 1.0
   }
 

@@ -2,6 +2,7 @@
 import ./cell { Cell }
 import ./dye { dye_count }
 import ./ink { Ink, Mix }
+import ./mirror { Wing }
 import ./wash { Wash }
 
 // The radii are in cells. `softness` is the share of the radius over which the pressure fades.
@@ -35,7 +36,15 @@ pub spec fn is_fair_use(tool: Tool, before: Cell, after: Cell) -> Bool {
 pub type ToolSize = Int where 1 <= it <= 9
 
 // A tool as it's held. Only Ink and Wash use the mix.
-pub data Grip { tool: Tool, size: ToolSize = 5, mix: Mix = Ink.black.mix, wash: Wash = Wash {} }
+pub data Grip {
+  tool: Tool,
+  size: ToolSize = 5,
+  mix: Mix = Ink.black.mix,
+  wash: Wash = Wash {},
+  is_mirrored: Bool = false,
+}
+
+pub fn Grip.has(self, wing: Wing) -> Bool { wing == :hand or @is_mirrored }
 
 // Each size is larger than the last by the same factor.
 pub fn Grip.radius(self) -> F64 {
