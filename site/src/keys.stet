@@ -7,7 +7,7 @@ import ./saving
 import ./studio
 import ./tool { Tool }
 
-type Shortcut = pick(Tool) | resize(by: Int) | soak | dry | undo | redo | save
+type Shortcut = pick(Tool) | resize(by: Int) | mirror | soak | dry | undo | redo | save
 
 const commands: List<Command<Shortcut>> = [
   Command { id: :pick(:water), label: "Water", keys: "w" },
@@ -18,6 +18,7 @@ const commands: List<Command<Shortcut>> = [
   Command { id: :pick(:dryer), label: "Hair dryer", keys: "h" },
   Command { id: :resize(-1), label: "Smaller", keys: "[" },
   Command { id: :resize(1), label: "Larger", keys: "]" },
+  Command { id: :mirror, label: "Mirror", keys: "m" },
   Command { id: :soak, label: "Wet it all", keys: "a" },
   Command { id: :dry, label: "Dry it now", keys: "d" },
   Command { id: :undo, label: "Undo", keys: "mod+z" },
@@ -30,11 +31,13 @@ var listener = shortcuts.Listener()
 pub fn hear(event: KeyEvent) {
   shortcut = @listener.press(event, commands) else return
 
-  // A key that's held down mustn't fill the history, or the folder of downloads.
-  if event.repeat and shortcut is :soak | :dry | :save { return }
+  // A key that's held down mustn't flicker a switch, or fill the history or the folder of
+  // downloads.
+  if event.repeat and shortcut is :mirror | :soak | :dry | :save { return }
   match shortcut {
     :pick(tool) => kit.pick_tool(tool)
     :resize(by) => kit.resize(kit.grip.size + by)
+    :mirror => kit.switch_mirror()
     :soak => studio.change(:soak)
     :dry => if studio.report.wet_cells > 0 { studio.change(:dry) }
     :undo => if studio.report.can_undo { studio.undo() }

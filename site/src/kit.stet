@@ -7,17 +7,26 @@ import ./wash { Wash }
 pub var tool = Tool.water
 pub var mix = Ink.black.mix
 pub var wash = Wash {}
+pub var is_mirrored = false
 
 // Each tool keeps its own size.
 var sizes: List<ToolSize> = [8, 4, 8, 4, 7, 6]
 
-pub live grip = Grip { tool: @tool, size: @sizes[Int(@tool)], mix: @mix, wash: @wash }
+pub live grip = Grip {
+  tool: @tool,
+  size: @sizes[Int(@tool)],
+  mix: @mix,
+  wash: @wash,
+  is_mirrored: @is_mirrored,
+}
 
 pub fn pick_tool(choice: Tool) { @tool = choice }
 
 pub fn resize(size: Int) { @sizes[Int(@tool)] = size.clamp(1, 9) }
 
 pub fn set_wash(choice: Wash) { @wash = choice }
+
+pub fn switch_mirror() { @is_mirrored = not @is_mirrored }
 
 pub fn pick_mix(choice: Mix) {
   @mix = choice

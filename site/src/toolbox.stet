@@ -1,4 +1,4 @@
-// The buttons that pick a tool, and what each tool is for.
+// The buttons that pick a tool, the controls that all tools share, and what each tool is for.
 import icons { Drawing, Icon }
 import ./kit
 import ./tool { Tool }
@@ -43,6 +43,15 @@ pub view Toolbox() {
         {name_of(tool)}
       </button>
     }
+    <label class="mirror">
+      <input
+        type="checkbox"
+        role="switch"
+        checked={kit.is_mirrored}
+        on.change={kit.switch_mirror()}
+      />
+      "Mirror"
+    </label>
     <label class="size">
       "Size"
       <input type="range" min="1" max="9" value={Int(kit.grip.size)} on.input={kit.resize(value)}/>
