@@ -23,9 +23,12 @@ canvas, svg {
 canvas { cursor: crosshair; touch-action: none; user-select: none }
 svg { pointer-events: none }
 
-circle { fill: none; vector-effect: non-scaling-stroke }
+circle, line { fill: none; vector-effect: non-scaling-stroke }
 .halo { stroke: #fff7; stroke-width: 3 }
 .outline { stroke: #332d28aa; stroke-width: 1 }
+
+/* A middle gray shows on black ink as well as on bare paper. */
+.middle { stroke: #8a817899; stroke-width: 1; stroke-dasharray: 6 6 }
 
 @media (width < 1000px) and ((height >= 500px) or (orientation: portrait)) {
   .desk { container-type: inline-size }

@@ -1,7 +1,9 @@
-// The sheet as it lies on the desk, with the outline of the tool over it.
+// The sheet as it lies on the desk. The tool's outlines and Mirror's line are drawn over the canvas
+// and not on it, so they're never in a saved picture.
 import browser
 import ./hand
 import ./kit
+import ./mirror { Wing }
 import ./point { Point }
 import ./studio
 import ./teacher
@@ -29,7 +31,14 @@ pub view Desk() {
         on.blur={hand.release_space_bar()}
       ></canvas>
       <svg viewBox="0 0 {@paper.width} {@paper.height}" aria-hidden="true">
-        if hand.place is some(place) { <Outline grip={kit.grip} place={place}/> }
+        if kit.is_mirrored { <line class="middle" x1="50%" x2="50%" y2="100%"/> }
+        if hand.place is some(place) {
+          for wing in Wing.all {
+            if kit.grip.has(wing) {
+              <Outline grip={kit.grip} place={wing.place(place, @paper.width)}/>
+            }
+          }
+        }
         if teacher.tool is some((grip, place)) { <Outline grip={grip} place={place}/> }
       </svg>
     </div>

@@ -1,13 +1,15 @@
 import test_tabs { BrowserTab, TestColor, css, wait }
-import ./painter { glance, is_black, is_blue, is_orange, is_waxy, kept_sheet, open_studio, paint }
+import ./painter {
+  glance, is_black, is_blue, is_orange, is_waxy, kept_sheet, open_studio, paint, point,
+}
 import ./picture { color_of, grain_of }
 import ./png_reader { read_png }
 
 with test_tabs
 
-fn saved(tab: BrowserTab) -> List<u8> {
+fn saved(tab: BrowserTab, by_key: Bool = false) -> List<u8> {
   count = tab.downloads().size
-  tab.click("Save picture")
+  if by_key { tab.press("ctrl+s") } else { tab.click("Save picture") }
 
   // The browser takes real time to make a PNG, and on a still sheet one long wait would take none.
   for _ in 0..5000 {
@@ -28,6 +30,21 @@ test "the saved picture is a full-size PNG of what's on the sheet" {
 
   paint(tab, "Ink", [(100, 100), (200, 100)])
   expect saved(tab).size != blank.size and tab.has_text(css(".toasts"), "wet patches")
+}
+
+test "Mirror's line and outline aren't in a saved picture, and switching it changes no cell" {
+  set_time_limit(2m)
+  tab = open_studio()
+  paint(tab, "Ink", [(100, 250), (200, 250)])
+  for control in ["Mirror", "Dry it now"] { tab.click(control) }
+  point(tab, 100, 100)
+  glance()
+  expect tab.count(css(".outline")) == 2 and tab.count(css(".middle")) == 1
+  (with_mirror, sheet) = (saved(tab, by_key: true), kept_sheet(tab))
+  tab.click("Mirror")
+  glance()
+  expect tab.count(css(".outline, .middle")) == 0
+  expect saved(tab) == with_mirror and kept_sheet(tab) == sheet
 }
 
 // The browser's overlay blend, by which the grain is laid over the colors.
