@@ -218,6 +218,12 @@ export fn Easel.run(edit self, command: Command) {
     }
   }
 
+  prove if not command.swaps_sheet() and not @holds(:blotter) {
+    every d in 0..dye_count {
+      @sheet.inked[d] >= old @sheet.inked[d] and @sheet.blotted[d] == old @sheet.blotted[d]
+    }
+  }
+
   // No wax moves while a wet tool is on the paper, so its reach is still right.
   proof if @stroke is some(stroke) and stroke.grip.tool is :water | :ink | :wash {
     only_wax_moves_areas(stroke.origin, old @sheet, @sheet)
@@ -307,6 +313,9 @@ fn Easel.tick(edit self) {
 }
 
 fn Easel.soak(edit self) {
+  claim is_fair_outcome(:soak, old @stroke, old @sheet, @sheet)
+  claim @sheet.inked == old @sheet.inked and @sheet.blotted == old @sheet.blotted
+
   land = mainland(@sheet.cells, @sheet.paper.width)
   @sheet.dab(Dab.all_over(@sheet.paper, :water(wash_water)), within: land)
 }

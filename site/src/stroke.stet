@@ -49,9 +49,13 @@ pub type Stroke {
 
 // Whether cell `i` is under a tool, or under its mirrored place if it's mirrored.
 pub spec fn is_under(grip: Grip, at: Point, i: Int, width: Side) -> Bool {
-  is_in_reach(i % width, i / width, at, grip.radius())
-    or (grip.is_mirrored
-      and is_in_reach(i % width, i / width, Point(F64(width) - at.x, at.y), grip.radius()))
+  is_under_wing(:hand, grip, at, i, width)
+    or (grip.is_mirrored and is_under_wing(:mirror, grip, at, i, width))
+}
+
+pub spec fn is_under_wing(wing: Wing, grip: Grip, at: Point, i: Int, width: Side) -> Bool {
+  center = if wing == :mirror { Point(F64(width) - at.x, at.y) } else { at }
+  is_in_reach(i % width, i / width, center, grip.radius())
 }
 
 // Whether a tool has only done its own job, and only to the cells under it.
@@ -264,6 +268,14 @@ fn Stroke.dab_wing(edit self, edit sheet: Sheet, wing: Wing) {
   claim is_fair_press(@grip, @at, old sheet, sheet)
   claim @has_stayed_in_reach(old self, old sheet, sheet)
   claim @has_washed(old @coat, old sheet, sheet)
+
+  // A wing can't paint in the other one's area, though it may pass over it.
+  claim if @grip.tool.is_wet() {
+    every i in 0..sheet.cells.size {
+      sheet.cells[i] == old sheet.cells[i]
+        or (@may_change(wing, i) and is_under_wing(wing, @grip, @at, i, sheet.paper.width))
+    }
+  }
 
   radius = @grip.radius()
   rim = max(radius * @grip.tool.softness, 2.0)
