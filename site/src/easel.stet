@@ -224,7 +224,7 @@ export fn Easel.run(edit self, command: Command) {
     }
   }
 
-  // No wax moves while a wet tool is on the paper, so its reach is still right.
+  // No wax moves while a wet tool is on the paper, so its reaches are still right.
   proof if @stroke is some(stroke) and stroke.grip.tool is :water | :ink | :wash {
     only_wax_moves_areas(stroke.origin, old @sheet, @sheet)
   }
@@ -302,11 +302,16 @@ spec fn Easel.holds(self, tool: Tool) -> Bool {
 fn Easel.tick(edit self) {
   claim is_fair_outcome(:tick, old @stroke, old @sheet, @sheet)
   claim if @stroke is some(stroke) { is_fair_wash(:tick, old @stroke, stroke, old @sheet, @sheet) }
+  claim @holds(:blotter) or @sheet.blotted == old @sheet.blotted
+  claim @holds(:ink) or @holds(:wash) or @sheet.inked == old @sheet.inked
+  claim every d in 0..dye_count {
+    @sheet.inked[d] >= old @sheet.inked[d] and @sheet.blotted[d] >= old @sheet.blotted[d]
+  }
 
   if edit @stroke is some(stroke) { stroke.hold(edit @sheet) }
   @sheet.tick()
 
-  // Neither a wet tool nor time moves any wax, so the stroke's reach is still right.
+  // Neither a wet tool nor time moves any wax, so the stroke's reaches are still right.
   proof if @stroke is some(stroke) and stroke.grip.tool is :water | :ink | :wash {
     only_wax_moves_areas(stroke.origin, old @sheet, @sheet)
   }
@@ -318,6 +323,9 @@ fn Easel.soak(edit self) {
 
   land = mainland(@sheet.cells, @sheet.paper.width)
   @sheet.dab(Dab.all_over(@sheet.paper, :water(wash_water)), within: land)
+
+  // Water moves no wax, so the reaches of a stroke that's on the paper are still right.
+  proof if @stroke is some(stroke) { only_wax_moves_areas(stroke.origin, old @sheet, @sheet) }
 }
 
 export fn Easel.report(self) -> Report {
