@@ -59,7 +59,7 @@ no edge of the sheet, and has fewer than half of the sheet's cells.
 - A dry island stays dry, and its dye unchanged, unless a stroke of Water, Ink or Wash begins on it.
 - A stroke of Water, Ink or Wash changes only the area that was under its middle when it was
   pressed, however far it's dragged and however long it's held. If it's pressed on wax, or off the
-  sheet, it may change any area that isn't an island.
+  sheet, it may change any area that isn't an island. With Mirror on, that goes for each side.
 - **Wet it all** wets every area that isn't an island, and leaves islands as they are.
 - The other tools and **Dry it now** work on islands as they do anywhere else.
 
@@ -126,8 +126,10 @@ so water has to go around even a line that fences nothing off. (`Sheet`, `is_fai
 
 **A dry island stays dry, and its dye unchanged, unless a stroke of Water, Ink or Wash begins on
 it.** Such a stroke changes no area but the one that it was pressed in, whether it's dragged or
-held. One that's pressed on wax or off the sheet changes no island, and nor does **Wet it all**.
-(`Easel.run`, `has_kept_to_its_area`, `is_island`)
+held. One that's pressed on wax or off the sheet changes no island, and nor does **Wet it all**. A
+mirrored stroke is pressed in two places, and changes nothing that neither of them allows. Each dab
+of either side keeps to that side's own area. (`Easel.run`, `has_kept_to_its_area`, `is_island`,
+`Stroke.dab_wing`)
 
 **A dry area stays unchanged until it's wetted again.** Time changes nothing about a dry cell unless
 it gets wet, and that takes water within four steps. No tool changes its dye without wetting it.
@@ -135,14 +137,16 @@ it gets wet, and that takes water within four steps. No tool changes its dye wit
 
 **Each tool does only its own job, and only under itself.** Water adds water, Ink and Wash add water
 and dye, the dryer takes water, the blotter takes water and dye, and wax coats dry paper. A tool
-changes no cell beyond its radius, and none once it's lifted. **Wet it all** only adds water, and
-**Dry it now** takes all the water and changes nothing else. (`is_fair_use`, `is_fair_press`,
-`is_fair_drag`)
+changes no cell beyond its radius, and none once it's lifted. Only a stroke that was mirrored when
+it was pressed may also change cells within that radius of its mirrored place. **Wet it all** only
+adds water, and **Dry it now** takes all the water and changes nothing else. (`is_fair_use`,
+`is_fair_press`, `is_fair_drag`, `is_under`)
 
 **One stroke of Wash never adds more than one coat to a cell,** however it's moved or held, at the
-strength and mix that it was pressed with. It raises no cell's water above what a moving Water brush
-leaves. Wet paper can still carry more dye into a cell from its neighbors. That a cell gets the
-*whole* coat is only tested. (`Easel.run`, `is_fair_wash`, `has_taken`)
+strength and mix that it was pressed with, even where its mirrored sides overlap. It raises no
+cell's water above what a moving Water brush leaves. Wet paper can still carry more dye into a cell
+from its neighbors. That a cell gets the *whole* coat is only tested. (`Easel.run`, `is_fair_wash`,
+`has_taken`)
 
 **A Damp stroke on a dry sheet moves no dye, then or as it dries.** It leaves the sheet no more than
 damp, and on such a sheet time changes no cell's dye. (`Easel.run`, `is_fair_tick`)
@@ -173,6 +177,10 @@ These are only tested:
   generated lines of cells with wax all around.
 - **A tool's size and strength, and its path.** The proofs take the radius from the code, and follow
   a drag by the code's own arithmetic. A test measures strokes against a plain straight line.
+- **That the mirrored side paints, and paints alike.** Generated strokes of every tool are compared
+  with two plain ones, on a sheet with lopsided wax. With Mirror off, each tool's strokes are
+  compared with hashes from before there was a Mirror. That switching it changes nothing, and that
+  its line and outline aren't in a saved picture, are tested through the page.
 - **That the wax you draw is a fence.** Generated loops of every size of wax, with corners and
   curves, have no gaps on dry paper, and the page warns of a stroke that meets wet. Four shapes in
   the thinnest wax hold an inky puddle in, and out.
@@ -206,6 +214,12 @@ and its question call `studio.join_lesson`.
   radius, since a coat's crisp edge would show that. Held still, it keeps the paper as wet as it
   left it. A Damp coat dries in about three seconds.
 - A graded stroke that's pressed off the sheet fades from that row all the same.
+- A mirrored stroke that's pressed on open paper does paint an island that lies under its mirrored
+  place, since it begins there too. That side begins in the cell that mirrors the one under your
+  hand, or off the sheet if your hand is.
+- Where a mirrored stroke's two sides overlap, the Blotter and the Hair dryer work twice.
+- Mirror's line and second outline follow the switch at once, even in the middle of a stroke or a
+  lesson. The teacher's tool gets no second outline.
 - The test strip's coats are Wet, Damp or Graded as the brush is, and are dried in between. New
   sheet's dialog shows the ink bleeding whichever tool is in hand.
 - A lesson plays on behind its question. Joining also asks if the kept sheet hasn't been read yet,
@@ -226,7 +240,7 @@ It's all in site/src.
 | Part | Files |
 |-|-|
 | The rules, with no vars or views | `dye`, `cell`, `seep`, `spread`, `dab`, `reach`, `sheet`, and `area` for the claims' terms |
-| Paper, tools and color | `paper`, `point`, `ink`, `wash`, `tool`, `stroke`, `picture`, `packing` |
+| Paper, tools and color | `paper`, `point`, `mirror`, `ink`, `wash`, `tool`, `stroke`, `picture`, `packing` |
 | The way in to those, which runs as Wasm | `easel` |
 | The lessons | `script`, `lesson` |
 | The page's state and effects | `studio`, `hand`, `kit`, `teacher`, `canvas`, `drawer`, `saving`, `device` |
