@@ -52,6 +52,9 @@ fn reds_of_thirds(tab: BrowserTab) -> List<Int> {
 test "with Wash in hand, the test strip shows one, two and three coats of the chosen strength" {
   set_time_limit(3m)
   tab = open_studio()
+
+  // A strip that was mirrored would be alike at both ends.
+  if each(false, true) { tab.click("Mirror") }
   for button in ["Wash", each("Wet", "Damp")] { tab.click(button) }
   for strength in [3, 1] {
     tab.type("Strength", "{strength}")
