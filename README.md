@@ -104,36 +104,39 @@ tool, Undo, Redo or a new sheet.
 
 ## The rules, and what's proved
 
-The page changes the sheet by giving commands to `Easel.run`, such as a press, a drag or a tick of
-time. These rules are proved of that function, for every sheet and every command that doesn't swap
-the sheet, for calls that return. A tool that's held down presses again before each tick, and what's
-said of time applies after that. Start reading at `is_fair_outcome` in easel.stet.
+The page paints by giving commands to `Easel.run`, such as a press, a drag or a *tick*, which is a
+hundredth of a second on the sheet. These rules are proved of that function, for every sheet,
+whenever it returns. Start reading at `is_fair_outcome` in easel.stet.
+
+The rules for water, dye and wax don't reach across Undo, Redo, a new sheet, a lesson or a reload,
+each of which swaps the whole sheet for another. A tool that's held down presses again before each
+tick, and what's said of time applies after that press.
 
 **Each dye is counted in whole units, and only blotting removes any.** As time passes, the total of
 each dye stays exactly the same. Only the blotter lowers it, and only Ink and Wash raise it. The
 counts of dye on the sheet and of wet cells that are given to the page are right. (`Easel.run`,
 `Easel.report`)
 
-**Water moves from wetter paper to drier.** Time only makes a cell wetter if one within four steps
-of it was at least as wet as it becomes. The water that stands above any level never grows, and no
-more is lost than evaporates, which is at most 6 units a cell in a tick. (`is_fair_tick`) When two
-cells trade water, the wetter gives to the drier, and they never change places. (`seep`,
-`seep_pair`)
+**Water moves from wetter paper to drier.** When two cells trade water, the wetter gives to the
+drier, and never ends up the drier of the two. (`seep`, `seep_pair`) In a tick, a cell only gets
+wetter if one within four steps of it was at least as wet as it becomes. Water never piles up: the
+amount above any given level can't grow. A tick takes at most 6 units of water a cell into the air.
+(`is_fair_tick`)
 
 **Water never crosses wax.** A waxed cell is always dry, and no tool changes it. As time passes, an
-area of any shape that wax fences off gains no water and no dye. Those four steps can't touch wax,
-so water has to go around even a line that fences nothing off. (`Sheet`, `is_fair_tick`)
+area of any shape that wax fences off gains no water and no dye. Even where a line of wax fences
+nothing off, water has to go around it. (`Sheet`, `is_fair_tick`)
 
 **A dry island stays dry, and its dye unchanged, unless a stroke of Water, Ink or Wash begins on
 it.** Such a stroke changes no area but the one that it was pressed in, whether it's dragged or
-held. One that's pressed on wax or off the sheet changes no island, and nor does **Wet it all**. A
-mirrored stroke is pressed in two places, and changes nothing that neither of them allows. Each dab
-of either side keeps to that side's own area. (`Easel.run`, `has_kept_to_its_area`, `is_island`,
-`Stroke.dab_wing`)
+held. One that's pressed on wax or off the sheet changes no island, and nor does **Wet it all**.
+With Mirror on, a stroke begins in two places, and each side keeps to its own area. So a press on
+open paper does paint an island that lies under its mirrored place. (`Easel.run`,
+`has_kept_to_its_area`, `is_island`, `Stroke.dab_wing`)
 
-**A dry area stays unchanged until it's wetted again.** Time changes nothing about a dry cell unless
-it gets wet, and that takes water within four steps. No tool changes its dye without wetting it.
-(`is_fair_tick`, `is_fair_use`)
+**A dry area stays unchanged until it's wetted again,** except that you can wax it. Time changes
+nothing about a dry cell unless it gets wet, and that takes water within four steps. No tool changes
+its dye without wetting it. (`is_fair_tick`, `is_fair_use`)
 
 **Each tool does only its own job, and only under itself.** Water adds water, Ink and Wash add water
 and dye, the dryer takes water, the blotter takes water and dye, and wax coats dry paper. A tool
@@ -143,18 +146,18 @@ adds water, and **Dry it now** takes all the water and changes nothing else. (`i
 `is_fair_press`, `is_fair_drag`, `is_under`)
 
 **One stroke of Wash never adds more than one coat to a cell,** however it's moved or held, at the
-strength and mix that it was pressed with, even where its mirrored sides overlap. It raises no
-cell's water above what a moving Water brush leaves. Wet paper can still carry more dye into a cell
-from its neighbors. That a cell gets the *whole* coat is only tested. (`Easel.run`, `is_fair_wash`,
-`has_taken`)
+strength and mix that it was pressed with, even where its mirrored sides overlap. Wet paper can
+still carry more dye into a cell from its neighbors. Wash never raises a cell's water above a fixed
+level, however long it's held. That this is the level that a moving Water brush leaves is only
+tested. (`Easel.run`, `is_fair_wash`, `has_taken`)
 
-**A Damp stroke on a dry sheet moves no dye, then or as it dries.** It leaves the sheet no more than
-damp, and on such a sheet time changes no cell's dye. (`Easel.run`, `is_fair_tick`)
+**A Damp stroke on a wholly dry sheet moves no dye, then or as it dries.** It leaves the sheet no
+more than damp, and on such a sheet time changes no cell's dye. (`Easel.run`, `is_fair_tick`)
 
 **A lesson leaves your own sheet alone.** Until you join in, it changes neither that sheet nor what
 Undo and Redo hold, and yours is the one that the page is given to keep. The page is told rightly
-whether yours has any dye or wax. Asking before you join is only tested. (`Easel.run`,
-`Easel.packed`, `Easel.report`)
+whether yours has any dye or wax. This is about one tab's sheet, and not the painting that the
+browser keeps. (`Easel.run`, `Easel.packed`, `Easel.report`)
 
 It's also proved that a new sheet is blank, and that the picture that's given to the page has each
 cell's color in that cell's place. (`Easel.run`, `Easel.picture`)
@@ -169,12 +172,13 @@ These are only tested:
 - **That a stroke reaches all of its area,** and **Wet it all** every area that isn't an island.
   Areas and islands are compared with a slow search on generated sheets, and painted at full size.
   The claims share the code's own `Paper.cell_under`, which finds the cell under a press.
-- **How much of a coat a cell gets.** Generated strokes are measured against plain lines for the
-  three cells of the edge, and against the rule for a graded coat. The claims only hold a graded
-  stroke to a whole coat. Tests also show that the edge follows the fibers, and that Wet wakes ink.
-- **That a whole tick only trades between neighbors.** Its claims would let nearby wet cells swap
-  their water, or pass dye over up to three dry cells. Tests of whole ticks catch both, on given and
-  generated lines of cells with wax all around.
+- **That a cell gets its whole coat, or the right part of a graded one.** The proofs only say that
+  it gets no more than a whole coat. Generated strokes are measured against plain lines for the
+  three cells of the edge, and against the rule for a graded coat. Tests also show that the edge
+  follows the fibers, and that Wet wakes ink.
+- **That a tick does nothing but trade between neighbors.** The proofs of a whole tick would let
+  nearby wet cells swap their water, or pass dye over up to three dry cells. Tests catch both, on
+  given and generated lines of cells with wax all around.
 - **A tool's size and strength, and its path.** The proofs take the radius from the code, and follow
   a drag by the code's own arithmetic. A test measures strokes against a plain straight line.
 - **That the mirrored side paints, and paints alike.** Generated strokes of every tool are compared
@@ -186,9 +190,11 @@ These are only tested:
   the thinnest wax hold an inky puddle in, and out.
 - **That a tool can't feel water through wax.** Tools that are pressed inside generated loops do the
   same however wet it is outside.
-- **Which sheet a swap brings, and which is kept.** Undo and Redo are compared with a plain list of
-  sheets, and so are sessions in two tabs, with lessons and reloads. That includes what counts as
-  joining a lesson, when that asks first, and which tab warns.
+- **That your painting is kept, and comes back as it was.** No proof covers turning a sheet into
+  bytes and back, which tab's sheet is kept, asking before you join a lesson, or the warnings.
+  Sessions in two tabs, with lessons and reloads, are compared with a plain list of sheets.
+  REVIEWS.md lists the known ways to lose another tab's painting.
+- **Which sheet Undo and Redo bring back.** They're compared with a plain list of sheets too.
 - **The colors.** That includes a saved picture, which is decoded and compared with every cell.
 - **All of the page,** such as which commands it sends, what it shows and the lessons. Tests cover
   a window that loses the focus in mid-stroke, a slow device, and a kept sheet that can't be read.
