@@ -26,6 +26,7 @@ const wax = Grip { tool: :wax, size: 4, is_mirrored: true }
 const wet_blue = Grip { tool: :wash, size: 8, mix: [0, 0, 0, 0, 9], is_mirrored: true }
 const damp_blue = Grip { ..wet_blue, wash: Wash { is_damp: true } }
 const left_box = [(80, 130), (160, 130), (160, 210), (80, 210), (80, 130)]
+const right_box = [(380, 130), (460, 130), (460, 210), (380, 210), (380, 130)]
 
 fn all_cells(easel: Easel) -> List<Cell> { cells_where(easel, (_, _) => true) }
 
@@ -85,6 +86,43 @@ test "each side keeps to the area that it began in, though both cross the island
   draw(edit easel, grip, if each(false, true) { path.map(((x, y)) => (540 - x, y)) } else { path })
   expect blue_at(easel, [(140, 150), (399, 150), (200, 190)]).all(units => units > 0)
   expect [(200, 150), (339, 190), (140, 190)].all(((x, y)) => cell_at(easel, x, y) == Cell {})
+}
+
+fn inside_right_box(easel: Easel) -> List<Cell> {
+  cells_where(easel, (x, y) => 380 <= x <= 460 and 130 <= y <= 210).filter(it => not it.is_waxed)
+}
+
+test "a press on open paper leaves the island under its mirrored place alone, and paints beside it" {
+  var easel = Easel(full)
+  draw(edit easel, Grip { ..wax, is_mirrored: false }, right_box)
+  draw(edit easel, damp_blue, [(120, 170), (260, 170)])
+  expect blue_at(easel, [(120, 170), (200, 170), (339, 170), (419, 170)]) == [540, 540, 540, 0]
+  expect inside_right_box(easel).all(cell => cell == Cell {})
+}
+
+test "Water and Ink leave that island alone too, whether they're dragged or tapped" {
+  set_time_limit(2m)
+  var easel = Easel(full)
+  draw(edit easel, Grip { ..wax, is_mirrored: false }, right_box)
+  grip = each(pen, Grip { tool: :water, size: 8, is_mirrored: true })
+  is_dragged = each(false, true)
+  draw(edit easel, grip, if is_dragged { [(120, 170), (260, 170)] } else { [(120, 170)] })
+  expect inside_right_box(easel).all(cell => cell == Cell {})
+  expect [120, 339].map(x => cell_at(easel, x, 170).is_dry()) == [false, not is_dragged]
+}
+
+test "a press inside one of two mirrored loops paints both, and nothing else" {
+  var easel = Easel(full)
+  draw(edit easel, wax, right_box)
+  draw(edit easel, damp_blue, [(120, 170), (270, 170)])
+  expect blue_at(easel, [(120, 170), (419, 170), (200, 170), (339, 170)]) == [540, 540, 0, 0]
+}
+
+test "each side keeps to its own half of a sheet that wax divides" {
+  var easel = Easel(full)
+  draw(edit easel, Grip { ..wax, is_mirrored: false }, [(270, 0), (270, 360)])
+  draw(edit easel, damp_blue, [(200, 100), (400, 100)])
+  expect blue_at(easel, [(220, 100), (319, 100), (130, 100), (409, 100)]) == [540, 540, 0, 0]
 }
 
 test "a press just inside the wax, on the line between two cells, begins inside on both sides" {
