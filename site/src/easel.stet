@@ -14,8 +14,8 @@ import ./reach { mainland }
 import ./sheet { Sheet, Totals, is_fair_tick }
 import ./spread { most_evaporated }
 import ./stroke {
-  Stroke, bare_cell_under, has_kept_to_its_area, only_wax_moves_areas, is_fair_drag, is_fair_press,
-  wash_water,
+  Stroke, bare_cell_under, has_kept_to_its_area, has_spared_islands, is_hand_on_island,
+  only_wax_moves_areas, is_fair_drag, is_fair_press, wash_water,
 }
 import ./tool { Grip, Tool, is_fair_use }
 import ./wash { has_taken, laid_on, units_in_coat }
@@ -233,11 +233,13 @@ export fn Easel.run(edit self, command: Command) {
 // What a command may do to the sheet. `stroke` is the tool that was on the paper.
 spec fn is_fair_outcome(command: Command, stroke: Stroke?, before: Sheet, after: Sheet) -> Bool {
   match command {
-    :press(grip, at) =>
-      is_fair_press(grip, at, before, after) and has_kept_to_its_area(grip, at, before, after)
+    :press(grip, at) => is_fair_press(grip, at, before, after)
+      and has_kept_to_its_area(grip, at, before, after)
+      and has_spared_islands(grip, at, before, after)
     :drag(to) => if stroke is some(held) {
       is_fair_drag(held.grip, held.at, to, before, after)
         and has_kept_to_its_area(held.grip, held.origin, before, after)
+        and has_spared_islands(held.grip, held.origin, before, after)
     } else {
       after == before
     }
@@ -246,6 +248,7 @@ spec fn is_fair_outcome(command: Command, stroke: Stroke?, before: Sheet, after:
       any pressed: Sheet {
         is_fair_press(held.grip, held.at, before, pressed)
           and has_kept_to_its_area(held.grip, held.origin, before, pressed)
+          and has_spared_islands(held.grip, held.origin, before, pressed)
           and is_fair_tick(pressed, after, most_evaporated)
       }
     } else {
@@ -285,10 +288,12 @@ spec fn is_fair_wash(
   }
 }
 
-// Whether the stroke is one of Water, Ink or Wash that began in the area, with either of its wings.
+// Whether the stroke is one of Water, Ink or Wash that began in the area, with either of its wings,
+// and whose hand pressed on an island.
 spec fn is_painting_in(area: [Bool], stroke: Stroke?, sheet: Sheet) -> Bool {
   stroke is some(held) and held.grip.tool is :water | :ink | :wash and any wing: Wing {
     (wing == :hand or held.grip.is_mirrored)
+      and is_hand_on_island(held.origin, sheet)
       and bare_cell_under(wing, held.origin, sheet) is some(start)
       and 0 <= start < area.size
       and area[start]

@@ -87,6 +87,11 @@ pub spec fn bare_cell_under(wing: Wing, hand: Point, sheet: Sheet) -> Int? {
   if 0 <= at < sheet.cells.size and not sheet.cells[at].is_waxed { at } else { none }
 }
 
+pub spec fn is_hand_on_island(hand: Point, sheet: Sheet) -> Bool {
+  bare_cell_under(:hand, hand, sheet) is some(at)
+    and is_on_island(at, sheet.cells, sheet.paper.width)
+}
+
 // Whether a wing of Water, Ink or Wash that was pressed at `origin` may change cell `i`.
 pub spec fn is_open_to(wing: Wing, origin: Point, i: Int, sheet: Sheet) -> Bool {
   if bare_cell_under(wing, origin, sheet) is some(start) {
@@ -103,6 +108,15 @@ pub spec fn has_kept_to_its_area(grip: Grip, origin: Point, before: Sheet, after
       after.cells[i] == before.cells[i]
         or is_open_to(:hand, origin, i, before)
         or (grip.is_mirrored and is_open_to(:mirror, origin, i, before))
+    }
+  }
+}
+
+// Whether it has changed no island, unless the hand pressed on one. Mirror makes no difference.
+pub spec fn has_spared_islands(grip: Grip, origin: Point, before: Sheet, after: Sheet) -> Bool {
+  if grip.tool is :water | :ink | :wash and not is_hand_on_island(origin, before) {
+    after.cells.size == before.cells.size and every i in 0..after.cells.size {
+      after.cells[i] == before.cells[i] or not is_on_island(i, before.cells, before.paper.width)
     }
   }
 }
