@@ -56,6 +56,7 @@ Wash has Water's nine sizes. A *coat* is 20 units of each dye, times its drops, 
 An *area* is all the unwaxed cells that are joined side to side. An *island* is an area that touches
 no edge of the sheet, and has fewer than half of the sheet's cells.
 
+- Unless your hand presses on an island, a stroke of Water, Ink or Wash changes no island.
 - A dry island stays dry, and its dye unchanged, unless a stroke of Water, Ink or Wash begins on it.
 - A stroke of Water, Ink or Wash changes only the area that was under its middle when it was
   pressed, however far it's dragged and however long it's held. If it's pressed on wax, or off the
@@ -74,9 +75,10 @@ there. The switch sits with the tools, is in view wherever they are, and starts 
 - A stroke stays mirrored, or not, as it was when you pressed.
 - It's one stroke. So one Undo takes back both sides, and Wash adds only one coat where they
   overlap.
-- It begins in two places, and the rules of islands go for each side by itself. Each keeps to the
-  area that was under its own middle at the press, so the mirrored side paints an island only if it
-  begins on that island.
+- It begins in two places, and each side keeps to the area that was under its own middle at the
+  press. So a press inside one of two mirrored loops paints both.
+- Unless your hand presses on an island, a mirrored side that would begin on one acts as if it were
+  pressed on wax.
 - A faint line shows the sheet's middle, and a second outline shows the mirrored place. Neither is
   ever in a saved picture.
 - Switching it changes nothing on the sheet, isn't a step of Undo, and doesn't join a lesson.
@@ -130,9 +132,12 @@ nothing off, water has to go around it. (`Sheet`, `is_fair_tick`)
 **A dry island stays dry, and its dye unchanged, unless a stroke of Water, Ink or Wash begins on
 it.** Such a stroke changes no area but the one that it was pressed in, whether it's dragged or
 held. One that's pressed on wax or off the sheet changes no island, and nor does **Wet it all**.
-With Mirror on, a stroke begins in two places, and each side keeps to its own area. So a press on
-open paper does paint an island that lies under its mirrored place. (`Easel.run`,
-`has_kept_to_its_area`, `is_island`, `Stroke.dab_wing`)
+With Mirror on, a stroke begins in two places, and each side keeps to its own area, or off the
+islands if it acts as pressed on wax. (`Easel.run`, `has_kept_to_its_area`, `is_island`,
+`Stroke.dab_wing`)
+
+**Water, Ink and Wash change no island unless your hand presses on one,** whether Mirror is on or
+off, and whether the island is wet or dry. (`Easel.run`, `has_spared_islands`)
 
 **A dry area stays unchanged until it's wetted again,** except that you can wax it. Time changes
 nothing about a dry cell unless it gets wet, and that takes water within four steps. No tool changes
@@ -220,9 +225,8 @@ and its question call `studio.join_lesson`.
   radius, since a coat's crisp edge would show that. Held still, it keeps the paper as wet as it
   left it. A Damp coat dries in about three seconds.
 - A graded stroke that's pressed off the sheet fades from that row all the same.
-- A mirrored stroke that's pressed on open paper does paint an island that lies under its mirrored
-  place, since it begins there too. That side begins in the cell that mirrors the one under your
-  hand, or off the sheet if your hand is.
+- A stroke's mirrored side begins in the cell that mirrors the one under your hand, or off the sheet
+  if your hand is. A hand that presses on an island's wax hasn't pressed on the island.
 - Where a mirrored stroke's two sides overlap, the Blotter and the Hair dryer work twice.
 - Mirror's line and second outline follow the switch at once, even in the middle of a stroke or a
   lesson. The teacher's tool gets no second outline.

@@ -3,7 +3,10 @@ import fnv
 import ./cell { Cell }
 import ./easel { Easel }
 import ./full_sheet { cell_at, cells_where, draw, full }
+import ./packing { pack, unpack }
 import ./point { Point }
+import ./reach { mainland }
+import ./sheet { Sheet }
 import ./tool { Grip, Tool, ToolSize }
 import ./wash { Wash }
 import ./paper { Paper }
@@ -83,9 +86,13 @@ test "each side keeps to the area that it began in, though both cross the island
   // One side begins in the box and leaves it. The other ends in it, lower down.
   path = [(120, 150), (270, 150), (270, 190), (420, 190)]
   grip = Grip { ..each(pen, damp_blue), size: 2 }
-  draw(edit easel, grip, if each(false, true) { path.map(((x, y)) => (540 - x, y)) } else { path })
-  expect blue_at(easel, [(140, 150), (399, 150), (200, 190)]).all(units => units > 0)
-  expect [(200, 150), (339, 190), (140, 190)].all(((x, y)) => cell_at(easel, x, y) == Cell {})
+  is_hand_in_box = each(false, true)
+  draw(edit easel, grip, if is_hand_in_box { path } else { path.map(((x, y)) => (540 - x, y)) })
+  in_box: List<(Int, Int)> = [(140, 150)]
+  beside_box: List<(Int, Int)> = [(200, 150), (339, 190)]
+  (painted, bare) = if is_hand_in_box { (in_box, beside_box) } else { (beside_box, in_box) }
+  expect blue_at(easel, painted + [(399, 150), (200, 190)]).all(units => units > 0)
+  expect (bare + [(140, 190)]).all(((x, y)) => cell_at(easel, x, y) == Cell {})
 }
 
 fn inside_right_box(easel: Easel) -> List<Cell> {
@@ -155,16 +162,45 @@ type Percent = Int where 0 <= it <= 100
 
 fn place(x: Percent, y: Percent) -> Point { Point(F64(x) * 0.6713 - 3.01, F64(y) * 0.4717 - 3.01) }
 
-// A damp sheet with a little ink, a lopsided island and a fence, after one more stroke.
-fn after_stroke(grip: Grip, path: [Point]) -> List<Cell> {
+// A damp sheet with a little ink, a lopsided island and a fence.
+fn lopsided() -> Sheet {
   var easel = Easel(Paper { ..full, width: 61, height: 40 })
   thin = Grip { tool: :wax, size: 1 }
   draw(edit easel, thin, [(4, 4), (36, 4), (22, 34), (4, 34), (4, 4)])
   draw(edit easel, thin, [(50, -1), (45, 41)])
   draw(edit easel, Grip { tool: :ink, size: 5 }, [(-1, 25), (62, 20)], held_ticks: 0)
-  if not path.is_empty() { easel.run(:press(grip, path[0])) }
+  unpack(easel.packed()) else panic("an easel's sheet can be unpacked")
+}
+
+fn after_stroke(sheet: Sheet, grip: Grip, path: [Point]) -> List<Cell> {
+  var easel = Easel(sheet.paper)
+  expect easel.restore(pack(sheet))
+  easel.run(:press(grip, path[0]))
   for point in path { easel.run(:drag(point)) }
   all_cells(easel)
+}
+
+// The cell under a place, if it's on an island.
+fn island_cell(sheet: Sheet, place: Point) -> Int? {
+  at = try sheet.index_at(place)
+  if sheet.cells[at].is_waxed or mainland(sheet.cells, 61)[at] { none } else { at }
+}
+
+// What the mirrored side would do by itself. If it alone would begin on an island, that cell is
+// waxed for the length of the stroke.
+fn after_far_side(sheet: Sheet, grip: Grip, path: [Point]) -> List<Cell> {
+  far = path.map(point => Point(61.0 - point.x, point.y))
+  start = island_cell(sheet, far[0]) else return after_stroke(sheet, grip, far)
+  if grip.tool is :wax | :blotter | :dryer or island_cell(sheet, path[0]) is not none {
+    return after_stroke(sheet, grip, far)
+  }
+
+  var cells = copy sheet.cells
+  cells[start] = Cell { is_waxed: true }
+  waxed = Sheet.restored(sheet.paper, cells, sheet.blotted) else panic("wax may be anywhere")
+  cells = after_stroke(waxed, grip, far)
+  cells[start] = sheet.cells[start]
+  cells
 }
 
 test "a mirrored stroke does what two plain ones would, each by itself" (
@@ -174,12 +210,13 @@ test "a mirrored stroke does what two plain ones would, each by itself" (
 ) {
   set_time_limit(5m)
   path = corners.map(((x, y)) => place(x, y))
-  before = after_stroke(pen, [])
+  sheet = lopsided()
+  before = sheet.cells
   for tool in Tool.all {
     plain = Grip { tool, size, mix: [1, 9, 0, 4, 0], wash }
-    near = after_stroke(plain, path)
-    far = after_stroke(plain, path.map(point => Point(61.0 - point.x, point.y)))
-    for i, cell in after_stroke(Grip { ..plain, is_mirrored: true }, path) {
+    near = after_stroke(sheet, plain, path)
+    far = after_far_side(sheet, plain, path)
+    for i, cell in after_stroke(sheet, Grip { ..plain, is_mirrored: true }, path) {
       if near[i] == before[i] {
         expect cell == far[i]
       } else if far[i] == before[i] {

@@ -92,9 +92,12 @@ pub spec fn is_hand_on_island(hand: Point, sheet: Sheet) -> Bool {
     and is_on_island(at, sheet.cells, sheet.paper.width)
 }
 
-// Whether a wing of Water, Ink or Wash that was pressed at `origin` may change cell `i`.
+// Whether a wing of Water, Ink or Wash that was pressed at `origin` may change cell `i`. One that
+// would begin on an island without the hand counts as pressed on wax.
 pub spec fn is_open_to(wing: Wing, origin: Point, i: Int, sheet: Sheet) -> Bool {
-  if bare_cell_under(wing, origin, sheet) is some(start) {
+  if bare_cell_under(wing, origin, sheet) is some(start)
+      and (is_hand_on_island(origin, sheet)
+        or not is_on_island(start, sheet.cells, sheet.paper.width)) {
     are_connected(start, i, sheet.cells, sheet.paper.width)
   } else {
     not is_on_island(i, sheet.cells, sheet.paper.width)
@@ -214,12 +217,23 @@ fn reach_from(grip: Grip, wing: Wing, origin: Point, sheet: Sheet) -> List<Bool>
 
   if not grip.tool.is_wet() or not grip.has(wing) { return none }
   width = sheet.paper.width
-  if sheet.paper.cell_under(origin) is some((column, row)) {
-    start = row * width + wing.column(column, width)
-    if not sheet.cells[start].is_waxed { return area_around(start, sheet.cells, width) }
+  start = start_of(wing, origin, sheet) else return mainland(sheet.cells, width)
+
+  // The mirrored wing may only begin on an island if the hand does too.
+  if wing == :mirror {
+    land = mainland(sheet.cells, width)
+    is_from_island = start_of(:hand, origin, sheet) is some(at) and not land[at]
+    if not land[start] and not is_from_island { return land }
   }
 
-  mainland(sheet.cells, width)
+  area_around(start, sheet.cells, width)
+}
+
+// The cell in which a wing is pressed, unless that's on wax or off the sheet.
+fn start_of(wing: Wing, origin: Point, sheet: Sheet) -> Int? {
+  (column, row) = try sheet.paper.cell_under(origin)
+  at = row * sheet.paper.width + wing.column(column, sheet.paper.width)
+  if sheet.cells[at].is_waxed { none } else { at }
 }
 
 // The dabs are evenly spaced however fast the hand goes, so a line of wax has no gaps.
