@@ -6,6 +6,7 @@ has only been tried in Chromium.
 
     stet run --watch    # serves it at http://127.0.0.1:8080 (needs Node 22.15 or later)
     stet test           # runs the tests, some of them in Chromium
+    stet test --scripts # also drives the built site, by the Python scripts in test/
     stet prove          # proves the claims
     stet release        # writes the site to site/dist
 
@@ -224,6 +225,8 @@ and its question call `studio.join_lesson`.
 - Wash stays right under the hand, where the other tools trail it by up to a quarter of their
   radius, since a coat's crisp edge would show that. Held still, it keeps the paper as wet as it
   left it. A Damp coat dries in about three seconds.
+- The page paints over plain HTTP too. There a browser reports only one move of the pointer a frame,
+  so a very quick curve has more corners.
 - A graded stroke that's pressed off the sheet fades from that row all the same.
 - A stroke's mirrored side begins in the cell that mirrors the one under your hand, or off the sheet
   if your hand is. A hand that presses on an island's wax hasn't pressed on the island.

@@ -19,8 +19,10 @@ pub fn pointer_down(event: PointerEvent) {
 }
 
 // A browser sends one move a frame, so a quick curve would have corners without those in between.
+// Over plain HTTP it doesn't offer them.
 pub fn pointer_move(event: PointerEvent) {
-  if browser.event_of(event.handle)?.as<browser.PointerEvent>() is some(whole) {
+  if browser.event_of(event.handle)?.as<browser.PointerEvent>() is some(whole)
+      and whole.supports("getCoalescedEvents") {
     for part in whole.get_coalesced_events() {
       (x, y) = (event.x + part.client_x - event.client_x, event.y + part.client_y - event.client_y)
       move(:pointer(event.id), place_of(PointerEvent { ..event, x, y }))
