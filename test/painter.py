@@ -4,9 +4,11 @@ Places are in cells, on a sheet that's 540 by 360.
 """
 import contextlib
 import functools
+import hashlib
 import http.server
 import json
 import os
+import pathlib
 import shutil
 import subprocess
 import sys
@@ -152,3 +154,32 @@ class Tab:
             Array.from(pen.getImageData(0, 0, 1, 1).data)
         }}""")
         return max(color) < 50 and opacity == 255
+
+    def canvases(self):
+        """A hash of the pixels of each canvas on the page."""
+        pictures = self.run("""[...document.querySelectorAll('canvas')].map(canvas => {
+            const copy = document.createElement('canvas')
+            Object.assign(copy, { width: canvas.width, height: canvas.height })
+            copy.getContext('2d', { willReadFrequently: true }).drawImage(canvas, 0, 0)
+            return copy.toDataURL()
+        })""")
+        return [hashlib.sha256(picture.encode()).hexdigest() for picture in pictures]
+
+    def pass_frames(self, count):
+        self.run(f"""(async () => {{
+            for (let i = 0; i < {count}; i++) await new Promise(requestAnimationFrame)
+        }})()""")
+
+    def settled_canvases(self):
+        # A test strip takes 40 frames to bleed.
+        self.pass_frames(45)
+        return self.canvases()
+
+    def save(self):
+        """Presses Save picture, and gives a hash of the file."""
+        folder = tempfile.mkdtemp(dir=self.folder)
+        self.tell_browser("Browser.setDownloadBehavior", behavior="allow", downloadPath=folder)
+        self.click("Save picture")
+        file = pathlib.Path(folder, "ink-on-wet-paper.png")
+        until("the picture is saved", lambda: file.exists() and b"IEND" in file.read_bytes()[-8:])
+        return hashlib.sha256(file.read_bytes()).hexdigest()
