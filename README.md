@@ -102,6 +102,9 @@ tool, Undo, Redo or a new sheet.
   sheet is kept again. A tab whose own sheet has dye or wax warns likewise once another tab's has
   replaced it, at the latest when it's next shown. The warning covers neither the sheet nor a
   control.
+- If the browser resets its graphics, the sheet, its grain and the test strips come back by
+  themselves once it has recovered. A saved picture is drawn afresh from the sheet, so it always
+  shows the painting. If the browser can't make it, the page says so and saves nothing.
 - Undo's steps, your own mix and the tools' settings aren't kept, and a stroke may be lost if the
   tab closes in the middle of it.
 
@@ -202,6 +205,9 @@ These are only tested:
   REVIEWS.md lists the known ways to lose another tab's painting.
 - **Which sheet Undo and Redo bring back.** They're compared with a plain list of sheets too.
 - **The colors.** That includes a saved picture, which is decoded and compared with every cell.
+- **That the page outlasts plain HTTP and a reset of the graphics.** The scripts in test/ serve it
+  under an insecure name, crash Chromium's GPU process, and take each canvas away in turn. That a
+  picture's canvases weren't lost is checked at every save.
 - **All of the page,** such as which commands it sends, what it shows and the lessons. Tests cover
   a window that loses the focus in mid-stroke, a slow device, and a kept sheet that can't be read.
   The last two use fakes of the ports in device.stet, so no test has a real browser fail a read.

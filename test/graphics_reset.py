@@ -21,7 +21,11 @@ with open_studio(ON_GPU) as tab:
     # Undo still has its two steps, which are the drying and the line.
     tab.click("Undo")
     until("the line is wet again", lambda: tab.text("#wetness") != "Dry")
-    assert tab.is_black(250, 200)
+
+    # A wet sheet is drawn in every frame, even while its canvases are lost.
+    tab.run("window.isRestored = false")
+    tab.tell_browser("Browser.crashGpuProcess")
+    until("the line is back", lambda: tab.run("window.isRestored") and tab.is_black(250, 200))
     tab.click("Undo")
     until("the line has gone", lambda: not tab.is_black(250, 200))
     assert tab.run(tab.button("Undo") + ".disabled")

@@ -364,4 +364,6 @@ export fn Easel.picture(self) -> Picture {
   picture_of(@sheet.paper, @sheet.cells)
 }
 
+export fn Easel.paper(self) -> Paper { @sheet.paper }
+
 export fn Easel.grain(self) -> Picture { grain_of(@sheet.paper) }

@@ -3,7 +3,6 @@ import icons { Icon }
 import widgets/menus
 import widgets/shortcuts { Command }
 import ./kit
-import ./saving
 import ./studio
 import ./tool { Tool }
 
@@ -42,7 +41,7 @@ pub fn hear(event: KeyEvent) {
     :dry => if studio.report.wet_cells > 0 { studio.change(:dry) }
     :undo => if studio.report.can_undo { studio.undo() }
     :redo => if studio.report.can_redo { studio.send(:redo) }
-    :save => saving.save_picture()
+    :save => studio.save_picture()
   }
 }
 

@@ -1,14 +1,13 @@
 // Saves the sheet as a picture, just as it looks at this moment.
 import browser
 import widgets/toasts
-import ./studio
+import ./canvas { png_of }
+import ./picture { Picture }
 
-pub action save_picture() {
+pub action save(colors: Picture, grain: Picture, is_wet: Bool) {
   skip if running
 
-  canvas = document.element("canvas#sheet")
-  is_wet = studio.report.wet_cells > 0
-  png = await canvas.blob("image/png") else {
+  png = await png_of(colors, grain) else {
     toasts.show("This browser couldn't make the picture.", kind: :error)
     return
   }

@@ -1,6 +1,7 @@
 import test_tabs { BrowserTab, TestColor, css, wait }
 import ./painter {
-  glance, is_black, is_blue, is_orange, is_waxy, kept_sheet, open_studio, paint, point,
+  color, glance, is_black, is_blue, is_orange, is_waxy, kept_sheet, open_studio, paint, point,
+  the_sheet,
 }
 import ./picture { color_of, grain_of }
 import ./png_reader { read_png }
@@ -30,6 +31,15 @@ test "the saved picture is a full-size PNG of what's on the sheet" {
 
   paint(tab, "Ink", [(100, 100), (200, 100)])
   expect saved(tab).size != blank.size and tab.has_text(css(".toasts"), "wet patches")
+}
+
+test "a saved picture has a stroke that no frame had shown yet" {
+  set_time_limit(2m)
+  tab = open_studio()
+  for target in ["Wax", the_sheet()] { tab.click(target) }
+  at_once = saved(tab)
+  glance()
+  expect is_waxy(color(tab, 270, 180)) and saved(tab) == at_once
 }
 
 test "Mirror's line and outline aren't in a saved picture, and switching it changes no cell" {

@@ -9,6 +9,7 @@ import ./drawer
 import ./easel { Command, Easel, Report }
 import ./lesson { Lesson }
 import ./paper { Paper }
+import ./saving
 import ./teacher
 
 const tick_milliseconds = 10.0
@@ -24,7 +25,10 @@ const keep_every_milliseconds = 5000.0
 
 pub var report = Report { paper: first_paper() }
 
-var pending: List<Command> = []
+// What the page has asked of the easel since the last frame.
+type Request = run(Command) | save
+
+var pending: List<Request> = []
 var kept_at = 0.0
 
 // Whether the painter has done anything to their sheet since it was last put in the drawer.
@@ -56,7 +60,7 @@ fn first_paper() -> Paper {
 // of a stroke that the lesson interrupted doesn't count as joining in.
 pub fn send(command: Command) {
   if teacher.has_the_sheet { return }
-  @pending.push(command)
+  @pending.push(:run(command))
   @is_touched = true
 }
 
@@ -118,33 +122,34 @@ pub fn start_sheet(paper: Paper) {
 
 pub fn start_lesson(lesson: Lesson) {
   paper = Paper { ..@report.paper, kind: lesson.kind }
-  @pending.push(:lesson_sheet(paper))
+  @pending.push(:run(:lesson_sheet(paper)))
   teacher.start(lesson.script(paper))
 }
 
 pub fn leave_lesson() {
   if not teacher.has_the_sheet { return }
   teacher.stop()
-  @pending.push(:undo)
+  @pending.push(:run(:undo))
 }
+
+pub fn save_picture() { @pending.push(:save) }
 
 pub fn run(canvas: HTMLCanvasElement) {
   var easel = await set_up()
-  var layers = Layers(canvas, easel.grain())
+  var layers = Layers(canvas)
   var sheet_time = 0.0
-  layers.show(easel.picture())
+  layers.show(easel)
   loop {
     was_still = @is_still
-    await until not @is_still or not @pending.is_empty()
+    await until not @is_still or not @pending.is_empty() or layers.is_stale()
 
     now = await next_turn() else sheet_time
-    for command in replace(edit @pending, []) { obey(edit easel, command) }
+    for request in replace(edit @pending, []) { answer(edit easel, request) }
     sheet_time = if was_still { now } else { catch_up(edit easel, sheet_time, now) }
 
-    before = replace(edit @report, easel.report())
-    if @report.paper != before.paper { layers = Layers(canvas, easel.grain()) }
-    layers.show(easel.picture())
-    keep(easel, now)
+    @report = easel.report()
+    layers.show(easel)
+    if @is_touched or not was_still { keep(easel, now) }
   }
 }
 
@@ -183,6 +188,13 @@ fn set_up() -> Easel {
   }
 
   easel
+}
+
+fn answer(edit easel: Easel, request: Request) {
+  match request {
+    :run(command) => obey(edit easel, command)
+    :save => saving.save(easel.picture(), easel.grain(), easel.report().wet_cells > 0)
+  }
 }
 
 fn obey(edit easel: Easel, command: Command) {

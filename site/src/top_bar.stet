@@ -4,7 +4,6 @@ import widgets/menus
 import ./keys { KeyHelp }
 import ./lesson { Lesson }
 import ./paper_shop { PaperShop }
-import ./saving
 import ./studio
 
 pub view TopBar() {
@@ -42,7 +41,7 @@ pub view TopBar() {
     <button class="ghost" aria-label="New sheet" on.click={@is_choosing_paper = true}>
       <Icon name={icons.file_plus}/><span class="words">"New sheet"</span>
     </button>
-    <button class="primary" aria-label="Save picture" on.click={saving.save_picture()}>
+    <button class="primary" aria-label="Save picture" on.click={studio.save_picture()}>
       <Icon name={icons.download}/><span class="words">"Save picture"</span>
     </button>
     if @is_choosing_paper { <PaperShop on.close={@is_choosing_paper = false}/> }
