@@ -9,6 +9,7 @@ with test_tabs
 type Step =
   | draw
   | undo
+  | undo_once_too_often
   | redo
   | watch
   | watch_with_finger_down
@@ -43,6 +44,7 @@ fn Visit.is_asked_to_join(self) -> Bool { @sheets[@at] != blank() or @has_other_
 fn Visit.allows(self, step: Step) -> Bool {
   match step {
     :undo => @is_watching or @at > 0
+    :undo_once_too_often => @is_watching and @at == 0
     :redo => not @is_watching and @at < @sheets.size - 1
     :leave => @is_watching
     :decline => @is_watching and @is_asked_to_join()
@@ -50,8 +52,16 @@ fn Visit.allows(self, step: Step) -> Bool {
   }
 }
 
-// Takes the step in the tab and in the account. Returns whether it changed the painter's own sheet.
+// Takes the step in the tab and in the account. Returns whether the tab's sheet should be kept.
 fn Visit.follow(edit self, step: Step, tab: BrowserTab, edit rng: random.Rng) -> Bool {
+  if @is_replaced and not @is_watching and step is :draw | :undo | :redo | :watch_with_finger_down {
+    tab.click(if step == :undo { "Undo" } else if step == :redo { "Redo" } else { the_sheet() })
+    glance()
+    is_agreed = rng.below(2) == 0
+    tab.click(if is_agreed { "Replace that painting" } else { "Keep that painting" })
+    return is_agreed
+  }
+
   if @is_watching and step is :draw | :watch_with_finger_down {
     if @is_asked_to_join() {
       for target in [the_sheet(), "Replace my painting"] { tab.click(target) }
@@ -72,6 +82,11 @@ fn Visit.follow(edit self, step: Step, tab: BrowserTab, edit rng: random.Rng) ->
     }
     :undo | :leave => {
       if step == :leave { tab.click("Use your own sheet") } else { tab.press("ctrl+z") }
+      @is_watching = false
+      return false
+    }
+    :undo_once_too_often => {
+      tab.double_click("Undo")
       @is_watching = false
       return false
     }
@@ -119,7 +134,7 @@ fn kept_counts(tab: BrowserTab) -> Counts {
   Dye.all.map(dye => "{dye.label} {cells.sum(cell => Int(cell.dyes[Int(dye)])).with_commas()} 0")
 }
 
-test "the browser keeps the sheet that the painter changed last, and a lesson leaves no trace" {
+test "the browser keeps the last sheet that the painter chose to keep, and a lesson leaves no trace" {
   set_time_limit(10m)
   var rng = random.new(each(1, 2))
   tabs = [open_scrap(), open_studio()]
@@ -133,7 +148,7 @@ test "the browser keeps the sheet that the painter changed last, and a lesson le
     is_changed = visit.follow(steps[rng.below(steps.size)], tab, edit rng)
     if is_changed { kept = visit.sheets[visit.at] }
     glance()
-    expect kept_counts(tab) == kept
+    expect kept_counts(tab) == kept and tab.count(css("dialog")) == 0
     expect tab.is_visible("Use your own sheet") == visit.is_watching
     expect visit.is_watching or tally(tab) == visit.sheets[visit.at]
     expect tab.is_disabled("Undo") != visit.allows(:undo)

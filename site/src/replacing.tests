@@ -1,6 +1,9 @@
 // No tab replaces another tab's painting unless the painter agrees, having been told the truth.
 import test_tabs { BrowserTab, css, wait }
-import ./painter { color, glance, is_bare, is_black, open_studio, paint, tally, wetness }
+import ./painter {
+  color, glance, is_bare, is_black, kept_sheet, open_scrap, open_studio, paint, tally, the_sheet,
+  wetness,
+}
 
 with test_tabs
 
@@ -71,4 +74,134 @@ test "a second Undo with nothing to bring back asks nothing and replaces nothing
   expect tab.count(css("dialog, .invitation")) == 0
   reload(tab)
   expect is_black(color(tab, 250, 200)) and tally(tab) == counts
+}
+
+type Way =
+  | pointer
+  | finger
+  | space_bar
+  | soak_button
+  | soak_key
+  | dry_button
+  | dry_key
+  | undo_button
+  | undo_key
+  | redo_button
+  | redo_key
+
+fn try_to_change(tab: BrowserTab, way: Way) {
+  match way {
+    :pointer => tab.click(the_sheet())
+    :finger => tab.tap(the_sheet())
+    :space_bar => tab.press_in(the_sheet(), "space")
+    :soak_button => tab.click("Wet it all")
+    :soak_key => tab.press("a")
+    :dry_button => tab.click("Dry it now")
+    :dry_key => tab.press("d")
+    :undo_button => tab.click("Undo")
+    :undo_key => tab.press("ctrl+z")
+    :redo_button => tab.click("Redo")
+    :redo_key => tab.press("ctrl+shift+z")
+  }
+
+  glance()
+}
+
+test "every way of changing a sheet asks each time another tab has kept one, and leaves no mark" {
+  set_time_limit(5m)
+  tab = open_scrap()
+  for way in Way.all {
+    // This leaves something to dry, to undo and to redo.
+    for y in [100, 300] { paint(tab, "Ink", [(40 + Int(way) * 40, y)]) }
+    tab.click("Undo")
+    glance()
+    (own, others) = (tally(tab), paint_elsewhere())
+    painting = kept_sheet(tab)
+    for is_escaped in [true, false] {
+      try_to_change(tab, way)
+      expect is_asking(tab)
+      if is_escaped { tab.press("escape") } else { tab.click(decline) }
+      glance()
+      expect not is_asking(tab) and kept_sheet(tab) == painting
+    }
+
+    try_to_change(tab, way)
+    tab.click(accept)
+    glance()
+    soot = kept_sheet(tab).cells.sum(cell => Int(cell.dyes[0]))
+    expect own != others and tally(tab) == own and own[0] == "Soot {soot.with_commas()} 0"
+    expect not ["Dry", "100% wet"].has(wetness(tab)) and tab.is_enabled("Redo")
+  }
+}
+
+test "a stroke that was already down doesn't replace a painting that's kept before it ends" {
+  set_time_limit(3m)
+  tab = open_scrap()
+  tab.click("Ink")
+  tab.finger_down(the_sheet(), 100.0, 100.0)
+  glance()
+  _ = paint_elsewhere()
+  painting = kept_sheet(tab)
+  tab.finger_up()
+  wait(10s)
+  expect kept_sheet(tab) == painting and tab.count(css(".alert")) == 1
+  try_to_change(tab, :pointer)
+  expect is_asking(tab)
+}
+
+test "it asks though this tab never heard of the other's sheet, or that's still being written" {
+  set_time_limit(2m)
+  tab = open_scrap()
+  tab.store(:local, each("sheet-edition", "sheet-owner"), "another tab's", is_heard: false)
+  try_to_change(tab, :pointer)
+  expect is_asking(tab)
+}
+
+test "New sheet and a lesson's question get no second question" {
+  set_time_limit(3m)
+  tab = open_scrap()
+  _ = paint_elsewhere()
+  painting = kept_sheet(tab)
+  steps: List<Text> = each(
+    ["New sheet", "Start this sheet"],
+    ["Show me", "Water on ink", "New sheet", "Start this sheet"],
+    ["Show me", "Water on ink", the_sheet(), "Replace my painting"],
+  )
+  for target in steps { tab.click(target) }
+  glance()
+  expect tab.count(css("dialog")) == 0 and kept_sheet(tab) != painting
+  try_to_change(tab, :pointer)
+  expect not is_asking(tab)
+}
+
+test "once the painter has agreed, the tab asks no more though its sheet can't be kept" {
+  set_time_limit(3m)
+  tab = open_scrap()
+  _ = paint_elsewhere()
+  painting = kept_sheet(tab)
+  tab.set_storage_full(true)
+  for target in ["Wax", the_sheet(), accept] { tab.click(target) }
+  glance()
+  try_to_change(tab, :pointer)
+  expect not is_asking(tab) and kept_sheet(tab) == painting
+  tab.set_storage_full(false)
+  paint(tab, "Wax", [(100, 100)])
+  expect not is_asking(tab) and kept_sheet(tab).cells.any(cell => cell.is_waxed)
+}
+
+test "nothing is asked if the other tab's sheet was refused, or the site's data was cleared" {
+  set_time_limit(3m)
+  tab = open_scrap()
+  paint(tab, "Wax", [(100, 100)])
+  if each(false, true) {
+    for key in tab.stored_keys(:local) { tab.store(:local, key, none) }
+    tab.store_file("sheet", none)
+  } else {
+    tab.set_storage_full(true)
+    _ = paint_elsewhere()
+    tab.set_storage_full(false)
+  }
+
+  try_to_change(tab, :pointer)
+  expect not is_asking(tab) and kept_sheet(tab).cells[18 * 54 + 27].is_waxed
 }
