@@ -88,8 +88,14 @@ there. The switch sits with the tools, is in view wherever they are, and starts 
 ## Keeping a painting
 
 The browser keeps one sheet between visits, which is the one that you last changed in any tab, by a
-tool, Undo, Redo or a new sheet.
+tool, Undo, Redo or a new sheet. No tab replaces another tab's painting unless you agree.
 
+- While the kept sheet is another tab's, a tool, Wet it all, Dry it now, Undo and Redo ask first.
+  The question says that Undo won't bring that painting back, and that reloading shows it. New
+  sheet's dialog and a lesson's question already ask, so they get no second question.
+- What raised that question leaves no mark, and declining, or Escape, changes nothing. Accepting
+  keeps this tab's sheet, and the tab asks no more until another tab keeps one again.
+- An Undo or Redo with nothing to bring back asks nothing and replaces nothing.
 - A lesson never replaces your painting unless you agree to it. Every way of joining one asks first
   if your own sheet has any dye or wax, or if another tab has kept a sheet since this one opened.
   Otherwise joining is immediate.
@@ -247,8 +253,11 @@ and its question call `studio.join_lesson`.
 - A tab that only goes on keeping the same sheet as it dries hasn't kept another, so that raises no
   question or warning elsewhere. Tabs know each other's sheets by ids in local storage, so they
   can miss each other in a browser that stores files but has no room for an id.
-- If the browser fails to read the kept sheet, that tab never writes over it, and says that it can't
-  keep the new one. If it's read but turns out not to be a sheet, the page says so, and copies it to
+- A sheet that another tab has begun to write counts as kept, unless the browser then refuses it.
+- If another tab keeps a sheet while a stroke is down here, the stroke is finished but isn't kept.
+  The next change asks.
+- If the browser fails to read the kept sheet, that tab never writes over it, so it has nothing to
+  ask. It says that it can't keep the new one. If it's read but turns out not to be a sheet, the page says so, and copies it to
   the key "sheet.unread" before the next painting replaces it. Nothing reads that copy back.
 - There's no opening lesson if a sheet was kept, or if the device asks for reduced motion.
 

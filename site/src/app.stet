@@ -25,6 +25,13 @@ const config = site.Config { base: "./", wasm: ["site/src/easel"] }
 // Nothing can get round the drawer's care not to write over a painting.
 claim never uses Storage.set_file except [drawer.put_away]
 
+// And only a question, or New sheet's dialog, can give up another tab's.
+claim never uses drawer.give_up_kept except [
+  studio.ask_to_join,
+  studio.ask_to_replace,
+  studio.start_sheet,
+]
+
 // Nor can anything get round the question that comes before joining a lesson.
 claim never uses studio.join_lesson except [studio.change, studio.ask_to_join]
 

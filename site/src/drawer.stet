@@ -1,7 +1,8 @@
 // Keeps the painter's sheet in the browser between visits.
 //
 // The drawer holds one sheet. Each change that the painter makes, in any tab, begins a new edition
-// of it, and only a tab that has the latest edition may write there.
+// of it, and only a tab that has the latest edition may write there. It can't begin one in place
+// of another tab's until the painter has given that up.
 import page
 import widgets/toasts
 import ./device { KeptFiles }
@@ -15,7 +16,7 @@ const kept_edition_key = "sheet-edition"
 const latest_edition_key = "sheet-owner"
 
 // A tab has none until it has restored a sheet, or been painted in. It's empty if there was no room
-// to store its id.
+// to store its id or its sheet.
 var edition: Text? = none
 
 // If the drawer couldn't be read, there may be a painting in it that mustn't be written over.
@@ -32,8 +33,12 @@ pub var is_refused = false
 var seen_kept = Storage.get(:local, kept_edition_key)
 var seen_latest = Storage.get(:local, latest_edition_key)
 
-// Whether the sheet in the drawer is one that another tab has put there since then.
+// Whether another tab has put a sheet in the drawer since then, or is about to.
 pub var is_replaced = false
+
+// The editions of those sheets, and the ones that the painter has agreed to lose.
+var others: List<Text> = []
+var given_up: List<Text> = []
 
 var was_ever_replaced = false
 
@@ -52,9 +57,24 @@ pub fn has_other_tab_kept() -> Bool {
 }
 
 pub fn look_for_other_tabs() {
-  latest = Storage.get(:local, latest_edition_key)
-  @is_replaced = Storage.get(:local, kept_edition_key) != @seen_kept
-  if @is_replaced or (latest is not none and latest != @seen_latest) { @was_ever_replaced = true }
+  (kept, latest) = (Storage.get(:local, kept_edition_key), Storage.get(:local, latest_edition_key))
+  @others = []
+  if kept != @seen_kept and kept is some(id) { @others.push(id) }
+  if latest != @seen_latest and latest is some(id) { @others.push(id) }
+  @is_replaced = kept != @seen_kept or not @others.is_empty()
+  if @is_replaced { @was_ever_replaced = true }
+}
+
+// Whether keeping this tab's sheet would replace another tab's that the painter hasn't given up.
+pub fn needs_consent() -> Bool {
+  look_for_other_tabs()
+  not @is_stuck and @others.any(id => not @given_up.has(id))
+}
+
+// Lets this tab's sheet replace the one that's kept now, but none that another tab keeps later.
+pub fn give_up_kept() {
+  look_for_other_tabs()
+  @given_up = @others
 }
 
 // Puts the kept sheet on the easel. Returns false if there's none to put there.
@@ -78,12 +98,15 @@ pub fn take_out(edit easel: Easel) -> Bool {
   false
 }
 
-// Makes this tab's sheet the latest edition.
-pub fn take_over() {
-  look_for_other_tabs()
-  @edition = page.uuid()
-  if @is_stuck { return }
-  @seen_latest = store_id(latest_edition_key, @edition)
+// Makes this tab's sheet the latest edition. Returns false, and doesn't, if that needs consent.
+pub fn take_over() -> ignorable Bool {
+  if needs_consent() { return false }
+  if @is_stuck { @edition = page.uuid() } else { announce(page.uuid()) }
+  true
+}
+
+fn announce(id: Str?) {
+  @seen_latest = store_id(latest_edition_key, id)
   @edition = @seen_latest else ""
 }
 
@@ -99,6 +122,11 @@ fn is_latest(id: Str) -> Bool { id == (Storage.get(:local, latest_edition_key) e
 pub action put_away(contents: List<u8>) {
   restart if running
 
+  // Whatever led here, the drawer has just seen that no other tab's painting is in the way.
+  claim before Storage.set_file(written, _) {
+    written != key or last needs_consent() returned false
+  }
+
   mine = @edition else return
 
   // A stuck tab never takes over, but its painter still has to be told.
@@ -107,8 +135,12 @@ pub action put_away(contents: List<u8>) {
     @unread = none
   }
 
+  if needs_consent() { return }
   is_kept = not @is_stuck and @unread is none and await Storage.set_file(key, file_of(contents))
   if is_kept and is_latest(mine) { tell_other_tabs() }
+
+  // Other tabs mustn't go on expecting an edition that never reached the drawer.
+  if not is_kept and is_latest(mine) and mine != @seen_kept { announce(none) }
   @is_refused = not is_kept
 }
 
@@ -116,7 +148,7 @@ fn tell_other_tabs() {
   // They can only tell this sheet from theirs by its id, for which there may be room by now.
   if @edition == "" { take_over() }
   @seen_kept = store_id(kept_edition_key, if @edition == "" { none } else { @edition })
-  @is_replaced = false
+  look_for_other_tabs()
 }
 
 fn file_of(contents: [u8]) -> File { Files.from_bytes(key, "application/octet-stream", contents) }

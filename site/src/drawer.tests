@@ -85,6 +85,7 @@ test "of two tabs, the one that was painted in last is kept, though the other is
   set_time_limit(2m)
   (first, second) = (open_studio(), open_studio())
   paint(first, "Ink", [(100, 100)])
+  for button in ["Wet it all", "Replace that painting"] { second.click(button) }
   paint(second, "Wax", [(100, 100)])
   wait(10s)
   first.reload()

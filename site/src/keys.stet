@@ -40,7 +40,7 @@ pub fn hear(event: KeyEvent) {
     :soak => studio.change(:soak)
     :dry => if studio.report.wet_cells > 0 { studio.change(:dry) }
     :undo => if studio.report.can_undo { studio.undo() }
-    :redo => if studio.report.can_redo { studio.send(:redo) }
+    :redo => if studio.report.can_redo { studio.redo() }
     :save => studio.save_picture()
   }
 }

@@ -26,7 +26,7 @@ const keep_every_milliseconds = 5000.0
 pub var report = Report { paper: first_paper() }
 
 // What the page has asked of the easel since the last frame.
-type Request = run(Command) | save
+type Request = run(Command) | undo | redo | save
 
 var pending: List<Request> = []
 var kept_at = 0.0
@@ -39,7 +39,7 @@ var is_hidden = false
 // Until the drawer has been read, there's no telling what's in it.
 var is_set_up = false
 
-pub live is_asking = ask_to_join.running
+pub live is_asking = ask_to_join.running or ask_to_replace.running
 
 live is_still = @report.is_still() and not teacher.is_painting
 
@@ -64,7 +64,7 @@ pub fn send(command: Command) {
   @is_touched = true
 }
 
-// Sends a command that Undo can take back. That's also how the painter joins a lesson. If joining
+// Sends a command that Undo can take back. That's also how the painter joins a lesson. If it
 // could cost them a painting, this asks them instead, drops the command and returns false.
 pub fn change(command: Command) -> ignorable Bool {
   if teacher.has_the_sheet {
@@ -74,6 +74,9 @@ pub fn change(command: Command) -> ignorable Bool {
     }
 
     join_lesson()
+  } else if drawer.needs_consent() {
+    ask_to_replace()
+    return false
   }
 
   send(:remember)
@@ -83,7 +86,11 @@ pub fn change(command: Command) -> ignorable Bool {
 
 // The report is a frame behind, so it may not show what the painter has only just done.
 fn is_painting_at_stake() -> Bool {
-  drawer.has_other_tab_kept() or @report.has_painting or @is_touched or not @is_set_up
+  drawer.has_other_tab_kept()
+    or @report.has_painting
+    or @is_touched
+    or @pending.any(request => request is :undo | :redo)
+    or not @is_set_up
 }
 
 action ask_to_join() {
@@ -102,7 +109,26 @@ action ask_to_join() {
     decline: "Keep my painting",
     is_destructive: true,
   )
-  if is_agreed { join_lesson() }
+  if not is_agreed { return }
+  drawer.give_up_kept()
+  join_lesson()
+}
+
+action ask_to_replace() {
+  skip if running
+
+  is_agreed = await dialog.confirm(
+    "Replace another tab's painting?",
+    detail: "The kept painting was painted in another tab, and this tab's sheet would replace it. Undo won't bring that painting back. If you keep it, reloading this page shows it.",
+    accept: "Replace that painting",
+    decline: "Keep that painting",
+    is_destructive: true,
+  )
+  if not is_agreed { return }
+  drawer.give_up_kept()
+
+  // This leaves no mark, and has the sheet kept as it is.
+  send(:lift)
 }
 
 fn join_lesson() {
@@ -112,10 +138,16 @@ fn join_lesson() {
 }
 
 pub fn undo() {
-  if teacher.has_the_sheet { leave_lesson() } else { send(:undo) }
+  if teacher.has_the_sheet { leave_lesson() } else { @pending.push(:undo) }
 }
 
+pub fn redo() {
+  if not teacher.has_the_sheet { @pending.push(:redo) }
+}
+
+// New sheet's dialog has already asked about the kept painting.
 pub fn start_sheet(paper: Paper) {
+  drawer.give_up_kept()
   leave_lesson()
   change(:new_sheet(paper))
 }
@@ -169,7 +201,7 @@ fn next_turn() -> F64? {
 fn keep(easel: Easel, now: F64) {
   if @report.is_pressed and not teacher.has_the_sheet { return }
   is_due = not teacher.has_the_sheet and (@is_still or now - @kept_at > keep_every_milliseconds)
-  if @is_touched { drawer.take_over() }
+  if @is_touched and not drawer.take_over() { return }
   if @is_touched or is_due {
     drawer.put_away(easel.packed())
     @kept_at = now
@@ -193,7 +225,20 @@ fn set_up() -> Easel {
 fn answer(edit easel: Easel, request: Request) {
   match request {
     :run(command) => obey(edit easel, command)
+    // Only now is it known whether there's anything to bring back, since the report is a frame
+    // behind.
+    :undo => if easel.report().can_undo { bring_back(edit easel, :undo) }
+    :redo => if easel.report().can_redo { bring_back(edit easel, :redo) }
     :save => saving.save(easel.picture(), easel.grain(), easel.report().wet_cells > 0)
+  }
+}
+
+fn bring_back(edit easel: Easel, command: Command) {
+  if drawer.needs_consent() {
+    ask_to_replace()
+  } else {
+    easel.run(command)
+    @is_touched = true
   }
 }
 

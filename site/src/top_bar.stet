@@ -25,7 +25,7 @@ pub view TopBar() {
       aria-label="Redo"
       data-tip="Redo"
       disabled={not studio.report.can_redo}
-      on.click={studio.send(:redo)}
+      on.click={studio.redo()}
     >
       <Icon name={icons.redo_2}/>
     </button>

@@ -81,10 +81,12 @@ test "New sheet says that Undo won't bring back another tab's painting, while th
   (first, second) = (open_scrap(), open_studio())
   paint(first, "Wax", [(100, 100)])
   expect way_back(first).contains("Undo brings that back")
-  paint(second, "Wax", [(300, 100)])
+  for button in ["Wet it all", "Replace that painting"] { second.click(button) }
+  glance()
   expect way_back(first).contains("in another tab, so Undo here won't bring it back")
   expect way_back(second).contains("Undo brings that back")
-  paint(first, "Wax", [(200, 100)])
+  for button in ["Wet it all", "Replace that painting"] { first.click(button) }
+  glance()
   expect way_back(first).contains("Undo brings that back")
 }
 

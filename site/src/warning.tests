@@ -41,7 +41,8 @@ test "of two tabs, the one whose sheet has been replaced warns" {
   second.hide()
   first.show()
   expect warnings(first) == [replaced]
-  paint(first, "Wax", [(400, 100)])
+  for target in [the_sheet(), "Replace that painting"] { first.click(target) }
+  glance()
   second.show()
   expect warnings(first).is_empty() and warnings(second) == [replaced]
 }
@@ -62,8 +63,9 @@ test "a tab that never heard of the other's sheet warns when it's next shown, ev
 test "a tab doesn't warn if it has only water to lose, or if the other's sheet was refused" {
   set_time_limit(2m)
   (tool, is_refused) = each(("Water", false), ("Wax", true))
-  (first, second) = (open_scrap(), open_studio())
+  first = open_scrap()
   paint(first, tool, [(100, 100)])
+  second = open_studio()
   second.set_storage_full(is_refused)
   paint(second, "Wax", [(300, 100)])
   expect warnings(first).is_empty() and warnings(second).size == Int(is_refused)
