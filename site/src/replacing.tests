@@ -205,3 +205,23 @@ test "nothing is asked if the other tab's sheet was refused, or the site's data 
   try_to_change(tab, :pointer)
   expect not is_asking(tab) and kept_sheet(tab).cells[18 * 54 + 27].is_waxed
 }
+
+const undo_wont_help = "It was painted in another tab, so Undo here won't bring it back."
+
+test "an open Join this lesson? stops promising an Undo once another tab has kept a painting" {
+  set_time_limit(3m)
+  tab = open_studio()
+  paint(tab, "Ink", [(100, 100), (200, 100)])
+  for target in ["Show me", "Hidden colors", the_sheet()] { tab.click(target) }
+  expect tab.has_text(css("dialog"), "Undo brings it back")
+  tab.hide()
+  counts = paint_elsewhere()
+  tab.show()
+  expect tab.has_text(css("dialog"), undo_wont_help)
+  expect not tab.has_text(css("dialog"), "Undo brings it back")
+  tab.click("Keep my painting")
+  glance()
+  expect tab.count(css("dialog")) == 0
+  reload(tab)
+  expect is_black(color(tab, 250, 200)) and tally(tab) == counts
+}
