@@ -225,3 +225,49 @@ test "an open Join this lesson? stops promising an Undo once another tab has kep
   reload(tab)
   expect is_black(color(tab, 250, 200)) and tally(tab) == counts
 }
+
+// Each way to be told that Undo brings the kept painting back, and the button that agrees.
+fn ask_with_promise(tab: BrowserTab, is_lesson: Bool) -> Text {
+  steps: List<Text> = if is_lesson {
+    ["Show me", "Water on ink", the_sheet()]
+  } else {
+    ["New sheet"]
+  }
+
+  for target in steps { tab.click(target) }
+  expect tab.has_text(css("dialog"), "only during this visit")
+  if is_lesson { "Replace my painting" } else { "Start this sheet" }
+}
+
+test "a yes only counts once the question has said that the kept painting is another tab's" {
+  set_time_limit(4m)
+  tab = open_scrap()
+  paint(tab, "Wax", [(100, 100)])
+  painting = kept_sheet(tab)
+  yes = ask_with_promise(tab, each(true, false))
+  is_heard = each(true, false)
+  tab.store(:local, each("sheet-edition", "sheet-owner"), "another tab's", is_heard: is_heard)
+  if not is_heard { tab.click(yes) }
+  glance()
+  expect kept_sheet(tab) == painting and tab.has_text(css("dialog"), undo_wont_help)
+  tab.click(yes)
+  glance()
+  expect kept_sheet(tab) != painting and tab.count(css("dialog")) == 0
+}
+
+test "a question stops speaking of another tab's painting if the browser then refuses that one" {
+  set_time_limit(3m)
+  tab = open_scrap()
+  is_lesson = each(false, true)
+  if is_lesson {
+    for button in ["Show me", "Water on ink"] { tab.click(button) }
+  }
+
+  tab.store(:local, "sheet-owner", "another tab's")
+  try_to_change(tab, :pointer)
+  expect tab.has_text(css("dialog"), "painted in another tab")
+  tab.store(:local, "sheet-owner", none)
+  glance()
+  expect tab.count(css("dialog"), showing: "another tab") == 0
+  expect tab.count(css("dialog"), showing: "Join this lesson?") == Int(is_lesson)
+}
