@@ -95,6 +95,8 @@ tool, Undo, Redo or a new sheet. No tab replaces another tab's painting unless y
   sheet's dialog and a lesson's question already ask, so they get no second question.
 - What raised that question leaves no mark, and declining, or Escape, changes nothing. Accepting
   keeps this tab's sheet, and the tab asks no more until another tab keeps one again.
+- An open question says what's true when you answer it. If another tab keeps a sheet meanwhile, its
+  words change, and a yes to the old words replaces nothing.
 - An Undo or Redo with nothing to bring back asks nothing and replaces nothing.
 - A lesson never replaces your painting unless you agree to it. Every way of joining one asks first
   if your own sheet has any dye or wax, or if another tab has kept a sheet since this one opened.

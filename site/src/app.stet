@@ -26,11 +26,7 @@ const config = site.Config { base: "./", wasm: ["site/src/easel"] }
 claim never uses Storage.set_file except [drawer.put_away]
 
 // And only a question, or New sheet's dialog, can give up another tab's.
-claim never uses drawer.give_up_kept except [
-  studio.ask_to_join,
-  studio.ask_to_replace,
-  studio.start_sheet,
-]
+claim never uses drawer.give_up_kept except [studio.ask_for_kept, studio.start_sheet]
 
 // Nor can anything get round the question that comes before joining a lesson.
 claim never uses studio.join_lesson except [studio.change, studio.ask_to_join]

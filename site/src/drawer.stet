@@ -72,9 +72,12 @@ pub fn needs_consent() -> Bool {
 }
 
 // Lets this tab's sheet replace the one that's kept now, but none that another tab keeps later.
-pub fn give_up_kept() {
+// Returns false, and doesn't, if it's another tab's and the painter wasn't told so.
+pub fn give_up_kept(was_told: Bool) -> Bool {
   look_for_other_tabs()
+  if @is_replaced and not was_told { return false }
   @given_up = @others
+  true
 }
 
 // Puts the kept sheet on the easel. Returns false if there's none to put there.

@@ -21,8 +21,7 @@ pub view PaperShop(on.close) {
 
   fn start() {
     chosen = @seed else return
-    studio.start_sheet(Paper { ..studio.report.paper, kind: @kind, seed: chosen })
-    on.close()
+    if studio.start_sheet(Paper { ..studio.report.paper, kind: @kind, seed: chosen }) { on.close() }
   }
 
   <dialog.Dialog aria-label="Choose a paper" on.close={on.close()}>

@@ -96,39 +96,56 @@ fn is_painting_at_stake() -> Bool {
 action ask_to_join() {
   skip if running
 
-  way_back = if drawer.is_replaced {
-    "It was painted in another tab, so Undo here won't bring it back."
-  } else {
-    "Undo brings it back only during this visit."
-  }
+  loop {
+    way_back = if drawer.is_replaced {
+      "It was painted in another tab, so Undo here won't bring it back."
+    } else {
+      "Undo brings it back only during this visit."
+    }
 
-  is_agreed = await dialog.confirm(
-    "Join this lesson?",
-    detail: "The kept painting will be replaced by the lesson's sheet. {way_back}",
-    accept: "Replace my painting",
-    decline: "Keep my painting",
-    is_destructive: true,
-  )
-  if not is_agreed { return }
-  drawer.give_up_kept()
-  join_lesson()
+    is_agreed = await ask_for_kept(
+      "Join this lesson?",
+      "The kept painting will be replaced by the lesson's sheet. {way_back}",
+      "my painting",
+    ) else continue
+    if is_agreed { join_lesson() }
+    return
+  }
 }
 
 action ask_to_replace() {
   skip if running
 
-  is_agreed = await dialog.confirm(
+  is_agreed = await ask_for_kept(
     "Replace another tab's painting?",
-    detail: "The kept painting was painted in another tab, and this tab's sheet would replace it. Undo won't bring that painting back. If you keep it, reloading this page shows it.",
-    accept: "Replace that painting",
-    decline: "Keep that painting",
-    is_destructive: true,
-  )
-  if not is_agreed { return }
-  drawer.give_up_kept()
+    "The kept painting was painted in another tab, and this tab's sheet would replace it. Undo won't bring that painting back. If you keep it, reloading this page shows it.",
+    "that painting",
+  ) else return
 
   // This leaves no mark, and has the sheet kept as it is.
-  send(:lift)
+  if is_agreed { send(:lift) }
+}
+
+// Asks the painter to give up the kept painting. The words depend on whose it is, so if that
+// changes before they've answered, the question goes and this gives none.
+fn ask_for_kept(title: Text, detail: Text, painting: Text) -> Bool? {
+  was_replaced = drawer.is_replaced
+  answer = await race(
+    () => some(
+      await dialog.confirm(
+        title,
+        detail: detail,
+        accept: "Replace {painting}",
+        decline: "Keep {painting}",
+        is_destructive: true,
+      )
+    ),
+    () => {
+      await until drawer.is_replaced != was_replaced
+      none
+    },
+  )
+  if answer == true and not drawer.give_up_kept(was_told: was_replaced) { none } else { answer }
 }
 
 fn join_lesson() {
@@ -145,9 +162,10 @@ pub fn redo() {
   if not teacher.has_the_sheet { @pending.push(:redo) }
 }
 
-// New sheet's dialog has already asked about the kept painting.
-pub fn start_sheet(paper: Paper) {
-  drawer.give_up_kept()
+// New sheet's dialog has already asked about the kept painting. Returns false, and starts nothing,
+// if that turns out to be another tab's and the dialog didn't say so.
+pub fn start_sheet(paper: Paper) -> Bool {
+  if not drawer.give_up_kept(was_told: drawer.is_replaced) { return false }
   leave_lesson()
   change(:new_sheet(paper))
 }
