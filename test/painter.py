@@ -49,8 +49,7 @@ def open_studio(flags=(), name="127.0.0.1", first_script=""):
         watchdog.start()
         try:
             tab = Tab(chromium, folder)
-            tab.send("Page.addScriptToEvaluateOnNewDocument", source=first_script)
-            tab.visit(f"http://{name}:{server.server_port}/")
+            tab.open(f"http://{name}:{server.server_port}/", first_script)
             yield tab
             assert not tab.errors, tab.errors
         finally:
@@ -70,10 +69,25 @@ class Tab:
     def __init__(self, chromium, folder):
         self.chromium, self.folder = chromium, folder
         self.unread, self.last_id, self.errors = b"", 0, []
+
+    def open(self, address, first_script):
         target = self.tell_browser("Target.createTarget", url="about:blank")
         self.session = self.tell_browser("Target.attachToTarget", flatten=True, **target)
         self.send("Page.enable")
         self.send("Runtime.enable")
+        self.send("Page.addScriptToEvaluateOnNewDocument", source=first_script)
+        self.visit(address)
+        return target
+
+    @contextlib.contextmanager
+    def in_another(self, first_script=""):
+        """Takes the steps in the block in a new tab, and then closes that."""
+        own = self.session
+        target = self.open(self.address, first_script)
+        yield
+        self.tell_browser("Target.closeTarget", **target)
+        self.session = own
+        self.send("Page.bringToFront")
 
     def tell_browser(self, method, session={}, **params):
         self.last_id += 1
