@@ -208,9 +208,9 @@ These are only tested:
 - **That a tool can't feel water through wax.** Tools that are pressed inside generated loops do the
   same however wet it is outside.
 - **That your painting is kept, and comes back as it was.** No proof covers turning a sheet into
-  bytes and back, which tab's sheet is kept, asking before you join a lesson, or the warnings.
-  Sessions in two tabs, with lessons and reloads, are compared with a plain list of sheets.
-  REVIEWS.md lists the known ways to lose another tab's painting.
+  bytes and back, telling whose sheet is kept, the questions or the warnings. Sessions in two tabs,
+  with lessons, questions and reloads, are compared with a plain list of sheets, and every control
+  is tried over another tab's painting.
 - **Which sheet Undo and Redo bring back.** They're compared with a plain list of sheets too.
 - **The colors.** That includes a saved picture, which is decoded and compared with every cell.
 - **That the page outlasts plain HTTP and a reset of the graphics.** The scripts in test/ serve it
@@ -223,8 +223,10 @@ These are only tested:
 - **That nothing panics.** Indexes and the ranges of types are checked at run time, wherever the
   compiler hasn't ruled a mistake out. No rule above relies on a check of its own answer.
 
-The compiler checks that only `drawer.put_away` writes the kept sheet, and that only `studio.change`
-and its question call `studio.join_lesson`.
+The compiler checks that only `drawer.put_away` writes the kept sheet, and it's proved to write only
+when its latest look found no other tab's painting that you haven't given up. That the look is right
+is only tested. The compiler also checks that only a question or New sheet's dialog can give one up,
+and that only `studio.change` and its question call `studio.join_lesson`.
 
 ## Where the brief was silent
 
@@ -263,9 +265,17 @@ and its question call `studio.join_lesson`.
   the key "sheet.unread" before the next painting replaces it. Nothing reads that copy back.
 - There's no opening lesson if a sheet was kept, or if the device asks for reduced motion.
 
+## Known limits
+
+- A narrow first sheet makes later sheets narrow.
+- A small sideways phone cuts off the counts of dye.
+- A passing message can cover Dry it now.
+- A double click in a dialog can mark the sheet.
+- A stroke goes on until its release arrives.
+
 ## The code
 
-It's all in site/src.
+It's all in site/src, apart from the scripts in test/.
 
 | Part | Files |
 |-|-|
