@@ -91,6 +91,8 @@ proof fn small_area_is_island(marks: [Bool], before: [Bool], cells: [Cell], widt
 
   area = range_list(0, cells.size).map(i => marks[i] and not before[i])
   count_same(range_list(0, cells.size), i => area[i], i => marks[i] and not before[i])
+
+  // The new marks lie between two fences, so they're fenced too.
   prove is_island(area, cells, width)
 }
 
@@ -266,14 +268,6 @@ proof fn starts_cover_row(
   claim every last in from..to {
     if is_free(last, marks, cells) {
       any first in starts { is_free_run(first, last, marks, cells, width) }
-    }
-  }
-
-  prove every last in from..to {
-    every first in starts {
-      if from <= first <= last and (every at in first..=last { is_free(at, marks, cells) }) {
-        is_free_run(first, last, marks, cells, width)
-      }
     }
   }
 }
