@@ -262,8 +262,9 @@ its question call `studio.join_lesson`.
 - If another tab keeps a sheet while a stroke is down here, the stroke is finished but isn't kept.
   The next change asks.
 - If the browser fails to read the kept sheet, that tab never writes over it, so it has nothing to
-  ask. It says that it can't keep the new one. If it's read but turns out not to be a sheet, the page says so, and copies it to
-  the key "sheet.unread" before the next painting replaces it. Nothing reads that copy back.
+  ask. It says that it can't keep the new one. If it's read but turns out not to be a sheet, the
+  page says so, and copies it to the key "sheet.unread" before the next painting replaces it.
+  Nothing reads that copy back.
 - There's no opening lesson if a sheet was kept, or if the device asks for reduced motion.
 
 ## Known limits
