@@ -95,8 +95,8 @@ tool, Undo, Redo or a new sheet. No tab replaces another tab's painting unless y
   sheet's dialog and a lesson's question already ask, so they get no second question.
 - What raised that question leaves no mark, and declining, or Escape, changes nothing. Accepting
   keeps this tab's sheet, and the tab asks no more until another tab keeps one again.
-- An open question says what's true when you answer it. If another tab keeps a sheet meanwhile, its
-  words change, and a yes to the old words replaces nothing.
+- An open question says what's true when you answer it. Its words change when the kept sheet becomes
+  another tab's, or stops being so, and a yes to the old words replaces nothing.
 - An Undo or Redo with nothing to bring back asks nothing and replaces nothing.
 - A lesson never replaces your painting unless you agree to it. Every way of joining one asks first
   if your own sheet has any dye or wax, or if another tab has kept a sheet since this one opened.
@@ -274,6 +274,7 @@ its question call `studio.join_lesson`.
 - A passing message can cover Dry it now.
 - A double click in a dialog can mark the sheet.
 - A stroke goes on until its release arrives.
+- After the site's data is cleared, the warning blames another tab until the next change is kept.
 
 ## The code
 
