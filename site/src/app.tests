@@ -1,7 +1,7 @@
-import test_tabs { css, open_blank_tab, role, wait }
+import test_tabs { css, role, wait }
 import ./painter {
   color, colors_below, glance, is_bare, is_black, is_blue, is_clear_water, is_orange, is_waxy,
-  open_studio, paint, pixels, point, the_sheet,
+  open_studio, open_touch_screen, paint, pixels, point, the_sheet,
 }
 
 with test_tabs
@@ -86,12 +86,7 @@ test "a second finger neither paints nor ends the first one's stroke" {
 }
 
 test "on a phone the page fits, and a finger paints where it touches until it's interrupted" {
-  tab = open_blank_tab()
-  tab.add_touch_screen()
-  tab.set_reduced_motion(true)
-  tab.resize(360, 740)
-  tab.visit("/")
-  tab.set_frame_rate(5)
+  tab = open_touch_screen(360, 740)
   box = tab.bounding_box(the_sheet())
   expect not tab.overflows_horizontally(css("html")) and box.height > box.width
   tab.tap("Wax")

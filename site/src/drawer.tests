@@ -2,7 +2,7 @@ import test_tabs { BrowserTab, css, role, wait }
 import ./packing { pack }
 import ./painter {
   color, glance, is_bare, is_black, is_waxy, open_kept, open_scrap, open_studio, paint, scrap,
-  tally, wetness,
+  start_lesson, tally, wetness,
 }
 import ./sheet { Sheet }
 
@@ -15,8 +15,7 @@ test "the painter's sheet is there after a reload, even if a lesson was showing"
   paint(tab, "Wax", [(300, 200)])
   paint(tab, "Ink", [(100, 100), (140, 100)])
   counts = tally(tab)
-  tab.click("Show me")
-  tab.click("Water on ink")
+  start_lesson(tab, "Water on ink")
   wait(6s)
   tab.reload()
   glance()

@@ -1,5 +1,5 @@
 import test_tabs { css }
-import ./painter { glance, open_studio, the_sheet }
+import ./painter { glance, is_in_view, open_studio, the_sheet }
 
 with test_tabs
 
@@ -14,8 +14,7 @@ test "the invitation is in view and covers nothing, and the sheet stays put when
   places = sizes.map(((width, height)) => {
     tab.resize(width, height)
     box = tab.bounding_box(css(".invitation"))
-    expect box.x >= 0.0 and box.x + box.width <= F64(width)
-    expect box.y >= 0.0 and box.y + box.height <= F64(height)
+    expect is_in_view(box, width, height)
     others = tab.bounding_boxes(css("canvas, input, h1, button:not(.invitation *)"))
     expect not others.any(other => other.overlaps(box))
     tab.bounding_box(the_sheet())

@@ -1,19 +1,14 @@
 // A lesson never replaces a painting unless the painter agrees to it.
-import test_tabs { BrowserTab, css, open_blank_tab, wait }
+import test_tabs { BrowserTab, css, wait }
 import ./painter {
-  color, glance, is_bare, is_black, is_waxy, kept_sheet, open_scrap, open_studio, paint, tally,
-  the_sheet, wetness,
+  color, glance, is_bare, is_black, is_waxy, kept_sheet, open_scrap, open_studio, open_touch_screen,
+  paint, start_lesson, tally, the_sheet, watch_lesson, wetness,
 }
 
 with test_tabs
 
 const accept = "Replace my painting"
 const decline = "Keep my painting"
-
-fn watch(tab: BrowserTab, title: Str) {
-  for button in ["Show me", title] { tab.click(button) }
-  glance()
-}
 
 fn is_asking(tab: BrowserTab) -> Bool {
   tab.count(css("dialog"), showing: "The kept painting will be replaced") == 1
@@ -26,7 +21,7 @@ test "declining keeps the line, and after accepting one Undo brings it back" {
   tab = open_studio()
   paint(tab, "Ink", [(100, 300), (200, 300)])
   line = tally(tab)
-  watch(tab, "A moon of wax")
+  watch_lesson(tab, "A moon of wax")
   tab.click(the_sheet())
   expect is_asking(tab)
   tab.click(decline)
@@ -36,7 +31,7 @@ test "declining keeps the line, and after accepting one Undo brings it back" {
   glance()
   expect is_black(color(tab, 150, 300)) and tally(tab) == line
 
-  watch(tab, "A moon of wax")
+  watch_lesson(tab, "A moon of wax")
   wait(500ms)
   tab.click("Wet it all")
   tab.click(accept)
@@ -74,7 +69,7 @@ test "every way of joining asks, and leaves no mark whatever the answer is" {
   painting = kept_sheet(tab).cells
   for way in Way.all {
     // This lesson has wet ink from the start, and no wax.
-    watch(tab, "Water on ink")
+    watch_lesson(tab, "Water on ink")
     for is_escaped in [true, false] {
       try_to_join(tab, way)
       expect is_asking(tab)
@@ -99,7 +94,7 @@ test "the lesson goes on after the question is declined" {
   set_time_limit(2m)
   tab = open_scrap()
   paint(tab, "Wax", [(100, 100)])
-  watch(tab, "Water on ink")
+  watch_lesson(tab, "Water on ink")
   tab.click(the_sheet())
   tab.press("escape")
   before = tally(tab)
@@ -113,7 +108,7 @@ test "a first visit, or a sheet with only water on it, joins at once and paints"
   if each(false, true) {
     tab.click("Use your own sheet")
     paint(tab, "Water", [(100, 100)])
-    watch(tab, "Water on ink")
+    watch_lesson(tab, "Water on ink")
   }
 
   paint(tab, "Wax", [(500, 340)])
@@ -151,7 +146,9 @@ test "it asks though this tab never heard of the other's sheet, or that's still 
 test "a stroke that no frame has shown yet is asked about too" {
   set_time_limit(2m)
   tab = open_scrap()
-  for target in ["Wax", the_sheet(), "Show me", "Water on ink", the_sheet()] { tab.click(target) }
+  for target in ["Wax", the_sheet()] { tab.click(target) }
+  start_lesson(tab, "Water on ink")
+  tab.click(the_sheet())
   expect is_asking(tab)
 }
 
@@ -159,7 +156,7 @@ test "a held space bar doesn't go on to accept the question that it raised" {
   set_time_limit(2m)
   tab = open_scrap()
   paint(tab, "Wax", [(100, 100)])
-  watch(tab, "Water on ink")
+  watch_lesson(tab, "Water on ink")
   tab.focus(the_sheet())
   tab.key_down("space")
   for _ in 0..3 { tab.key_repeat("space") }
@@ -170,14 +167,9 @@ test "a held space bar doesn't go on to accept the question that it raised" {
 
 test "a tap doesn't answer its own question, though a button appears under the finger" {
   set_time_limit(2m)
-  tab = open_blank_tab()
-  tab.add_touch_screen()
-  tab.set_reduced_motion(true)
-  tab.resize(800, 600)
-  tab.visit("/")
-  tab.set_frame_rate(5)
+  tab = open_touch_screen(800, 600)
   paint(tab, "Wax", [(100, 100)])
-  watch(tab, "Water on ink")
+  watch_lesson(tab, "Water on ink")
   sheet = tab.bounding_box(the_sheet())
   tab.tap(the_sheet())
   for button in [tab.bounding_box(accept), tab.bounding_box(decline)] {

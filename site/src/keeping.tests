@@ -2,7 +2,9 @@
 import random
 import test_tabs { BrowserTab, css, wait }
 import ./dye { Dye }
-import ./painter { glance, kept_sheet, open_scrap, open_studio, paint, tally, the_sheet, wetness }
+import ./painter {
+  glance, kept_sheet, open_scrap, open_studio, paint, tally, the_sheet, watch_lesson, wetness,
+}
 
 with test_tabs
 
@@ -124,8 +126,7 @@ fn Visit.follow(edit self, step: Step, tab: BrowserTab, edit rng: random.Rng) ->
 }
 
 fn Visit.watch(edit self, tab: BrowserTab) {
-  for button in ["Show me", "Water on ink"] { tab.click(button) }
-  glance()
+  watch_lesson(tab, "Water on ink")
   @is_watching = true
 }
 

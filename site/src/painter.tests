@@ -1,5 +1,5 @@
 // Steps that the page tests share. Places are in cells, on a sheet that's 540 by 360.
-import test_tabs { BrowserTab, TestColor, css, open_blank_tab, wait }
+import test_tabs { BoundingBox, BrowserTab, TestColor, css, open_blank_tab, wait }
 import ./packing { pack, unpack }
 import ./paper { Paper }
 import ./sheet { Sheet }
@@ -8,7 +8,18 @@ pub fn the_sheet() -> Text { css("#sheet") }
 
 // The page opens with a lesson, except for someone who has asked for less motion.
 pub fn open_studio(with_lesson: Bool = false) -> BrowserTab {
+  visit_studio(open_blank_tab(), with_lesson)
+}
+
+// A window that's under 600 wide gets a phone's sheet, which is 400 by 420.
+pub fn open_touch_screen(width: Int, height: Int) -> BrowserTab {
   tab = open_blank_tab()
+  tab.add_touch_screen()
+  tab.resize(width, height)
+  visit_studio(tab, false)
+}
+
+fn visit_studio(tab: BrowserTab, with_lesson: Bool) -> BrowserTab {
   tab.set_reduced_motion(not with_lesson)
   tab.visit("/")
   tab.set_frame_rate(5)
@@ -30,6 +41,24 @@ pub fn open_scrap() -> BrowserTab { open_kept(pack(Sheet(scrap))) }
 
 // Long enough for the next frame to show what has been done.
 pub fn glance() { wait(250ms) }
+
+// No frame passes, so a test can take its next step before the lesson shows.
+pub fn start_lesson(tab: BrowserTab, title: Str) {
+  for button in ["Show me", title] { tab.click(button) }
+}
+
+pub fn watch_lesson(tab: BrowserTab, title: Str) {
+  start_lesson(tab, title)
+  glance()
+}
+
+// Whether all of the box is inside a window of this size.
+pub fn is_in_view(box: BoundingBox, width: Int, height: Int) -> Bool {
+  box.x >= 0.0
+    and box.y >= 0.0
+    and box.x + box.width <= F64(width)
+    and box.y + box.height <= F64(height)
+}
 
 pub fn pixels(tab: BrowserTab, cells: Int) -> F64 {
   F64(cells) * tab.bounding_box(the_sheet()).width / 540.0

@@ -1,8 +1,8 @@
 // No tab replaces another tab's painting unless the painter agrees, having been told the truth.
 import test_tabs { BrowserTab, css, wait }
 import ./painter {
-  color, glance, is_bare, is_black, kept_sheet, open_scrap, open_studio, paint, tally, the_sheet,
-  wetness,
+  color, glance, is_bare, is_black, kept_sheet, open_scrap, open_studio, paint, start_lesson, tally,
+  the_sheet, wetness,
 }
 
 with test_tabs
@@ -162,12 +162,13 @@ test "New sheet and a lesson's question get no second question" {
   tab = open_scrap()
   _ = paint_elsewhere()
   painting = kept_sheet(tab)
-  steps: List<Text> = each(
-    ["New sheet", "Start this sheet"],
-    ["Show me", "Water on ink", "New sheet", "Start this sheet"],
-    ["Show me", "Water on ink", the_sheet(), "Replace my painting"],
+  (is_in_lesson, opener, yes) = each(
+    (false, "New sheet", "Start this sheet"),
+    (true, "New sheet", "Start this sheet"),
+    (true, the_sheet(), "Replace my painting"),
   )
-  for target in steps { tab.click(target) }
+  if is_in_lesson { start_lesson(tab, "Water on ink") }
+  for target in [opener, yes] { tab.click(target) }
   glance()
   expect tab.count(css("dialog")) == 0 and kept_sheet(tab) != painting
   try_to_change(tab, :pointer)
@@ -212,7 +213,8 @@ test "an open Join this lesson? stops promising an Undo once another tab has kep
   set_time_limit(3m)
   tab = open_studio()
   paint(tab, "Ink", [(100, 100), (200, 100)])
-  for target in ["Show me", "Hidden colors", the_sheet()] { tab.click(target) }
+  start_lesson(tab, "Hidden colors")
+  tab.click(the_sheet())
   expect tab.has_text(css("dialog"), "Undo brings it back")
   tab.hide()
   counts = paint_elsewhere()
@@ -228,13 +230,8 @@ test "an open Join this lesson? stops promising an Undo once another tab has kep
 
 // Each way to be told that Undo brings the kept painting back, and the button that agrees.
 fn ask_with_promise(tab: BrowserTab, is_lesson: Bool) -> Text {
-  steps: List<Text> = if is_lesson {
-    ["Show me", "Water on ink", the_sheet()]
-  } else {
-    ["New sheet"]
-  }
-
-  for target in steps { tab.click(target) }
+  if is_lesson { start_lesson(tab, "Water on ink") }
+  tab.click(if is_lesson { the_sheet() } else { "New sheet" })
   expect tab.has_text(css("dialog"), "only during this visit")
   if is_lesson { "Replace my painting" } else { "Start this sheet" }
 }
@@ -259,10 +256,7 @@ test "a question stops speaking of another tab's painting if the browser then re
   set_time_limit(3m)
   tab = open_scrap()
   is_lesson = each(false, true)
-  if is_lesson {
-    for button in ["Show me", "Water on ink"] { tab.click(button) }
-  }
-
+  if is_lesson { start_lesson(tab, "Water on ink") }
   tab.store(:local, "sheet-owner", "another tab's")
   try_to_change(tab, :pointer)
   expect tab.has_text(css("dialog"), "painted in another tab")

@@ -1,7 +1,7 @@
 import test_tabs { css, wait }
 import ./painter {
   color, glance, is_bare, is_black, is_blue, is_waxy, open_studio, paint, pixels, tally, the_sheet,
-  wetness,
+  watch_lesson, wetness,
 }
 
 with test_tabs
@@ -43,12 +43,7 @@ test "the moon stays white in a blue sky, and the painter's sheet outlasts two l
   set_time_limit(5m)
   tab = open_studio()
   paint(tab, "Ink", [(360, 100), (400, 100)])
-  for title in ["Water on ink", "A moon of wax"] {
-    tab.click("Show me")
-    tab.click(title)
-    glance()
-  }
-
+  for title in ["Water on ink", "A moon of wax"] { watch_lesson(tab, title) }
   wait(20s)
   expect wetness(tab) == "Dry" and tab.has_text(css("footer"), "Ink keeps its line")
   expect is_bare(color(tab, 378, 100)) and is_bare(color(tab, 378, 124))
@@ -74,7 +69,10 @@ test "Redo after a lesson brings back the painter's stroke, and not the lesson" 
   tab = open_studio()
   paint(tab, "Wax", [(100, 100)])
   paint(tab, "Wax", [(200, 100)])
-  for button in ["Undo", "Show me", "Water on ink", "Use your own sheet", "Redo"] {
+  tab.click("Undo")
+  glance()
+  watch_lesson(tab, "Water on ink")
+  for button in ["Use your own sheet", "Redo"] {
     tab.click(button)
     glance()
   }
@@ -89,9 +87,7 @@ test "a finger that was already on the sheet doesn't join a lesson" {
   tab = open_studio()
   paint(tab, "Wax", [(100, 100)])
   tab.finger_down(the_sheet(), pixels(tab, 300), pixels(tab, 300))
-  tab.click("Show me")
-  tab.click("Water on ink")
-  glance()
+  watch_lesson(tab, "Water on ink")
   tab.finger_up()
   glance()
   tab.reload()

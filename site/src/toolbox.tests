@@ -1,25 +1,15 @@
 // The Mirror switch, and what the page paints while it's on.
-import test_tabs { BrowserTab, becomes_true, css, open_blank_tab, role, wait }
+import test_tabs { BrowserTab, becomes_true, css, role, wait }
 import ./cell { Cell }
 import ./painter {
-  color, glance, is_bare, is_black, is_waxy, kept_sheet, open_studio, paint, point, tally,
-  the_sheet, wetness,
+  color, glance, is_bare, is_black, is_in_view, is_waxy, kept_sheet, open_studio, open_touch_screen,
+  paint, point, start_lesson, tally, the_sheet, wetness,
 }
 
 with test_tabs
 
 fn are_black(tab: BrowserTab, columns: [Int], row: Int) -> List<Bool> {
   columns.map(x => is_black(color(tab, x, row)))
-}
-
-fn open_phone() -> BrowserTab {
-  tab = open_blank_tab()
-  tab.add_touch_screen()
-  tab.set_reduced_motion(true)
-  tab.resize(390, 844)
-  tab.visit("/")
-  tab.set_frame_rate(5)
-  tab
 }
 
 test "Mirror starts off, goes by its switch or by M, and isn't a step of Undo or kept" {
@@ -82,7 +72,7 @@ test "a stroke stays mirrored, or not, as it was pressed, and switching copies n
 
 test "a finger and the keyboard are both mirrored across a phone's narrower sheet" {
   set_time_limit(2m)
-  tab = open_phone()
+  tab = open_touch_screen(390, 844)
   for control in ["Mirror", "Ink"] { tab.tap(control) }
   cell = tab.bounding_box(the_sheet()).width / 400.0
   tab.finger_down(the_sheet(), 60.0 * cell, 100.0 * cell)
@@ -102,7 +92,8 @@ test "a lesson isn't mirrored, and switching Mirror neither joins it nor asks to
   set_time_limit(10m)
   tab = open_studio()
   paint(tab, "Ink", [(100, 100)])
-  for control in ["Mirror", "Show me", "Sky and hills"] { tab.click(control) }
+  tab.click("Mirror")
+  start_lesson(tab, "Sky and hills")
   for _ in 0..2 {
     wait(2s)
     tab.press("m")
@@ -117,7 +108,7 @@ test "a lesson isn't mirrored, and switching Mirror neither joins it nor asks to
 
 test "the switch is in view with the tools, and switching it doesn't move the sheet" {
   set_time_limit(3m)
-  tab = if each(false, true) { open_phone() } else { open_studio() }
+  tab = if each(false, true) { open_touch_screen(390, 844) } else { open_studio() }
   sizes = [
     (1280, 800), (390, 844), (844, 390), (1366, 680), (1000, 500), (800, 600), (320, 568),
     (568, 320),
@@ -127,8 +118,7 @@ test "the switch is in view with the tools, and switching it doesn't move the sh
     boxes = tab.bounding_boxes(css("#sheet, .tool, .mirror"))
     expect boxes.size == 8 and not tab.overflows_horizontally(css(".mirror"))
     for i, box in boxes {
-      expect box.x >= 0.0 and box.x + box.width <= F64(width)
-      expect box.y >= 0.0 and box.y + box.height <= F64(height)
+      expect is_in_view(box, width, height)
       expect not boxes[..i].any(other => other.overlaps(box))
     }
 

@@ -1,6 +1,7 @@
 import test_tabs { BrowserTab, css }
 import ./painter {
-  color, colors_below, glance, is_bare, is_black, open_scrap, open_studio, paint, tally,
+  color, colors_below, glance, is_bare, is_black, open_scrap, open_studio, paint, start_lesson,
+  tally,
 }
 
 with test_tabs
@@ -60,10 +61,8 @@ test "a bad seed starts nothing" {
 test "undo skips a lesson that a new sheet replaced" {
   tab = open_studio()
   paint(tab, "Ink", [(100, 100)])
-  for button in ["Show me", "A moon of wax", "New sheet", "Start this sheet", "Undo"] {
-    tab.click(button)
-  }
-
+  start_lesson(tab, "A moon of wax")
+  for button in ["New sheet", "Start this sheet", "Undo"] { tab.click(button) }
   glance()
   expect is_black(color(tab, 100, 100))
 }

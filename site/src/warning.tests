@@ -1,5 +1,8 @@
-import test_tabs { BrowserTab, css, open_blank_tab, wait }
-import ./painter { color, glance, is_black, open_scrap, open_studio, paint, the_sheet }
+import test_tabs { BrowserTab, css, wait }
+import ./painter {
+  color, glance, is_black, is_in_view, open_scrap, open_studio, open_touch_screen, paint,
+  start_lesson, the_sheet, watch_lesson,
+}
 
 with test_tabs
 
@@ -51,8 +54,7 @@ test "a tab that never heard of the other's sheet warns when it's next shown, ev
   set_time_limit(2m)
   tab = open_scrap()
   paint(tab, "Wax", [(100, 100)])
-  for button in ["Show me", "Water on ink"] { tab.click(button) }
-  glance()
+  watch_lesson(tab, "Water on ink")
   tab.hide()
   tab.store(:local, "sheet-edition", "another tab's", is_heard: false)
   expect warnings(tab).is_empty()
@@ -85,8 +87,7 @@ test "the warning is in view, and neither covers nor moves the sheet, nor covers
   for i, (width, height) in sizes {
     tab.resize(width, height)
     warning = tab.bounding_box(css(".alert"))
-    expect warning.x >= 0.0 and warning.x + warning.width <= F64(width)
-    expect warning.y >= 0.0 and warning.y + warning.height <= F64(height)
+    expect is_in_view(warning, width, height)
     expect tab.bounding_box(the_sheet()) == places[i]
     expect not tab.bounding_boxes(css("canvas, button, input")).any(box => box.overlaps(warning))
   }
@@ -94,24 +95,18 @@ test "the warning is in view, and neither covers nor moves the sheet, nor covers
 
 test "on a phone that's held sideways, the sheet, the six tools and the warning are all in view" {
   set_time_limit(3m)
-  tab = open_blank_tab()
-  tab.add_touch_screen()
-  tab.set_reduced_motion(true)
 
   // A phone that was upright when the page opened has a taller sheet.
-  if each(false, true) { tab.resize(390, 844) }
-  tab.visit("/")
-  tab.set_frame_rate(5)
+  tab = if each(false, true) { open_touch_screen(390, 844) } else { open_touch_screen(1280, 800) }
   paint(tab, "Wash", [(100, 100)])
   tab.store(:local, "sheet-edition", "another tab's")
-  for button in ["Show me", "Sky and hills"] { tab.click(button) }
+  start_lesson(tab, "Sky and hills")
   for (width, height) in [(844, 390), (932, 430), (1096, 411), (844, 320), (667, 375), (568, 320)] {
     tab.resize(width, height)
     boxes = tab.bounding_boxes(css("#sheet, .tool, .alert, .invitation, .size, header, footer"))
     expect boxes.size == 12 and tab.bounding_box(css(".studio")).height == F64(height)
     for i, box in boxes {
-      expect box.x >= 0.0 and box.x + box.width <= F64(width)
-      expect box.y >= 0.0 and box.y + box.height <= F64(height)
+      expect is_in_view(box, width, height)
       expect not boxes[..i].any(other => other.overlaps(box))
     }
 
