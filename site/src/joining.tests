@@ -4,6 +4,7 @@ import ./painter {
   color, glance, is_bare, is_black, is_waxy, kept_sheet, open_scrap, open_studio, open_touch_screen,
   paint, start_lesson, tally, the_sheet, watch_lesson, wetness,
 }
+import ./ways { Way, try_way }
 
 with test_tabs
 
@@ -46,39 +47,23 @@ test "declining keeps the line, and after accepting one Undo brings it back" {
   expect is_black(color(tab, 150, 300)) and tally(tab) == line and tab.is_disabled("Undo")
 }
 
-type Way = pointer | finger | space_bar | soak_button | soak_key | dry_button | dry_key
-
-fn try_to_join(tab: BrowserTab, way: Way) {
-  match way {
-    :pointer => tab.click(the_sheet())
-    :finger => tab.tap(the_sheet())
-    :space_bar => tab.press_in(the_sheet(), "space")
-    :soak_button => tab.click("Wet it all")
-    :soak_key => tab.press("a")
-    :dry_button => tab.click("Dry it now")
-    :dry_key => tab.press("d")
-  }
-
-  glance()
-}
-
 test "every way of joining asks, and leaves no mark whatever the answer is" {
   set_time_limit(5m)
   tab = open_scrap()
   paint(tab, "Wax", [(100, 100)])
   painting = kept_sheet(tab).cells
-  for way in Way.all {
+  for way in Way.all.filter(it => it.joins_lesson) {
     // This lesson has wet ink from the start, and no wax.
     watch_lesson(tab, "Water on ink")
     for is_escaped in [true, false] {
-      try_to_join(tab, way)
+      try_way(tab, way)
       expect is_asking(tab)
       if is_escaped { tab.press("escape") } else { tab.click(decline) }
       glance()
       expect is_watching(tab) and not is_asking(tab) and kept_sheet(tab).cells == painting
     }
 
-    try_to_join(tab, way)
+    try_way(tab, way)
     tab.click(accept)
     glance()
     joined = kept_sheet(tab).cells

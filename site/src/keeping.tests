@@ -5,6 +5,7 @@ import ./dye { Dye }
 import ./painter {
   glance, kept_sheet, open_scrap, open_studio, paint, tally, the_sheet, watch_lesson, wetness,
 }
+import ./ways { Way, begin_way, end_way, prepare_for }
 
 with test_tabs
 
@@ -166,34 +167,13 @@ test "the browser keeps the last sheet that the painter chose to keep, and a les
   }
 }
 
-type Change = pointer | finger | space_bar | soak | dry | undo | redo | new_sheet
-
 test "every kind of change is kept, though the tab is hidden before it draws another frame" {
   set_time_limit(5m)
   tab = open_scrap()
-  for change in Change.all {
-    // This leaves something to dry, to undo and to redo.
-    for y in [100, 300] { paint(tab, "Ink", [(40 + Int(change) * 60, y)]) }
-    tab.click("Undo")
-    glance()
+  for way in Way.all {
+    prepare_for(tab, way)
     before = kept_sheet(tab)
-    match change {
-      :pointer => {
-        tab.hover(the_sheet())
-        tab.pointer_down()
-      }
-      :finger => tab.finger_down(the_sheet(), 20.0, 300.0)
-      :space_bar => {
-        tab.focus(the_sheet())
-        tab.key_down("space")
-      }
-      :soak => tab.click("Wet it all")
-      :dry => tab.click("Dry it now")
-      :undo => tab.click("Undo")
-      :redo => tab.click("Redo")
-      :new_sheet => for button in ["New sheet", "Start this sheet"] { tab.click(button) }
-    }
-
+    begin_way(tab, way)
     tab.hide()
     wait(1s)
     expect kept_sheet(tab) != before
@@ -201,12 +181,7 @@ test "every kind of change is kept, though the tab is hidden before it draws ano
     tab.show()
     glance()
     expect tally(tab) == kept
-    match change {
-      :pointer => tab.pointer_up()
-      :finger => tab.finger_up()
-      :space_bar => tab.key_up("space")
-      else => {}
-    }
+    end_way(tab, way)
   }
 }
 

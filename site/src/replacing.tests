@@ -4,6 +4,7 @@ import ./painter {
   color, glance, is_bare, is_black, kept_sheet, open_scrap, open_studio, paint, start_lesson, tally,
   the_sheet, wetness,
 }
+import ./ways { Way, prepare_for, try_way }
 
 with test_tabs
 
@@ -76,56 +77,22 @@ test "a second Undo with nothing to bring back asks nothing and replaces nothing
   expect is_black(color(tab, 250, 200)) and tally(tab) == counts
 }
 
-type Way =
-  | pointer
-  | finger
-  | space_bar
-  | soak_button
-  | soak_key
-  | dry_button
-  | dry_key
-  | undo_button
-  | undo_key
-  | redo_button
-  | redo_key
-
-fn try_to_change(tab: BrowserTab, way: Way) {
-  match way {
-    :pointer => tab.click(the_sheet())
-    :finger => tab.tap(the_sheet())
-    :space_bar => tab.press_in(the_sheet(), "space")
-    :soak_button => tab.click("Wet it all")
-    :soak_key => tab.press("a")
-    :dry_button => tab.click("Dry it now")
-    :dry_key => tab.press("d")
-    :undo_button => tab.click("Undo")
-    :undo_key => tab.press("ctrl+z")
-    :redo_button => tab.click("Redo")
-    :redo_key => tab.press("ctrl+shift+z")
-  }
-
-  glance()
-}
-
 test "every way of changing a sheet asks each time another tab has kept one, and leaves no mark" {
   set_time_limit(5m)
   tab = open_scrap()
-  for way in Way.all {
-    // This leaves something to dry, to undo and to redo.
-    for y in [100, 300] { paint(tab, "Ink", [(40 + Int(way) * 40, y)]) }
-    tab.click("Undo")
-    glance()
+  for way in Way.all.filter(it => it.raises_question) {
+    prepare_for(tab, way)
     (own, others) = (tally(tab), paint_elsewhere())
     painting = kept_sheet(tab)
     for is_escaped in [true, false] {
-      try_to_change(tab, way)
+      try_way(tab, way)
       expect is_asking(tab)
       if is_escaped { tab.press("escape") } else { tab.click(decline) }
       glance()
       expect not is_asking(tab) and kept_sheet(tab) == painting
     }
 
-    try_to_change(tab, way)
+    try_way(tab, way)
     tab.click(accept)
     glance()
     soot = kept_sheet(tab).cells.sum(cell => Int(cell.dyes[0]))
@@ -145,7 +112,7 @@ test "a stroke that was already down doesn't replace a painting that's kept befo
   tab.finger_up()
   wait(10s)
   expect kept_sheet(tab) == painting and tab.count(css(".alert")) == 1
-  try_to_change(tab, :pointer)
+  try_way(tab, :pointer)
   expect is_asking(tab)
 }
 
@@ -153,7 +120,7 @@ test "it asks though this tab never heard of the other's sheet, or that's still 
   set_time_limit(2m)
   tab = open_scrap()
   tab.store(:local, each("sheet-edition", "sheet-owner"), "another tab's", is_heard: false)
-  try_to_change(tab, :pointer)
+  try_way(tab, :pointer)
   expect is_asking(tab)
 }
 
@@ -171,7 +138,7 @@ test "New sheet and a lesson's question get no second question" {
   for target in [opener, yes] { tab.click(target) }
   glance()
   expect tab.count(css("dialog")) == 0 and kept_sheet(tab) != painting
-  try_to_change(tab, :pointer)
+  try_way(tab, :pointer)
   expect not is_asking(tab)
 }
 
@@ -183,7 +150,7 @@ test "once the painter has agreed, the tab asks no more though its sheet can't b
   tab.set_storage_full(true)
   for target in ["Wax", the_sheet(), accept] { tab.click(target) }
   glance()
-  try_to_change(tab, :pointer)
+  try_way(tab, :pointer)
   expect not is_asking(tab) and kept_sheet(tab) == painting
   tab.set_storage_full(false)
   paint(tab, "Wax", [(100, 100)])
@@ -203,7 +170,7 @@ test "nothing is asked if the other tab's sheet was refused, or the site's data 
     tab.set_storage_full(false)
   }
 
-  try_to_change(tab, :pointer)
+  try_way(tab, :pointer)
   expect not is_asking(tab) and kept_sheet(tab).cells[18 * 54 + 27].is_waxed
 }
 
@@ -258,7 +225,7 @@ test "a question stops speaking of another tab's painting if the browser then re
   is_lesson = each(false, true)
   if is_lesson { start_lesson(tab, "Water on ink") }
   tab.store(:local, "sheet-owner", "another tab's")
-  try_to_change(tab, :pointer)
+  try_way(tab, :pointer)
   expect tab.has_text(css("dialog"), "painted in another tab")
   tab.store(:local, "sheet-owner", none)
   glance()
