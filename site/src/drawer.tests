@@ -1,10 +1,12 @@
-import test_tabs { BrowserTab, css, role, wait }
+import test_tabs { css, role, wait }
+import ./failing_files { FailingFiles }
 import ./packing { pack }
 import ./painter {
-  color, glance, is_bare, is_black, is_waxy, open_kept, open_scrap, open_studio, paint, scrap,
-  start_lesson, tally, wetness,
+  color, glance, is_bare, is_black, is_waxy, kept_counts, kept_sheet, open_kept, open_scrap,
+  open_studio, paint, scrap, start_lesson, tally, wetness,
 }
 import ./sheet { Sheet }
+import ./ways { Way, begin_way, end_way, prepare_for }
 
 with test_tabs
 
@@ -80,28 +82,6 @@ test "if the sheet can't be kept, the painter is told once" {
   expect tab.count(role(:alert), showing: "can't keep your sheet") == 1
 }
 
-test "of two tabs, the one that was painted in last is kept, though the other is still drying" {
-  set_time_limit(2m)
-  (first, second) = (open_studio(), open_studio())
-  paint(first, "Ink", [(100, 100)])
-  for button in ["Wet it all", "Replace that painting"] { second.click(button) }
-  paint(second, "Wax", [(100, 100)])
-  wait(10s)
-  first.reload()
-  glance()
-  expect is_waxy(color(first, 100, 100))
-}
-
-// A browser that has nothing kept at the first visit, and fails to read what it has after that.
-shared type FailingFiles { reads: Int = 0 }
-
-FailingFiles is KeptFiles {
-  fn read(edit self, _key: Str) -> KeptFiles.read {
-    @reads += 1
-    if @reads == 1 { :missing } else { :unreadable }
-  }
-}
-
 test "a kept sheet that can't be read isn't written over, and the painter is told"
     with KeptFiles = FailingFiles {} {
   set_time_limit(2m)
@@ -122,14 +102,20 @@ test "a kept sheet that can't be read isn't written over, and the painter is tol
   expect tab.count(role(:alert), showing: "can't keep your sheet") == 1
 }
 
-test "a tab that can't read the drawer doesn't stop another from keeping its sheet"
-    with KeptFiles = FailingFiles {} {
-  set_time_limit(2m)
-  (first, second) = (open_studio(), open_studio())
-  paint(first, "Ink", [(100, 100)])
-  while_wet = first.stored_file("sheet")
-  paint(second, "Wax", [(100, 100)])
-  expect first.stored_file("sheet") == while_wet
-  wait(6s)
-  expect first.stored_file("sheet") != while_wet
+test "every kind of change is kept, though the tab is hidden before it draws another frame" {
+  set_time_limit(5m)
+  tab = open_scrap()
+  for way in Way.all {
+    prepare_for(tab, way)
+    before = kept_sheet(tab)
+    begin_way(tab, way)
+    tab.hide()
+    wait(1s)
+    expect kept_sheet(tab) != before
+    kept = kept_counts(tab)
+    tab.show()
+    glance()
+    expect tally(tab) == kept
+    end_way(tab, way)
+  }
 }

@@ -1,8 +1,8 @@
 // A lesson never replaces a painting unless the painter agrees to it.
 import test_tabs { BrowserTab, css, wait }
 import ./painter {
-  color, glance, is_bare, is_black, is_waxy, kept_sheet, open_scrap, open_studio, open_touch_screen,
-  paint, start_lesson, tally, the_sheet, watch_lesson, wetness,
+  color, glance, is_asked_to_join, is_black, is_waxy, kept_sheet, open_scrap, open_studio,
+  open_touch_screen, paint, start_lesson, tally, the_sheet, watch_lesson, wetness,
 }
 import ./ways { Way, try_way }
 
@@ -10,10 +10,6 @@ with test_tabs
 
 const accept = "Replace my painting"
 const decline = "Keep my painting"
-
-fn is_asking(tab: BrowserTab) -> Bool {
-  tab.count(css("dialog"), showing: "The kept painting will be replaced") == 1
-}
 
 fn is_watching(tab: BrowserTab) -> Bool { tab.count(css(".invitation")) == 1 }
 
@@ -24,10 +20,10 @@ test "declining keeps the line, and after accepting one Undo brings it back" {
   line = tally(tab)
   watch_lesson(tab, "A moon of wax")
   tab.click(the_sheet())
-  expect is_asking(tab)
+  expect is_asked_to_join(tab)
   tab.click(decline)
   glance()
-  expect is_watching(tab) and not is_asking(tab)
+  expect is_watching(tab) and not is_asked_to_join(tab)
   tab.reload()
   glance()
   expect is_black(color(tab, 150, 300)) and tally(tab) == line
@@ -57,10 +53,10 @@ test "every way of joining asks, and leaves no mark whatever the answer is" {
     watch_lesson(tab, "Water on ink")
     for is_escaped in [true, false] {
       try_way(tab, way)
-      expect is_asking(tab)
+      expect is_asked_to_join(tab)
       if is_escaped { tab.press("escape") } else { tab.click(decline) }
       glance()
-      expect is_watching(tab) and not is_asking(tab) and kept_sheet(tab).cells == painting
+      expect is_watching(tab) and not is_asked_to_join(tab) and kept_sheet(tab).cells == painting
     }
 
     try_way(tab, way)
@@ -97,35 +93,7 @@ test "a first visit, or a sheet with only water on it, joins at once and paints"
   }
 
   paint(tab, "Wax", [(500, 340)])
-  expect not is_asking(tab) and not is_watching(tab) and is_waxy(color(tab, 500, 340))
-}
-
-test "the opening lesson asks once another tab has kept a sheet, even one that was refused at first" {
-  set_time_limit(3m)
-  (other, tab) = (open_studio(), open_studio(with_lesson: true))
-  tab.hide()
-  other.set_storage_full(each(false, true))
-  paint(other, "Ink", [(100, 100)])
-  other.set_storage_full(false)
-  wait(6s)
-  other.close()
-  tab.show()
-  painting = tab.stored_file("sheet")
-  tab.click(the_sheet())
-  expect is_asking(tab) and tab.has_text(css("dialog"), "Undo here won't bring it back")
-  tab.click(decline)
-  glance()
-  expect painting is not none and tab.stored_file("sheet") == painting
-  for target in [the_sheet(), accept] { tab.click(target) }
-  glance()
-  expect tab.stored_file("sheet") != painting
-}
-
-test "it asks though this tab never heard of the other's sheet, or that's still being written" {
-  tab = open_studio(with_lesson: true)
-  tab.store(:local, each("sheet-edition", "sheet-owner"), "another tab's", is_heard: false)
-  tab.click(the_sheet())
-  expect is_asking(tab)
+  expect not is_asked_to_join(tab) and not is_watching(tab) and is_waxy(color(tab, 500, 340))
 }
 
 test "a stroke that no frame has shown yet is asked about too" {
@@ -134,7 +102,7 @@ test "a stroke that no frame has shown yet is asked about too" {
   for target in ["Wax", the_sheet()] { tab.click(target) }
   start_lesson(tab, "Water on ink")
   tab.click(the_sheet())
-  expect is_asking(tab)
+  expect is_asked_to_join(tab)
 }
 
 test "a held space bar doesn't go on to accept the question that it raised" {
@@ -166,7 +134,7 @@ test "a tap doesn't answer its own question, though a button appears under the f
     )
     tab.finger_up()
     glance()
-    expect is_asking(tab)
+    expect is_asked_to_join(tab)
   }
 
   // That finger is no longer holding the tool, so another can.

@@ -1,5 +1,6 @@
 // Steps that the page tests share. Places are in cells, on a sheet that's 540 by 360.
 import test_tabs { BoundingBox, BrowserTab, TestColor, css, open_blank_tab, wait }
+import ./dye { Dye }
 import ./packing { pack, unpack }
 import ./paper { Paper }
 import ./sheet { Sheet }
@@ -109,7 +110,19 @@ pub fn wetness(tab: BrowserTab) -> Text { tab.texts(css("#wetness")).join("") }
 // A line for each dye, with its name, the units on the sheet and the units blotted off.
 pub fn tally(tab: BrowserTab) -> List<Text> { tab.texts(css(".tally tbody tr")) }
 
+pub fn warnings(tab: BrowserTab) -> List<Text> { tab.texts(css(".alert")) }
+
+pub fn is_asked_to_join(tab: BrowserTab) -> Bool {
+  tab.count(css("dialog"), showing: "The kept painting will be replaced") == 1
+}
+
 pub fn kept_sheet(tab: BrowserTab) -> Sheet {
   kept = tab.stored_file("sheet") else panic("no sheet was kept")
   unpack(kept.body) else panic("what was kept isn't a sheet")
+}
+
+// The tally that the kept sheet would have, if nothing has been blotted off it.
+pub fn kept_counts(tab: BrowserTab) -> List<Text> {
+  cells = kept_sheet(tab).cells
+  Dye.all.map(dye => "{dye.label} {cells.sum(cell => Int(cell.dyes[Int(dye)])).with_commas()} 0")
 }

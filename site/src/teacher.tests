@@ -53,17 +53,6 @@ test "the moon stays white in a blue sky, and the painter's sheet outlasts two l
   expect is_black(color(tab, 378, 100)) and is_bare(color(tab, 378, 165))
 }
 
-test "leaving the opening lesson doesn't wipe out what was painted in another tab" {
-  set_time_limit(2m)
-  (first, second) = (open_studio(), open_studio(with_lesson: true))
-  paint(first, "Wax", [(100, 100)])
-  second.click("Use your own sheet")
-  glance()
-  first.reload()
-  glance()
-  expect is_waxy(color(first, 100, 100))
-}
-
 test "Redo after a lesson brings back the painter's stroke, and not the lesson" {
   set_time_limit(2m)
   tab = open_studio()

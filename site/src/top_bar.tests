@@ -1,7 +1,6 @@
-import test_tabs { BrowserTab, css }
+import test_tabs { css }
 import ./painter {
-  color, colors_below, glance, is_bare, is_black, open_scrap, open_studio, paint, start_lesson,
-  tally,
+  color, colors_below, glance, is_bare, is_black, open_studio, paint, start_lesson, tally,
 }
 
 with test_tabs
@@ -65,33 +64,4 @@ test "undo skips a lesson that a new sheet replaced" {
   for button in ["New sheet", "Start this sheet", "Undo"] { tab.click(button) }
   glance()
   expect is_black(color(tab, 100, 100))
-}
-
-// What New sheet's dialog says of Undo.
-fn way_back(tab: BrowserTab) -> Text {
-  tab.click("New sheet")
-  words = tab.texts(css("dialog hgroup p")).join("")
-  tab.click("Cancel")
-  words
-}
-
-test "New sheet says that Undo won't bring back another tab's painting, while that's the kept one" {
-  set_time_limit(3m)
-  (first, second) = (open_scrap(), open_studio())
-  paint(first, "Wax", [(100, 100)])
-  expect way_back(first).contains("Undo brings that back")
-  for button in ["Wet it all", "Replace that painting"] { second.click(button) }
-  glance()
-  expect way_back(first).contains("in another tab, so Undo here won't bring it back")
-  expect way_back(second).contains("Undo brings that back")
-  for button in ["Wet it all", "Replace that painting"] { first.click(button) }
-  glance()
-  expect way_back(first).contains("Undo brings that back")
-}
-
-test "New sheet says so though this tab never heard of the other's painting" {
-  set_time_limit(2m)
-  tab = open_scrap()
-  tab.store(:local, "sheet-edition", "another tab's", is_heard: false)
-  expect way_back(tab).contains("Undo here won't bring it back")
 }

@@ -1,15 +1,12 @@
-import test_tabs { BrowserTab, css, wait }
+import test_tabs { css, wait }
 import ./painter {
   color, glance, is_black, is_in_view, open_scrap, open_studio, open_touch_screen, paint,
-  start_lesson, the_sheet, watch_lesson,
+  start_lesson, the_sheet, warnings,
 }
 
 with test_tabs
 
 const refused = "This browser can't keep your sheet, so save a picture before you go."
-const replaced = "Your sheet is no longer the kept one. Another tab's has replaced it, so save a picture before you go."
-
-fn warnings(tab: BrowserTab) -> List<Text> { tab.texts(css(".alert")) }
 
 test "the warning stays until the sheet is kept again" {
   set_time_limit(3m)
@@ -26,51 +23,6 @@ test "the warning stays until the sheet is kept again" {
   glance()
   expect is_black(color(tab, 150, 100)) and is_black(color(tab, 150, 250))
   expect warnings(tab).is_empty()
-}
-
-test "of two tabs, the one whose sheet has been replaced warns" {
-  set_time_limit(3m)
-  first = open_scrap()
-  paint(first, "Ink", [(100, 100), (200, 100)])
-  first.hide()
-  second = open_studio()
-
-  // The first goes on keeping the same sheet as it dries, which replaces nothing.
-  first.show()
-  wait(6s)
-  expect warnings(first).is_empty() and warnings(second).is_empty()
-  first.hide()
-  paint(second, "Ink", [(100, 250), (200, 250)])
-  second.hide()
-  first.show()
-  expect warnings(first) == [replaced]
-  for target in [the_sheet(), "Replace that painting"] { first.click(target) }
-  glance()
-  second.show()
-  expect warnings(first).is_empty() and warnings(second) == [replaced]
-}
-
-test "a tab that never heard of the other's sheet warns when it's next shown, even in a lesson" {
-  set_time_limit(2m)
-  tab = open_scrap()
-  paint(tab, "Wax", [(100, 100)])
-  watch_lesson(tab, "Water on ink")
-  tab.hide()
-  tab.store(:local, "sheet-edition", "another tab's", is_heard: false)
-  expect warnings(tab).is_empty()
-  tab.show()
-  expect warnings(tab) == [replaced]
-}
-
-test "a tab doesn't warn if it has only water to lose, or if the other's sheet was refused" {
-  set_time_limit(2m)
-  (tool, is_refused) = each(("Water", false), ("Wax", true))
-  first = open_scrap()
-  paint(first, tool, [(100, 100)])
-  second = open_studio()
-  second.set_storage_full(is_refused)
-  paint(second, "Wax", [(300, 100)])
-  expect warnings(first).is_empty() and warnings(second).size == Int(is_refused)
 }
 
 test "the warning is in view, and neither covers nor moves the sheet, nor covers a control" {

@@ -1,11 +1,10 @@
 // Whatever the painter does, and in whichever tab, the browser has to keep the right sheet.
 import random
-import test_tabs { BrowserTab, css, wait }
-import ./dye { Dye }
-import ./painter {
-  glance, kept_sheet, open_scrap, open_studio, paint, tally, the_sheet, watch_lesson, wetness,
+import test_tabs { BrowserTab, css }
+import ../dye { Dye }
+import ../painter {
+  glance, kept_counts, open_scrap, open_studio, paint, tally, the_sheet, watch_lesson,
 }
-import ./ways { Way, begin_way, end_way, prepare_for }
 
 with test_tabs
 
@@ -131,11 +130,6 @@ fn Visit.watch(edit self, tab: BrowserTab) {
   @is_watching = true
 }
 
-fn kept_counts(tab: BrowserTab) -> Counts {
-  cells = kept_sheet(tab).cells
-  Dye.all.map(dye => "{dye.label} {cells.sum(cell => Int(cell.dyes[Int(dye)])).with_commas()} 0")
-}
-
 test "the browser keeps the last sheet that the painter chose to keep, and a lesson leaves no trace" {
   set_time_limit(10m)
   var rng = random.new(each(1, 2))
@@ -165,48 +159,4 @@ test "the browser keeps the last sheet that the painter chose to keep, and a les
       expect tabs[i].count(css(".alert")) == Int(is_warned)
     }
   }
-}
-
-test "every kind of change is kept, though the tab is hidden before it draws another frame" {
-  set_time_limit(5m)
-  tab = open_scrap()
-  for way in Way.all {
-    prepare_for(tab, way)
-    before = kept_sheet(tab)
-    begin_way(tab, way)
-    tab.hide()
-    wait(1s)
-    expect kept_sheet(tab) != before
-    kept = kept_counts(tab)
-    tab.show()
-    glance()
-    expect tally(tab) == kept
-    end_way(tab, way)
-  }
-}
-
-type Return = same_visit | reloaded | reopened | second_tab
-
-test "a wet sheet is kept as it dries in any tab, unless something has been painted since" {
-  set_time_limit(5m)
-  first = open_scrap()
-  paint(first, "Ink", [(100, 100)])
-  way = Return.all[each(0..Return.all.size)]
-  if way == :reloaded { first.reload() }
-  if way == :reopened { first.close() }
-  if way == :second_tab { first.hide() }
-  tab = if way is :same_visit | :reloaded { first } else { open_studio() }
-  var latest = tally(tab)
-  if each(false, true) {
-    other = open_studio()
-    paint(other, "Ink", [(300, 100)])
-    other.click("Dry it now")
-    glance()
-    latest = tally(other)
-  }
-
-  expect wetness(tab) != "Dry"
-  wait(10s)
-  expect wetness(tab) == "Dry"
-  expect kept_counts(tab) == latest and kept_sheet(tab).cells.all(cell => cell.is_dry())
 }

@@ -1,10 +1,10 @@
 // No tab replaces another tab's painting unless the painter agrees, having been told the truth.
 import test_tabs { BrowserTab, css, wait }
-import ./painter {
-  color, glance, is_bare, is_black, kept_sheet, open_scrap, open_studio, paint, start_lesson, tally,
-  the_sheet, wetness,
+import ../painter {
+  color, glance, is_asked_to_join, is_bare, is_black, kept_sheet, open_scrap, open_studio, paint,
+  start_lesson, tally, the_sheet, wetness,
 }
-import ./ways { Way, prepare_for, try_way }
+import ../ways { Way, prepare_for, try_way }
 
 with test_tabs
 
@@ -12,7 +12,7 @@ const accept = "Replace that painting"
 const decline = "Keep that painting"
 const question = "The kept painting was painted in another tab, and this tab's sheet would replace it. Undo won't bring that painting back. If you keep it, reloading this page shows it."
 
-fn is_asking(tab: BrowserTab) -> Bool { tab.count(css("dialog"), showing: question) == 1 }
+fn is_asked_to_replace(tab: BrowserTab) -> Bool { tab.count(css("dialog"), showing: question) == 1 }
 
 // Another tab draws a line, dries it and is closed. Returns its counts of dye.
 fn paint_elsewhere() -> List<Text> {
@@ -35,9 +35,9 @@ test "an old tab's blank sheet asks before it replaces a newer painting" {
   tab = open_studio()
   counts = paint_elsewhere()
   paint(tab, "Water", [(50, 50)])
-  expect is_asking(tab) and wetness(tab) == "Dry"
+  expect is_asked_to_replace(tab) and wetness(tab) == "Dry"
   for button in [decline, "Wet it all"] { tab.click(button) }
-  expect is_asking(tab)
+  expect is_asked_to_replace(tab)
   tab.press("escape")
   reload(tab)
   expect is_black(color(tab, 250, 200)) and tally(tab) == counts
@@ -52,12 +52,12 @@ test "accepting keeps this tab's sheet as it is, and then the tab asks no more" 
   _ = paint_elsewhere()
   tab.click("Undo")
   glance()
-  expect is_asking(tab) and tab.count(css(".alert")) == 1
+  expect is_asked_to_replace(tab) and tab.count(css(".alert")) == 1
   tab.click(accept)
   glance()
   expect is_black(color(tab, 150, 100)) and wetness(tab) == "Dry" and tab.count(css(".alert")) == 0
   paint(tab, "Ink", [(100, 300), (200, 300)])
-  expect not is_asking(tab)
+  expect not is_asked_to_replace(tab)
   reload(tab)
   expect is_black(color(tab, 150, 100)) and is_black(color(tab, 150, 300))
   expect is_bare(color(tab, 250, 200))
@@ -86,10 +86,10 @@ test "every way of changing a sheet asks each time another tab has kept one, and
     painting = kept_sheet(tab)
     for is_escaped in [true, false] {
       try_way(tab, way)
-      expect is_asking(tab)
+      expect is_asked_to_replace(tab)
       if is_escaped { tab.press("escape") } else { tab.click(decline) }
       glance()
-      expect not is_asking(tab) and kept_sheet(tab) == painting
+      expect not is_asked_to_replace(tab) and kept_sheet(tab) == painting
     }
 
     try_way(tab, way)
@@ -113,7 +113,7 @@ test "a stroke that was already down doesn't replace a painting that's kept befo
   wait(10s)
   expect kept_sheet(tab) == painting and tab.count(css(".alert")) == 1
   try_way(tab, :pointer)
-  expect is_asking(tab)
+  expect is_asked_to_replace(tab)
 }
 
 test "it asks though this tab never heard of the other's sheet, or that's still being written" {
@@ -121,7 +121,7 @@ test "it asks though this tab never heard of the other's sheet, or that's still 
   tab = open_scrap()
   tab.store(:local, each("sheet-edition", "sheet-owner"), "another tab's", is_heard: false)
   try_way(tab, :pointer)
-  expect is_asking(tab)
+  expect is_asked_to_replace(tab)
 }
 
 test "New sheet and a lesson's question get no second question" {
@@ -139,7 +139,7 @@ test "New sheet and a lesson's question get no second question" {
   glance()
   expect tab.count(css("dialog")) == 0 and kept_sheet(tab) != painting
   try_way(tab, :pointer)
-  expect not is_asking(tab)
+  expect not is_asked_to_replace(tab)
 }
 
 test "once the painter has agreed, the tab asks no more though its sheet can't be kept" {
@@ -151,10 +151,10 @@ test "once the painter has agreed, the tab asks no more though its sheet can't b
   for target in ["Wax", the_sheet(), accept] { tab.click(target) }
   glance()
   try_way(tab, :pointer)
-  expect not is_asking(tab) and kept_sheet(tab) == painting
+  expect not is_asked_to_replace(tab) and kept_sheet(tab) == painting
   tab.set_storage_full(false)
   paint(tab, "Wax", [(100, 100)])
-  expect not is_asking(tab) and kept_sheet(tab).cells.any(cell => cell.is_waxed)
+  expect not is_asked_to_replace(tab) and kept_sheet(tab).cells.any(cell => cell.is_waxed)
 }
 
 test "nothing is asked if the other tab's sheet was refused, or the site's data was cleared" {
@@ -171,7 +171,64 @@ test "nothing is asked if the other tab's sheet was refused, or the site's data 
   }
 
   try_way(tab, :pointer)
-  expect not is_asking(tab) and kept_sheet(tab).cells[18 * 54 + 27].is_waxed
+  expect not is_asked_to_replace(tab) and kept_sheet(tab).cells[18 * 54 + 27].is_waxed
+}
+
+test "the opening lesson asks once another tab has kept a sheet, even one that was refused at first" {
+  set_time_limit(3m)
+  (other, tab) = (open_studio(), open_studio(with_lesson: true))
+  tab.hide()
+  other.set_storage_full(each(false, true))
+  paint(other, "Ink", [(100, 100)])
+  other.set_storage_full(false)
+  wait(6s)
+  other.close()
+  tab.show()
+  painting = tab.stored_file("sheet")
+  tab.click(the_sheet())
+  expect is_asked_to_join(tab) and tab.has_text(css("dialog"), "Undo here won't bring it back")
+  tab.click("Keep my painting")
+  glance()
+  expect painting is not none and tab.stored_file("sheet") == painting
+  for target in [the_sheet(), "Replace my painting"] { tab.click(target) }
+  glance()
+  expect tab.stored_file("sheet") != painting
+}
+
+test "joining asks though this tab never heard of the other's sheet, or that's still being written" {
+  tab = open_studio(with_lesson: true)
+  tab.store(:local, each("sheet-edition", "sheet-owner"), "another tab's", is_heard: false)
+  tab.click(the_sheet())
+  expect is_asked_to_join(tab)
+}
+
+// What New sheet's dialog says of Undo.
+fn way_back(tab: BrowserTab) -> Text {
+  tab.click("New sheet")
+  words = tab.texts(css("dialog hgroup p")).join("")
+  tab.click("Cancel")
+  words
+}
+
+test "New sheet says that Undo won't bring back another tab's painting, while that's the kept one" {
+  set_time_limit(3m)
+  (first, second) = (open_scrap(), open_studio())
+  paint(first, "Wax", [(100, 100)])
+  expect way_back(first).contains("Undo brings that back")
+  for button in ["Wet it all", "Replace that painting"] { second.click(button) }
+  glance()
+  expect way_back(first).contains("in another tab, so Undo here won't bring it back")
+  expect way_back(second).contains("Undo brings that back")
+  for button in ["Wet it all", "Replace that painting"] { first.click(button) }
+  glance()
+  expect way_back(first).contains("Undo brings that back")
+}
+
+test "New sheet says so though this tab never heard of the other's painting" {
+  set_time_limit(2m)
+  tab = open_scrap()
+  tab.store(:local, "sheet-edition", "another tab's", is_heard: false)
+  expect way_back(tab).contains("Undo here won't bring it back")
 }
 
 const undo_wont_help = "It was painted in another tab, so Undo here won't bring it back."
