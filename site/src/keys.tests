@@ -29,6 +29,22 @@ test "the shortcuts do what their list says" {
   }
 }
 
+test "D does nothing to a dry sheet, and an A that's held down is one step of Undo" {
+  set_time_limit(2m)
+  tab = open_studio()
+  tab.press("d")
+  glance()
+  expect tab.is_disabled("Undo") and tab.stored_file("sheet") is none
+  tab.key_down("a")
+  for _ in 0..5 { tab.key_repeat("a") }
+  tab.key_up("a")
+  glance()
+  expect wetness(tab) == "100% wet"
+  tab.click("Undo")
+  glance()
+  expect wetness(tab) == "Dry" and tab.is_disabled("Undo")
+}
+
 test "the arrows and the space bar paint, until the focus leaves the sheet" {
   tab = open_studio()
   tab.press_in(the_sheet(), "i")

@@ -2,8 +2,8 @@
 import test_tabs { BrowserTab, becomes_true, css, role, wait }
 import ./cell { Cell }
 import ./painter {
-  color, glance, is_bare, is_black, is_in_view, is_waxy, kept_sheet, open_studio, open_touch_screen,
-  paint, point, start_lesson, tally, the_sheet, wetness,
+  color, glance, is_bare, is_black, is_in_view, is_waxy, kept_sheet, mix_only, open_studio,
+  open_touch_screen, paint, point, start_lesson, tally, the_sheet, wetness,
 }
 
 with test_tabs
@@ -68,6 +68,29 @@ test "a stroke stays mirrored, or not, as it was pressed, and switching copies n
   }
 
   expect kept_sheet(tab).cells[250 * 540 + 389] == Cell {}
+}
+
+fn cells_in_row(tab: BrowserTab, columns: [Int], row: Int) -> List<Cell> {
+  cells = kept_sheet(tab).cells
+  columns.map(x => cells[row * 540 + x])
+}
+
+test "the mirrored side paints an island if the hand presses on another, but not on its wax" {
+  set_time_limit(3m)
+  tab = open_studio()
+  paint(tab, "Wax", [(60, 110), (120, 110), (120, 230), (60, 230), (60, 110)])
+  paint(tab, "Wax", [(380, 130), (460, 130), (460, 210), (380, 210), (380, 130)])
+  for control in ["Mirror", "Wash", "Damp"] { tab.click(control) }
+  mix_only(tab, "blue")
+  (between_boxes, in_boxes) = ([200, 339], [100, 419, 439])
+  paint(tab, "Wash", [(120, 170), (260, 170)])
+  expect cells_in_row(tab, between_boxes, 170).all(cell => cell.dyes == [0, 0, 0, 0, 540])
+  expect cells_in_row(tab, in_boxes, 170).all(cell => cell == Cell {})
+
+  tab.click("Undo")
+  paint(tab, "Wash", [(100, 170), (260, 170)])
+  expect cells_in_row(tab, in_boxes, 170).all(cell => cell.dyes == [0, 0, 0, 0, 540])
+  expect cells_in_row(tab, between_boxes, 170).all(cell => cell == Cell {})
 }
 
 test "a finger and the keyboard are both mirrored across a phone's narrower sheet" {

@@ -81,6 +81,13 @@ pub fn paint(tab: BrowserTab, tool: Str, path: [(Int, Int)], hold: Duration = 0s
   glance()
 }
 
+// Nine drops of one dye, and none of the others.
+pub fn mix_only(tab: BrowserTab, chosen: Str) {
+  for dye in ["soot", "rose", "orange", "yellow", "blue"] {
+    tab.type("Drops of {dye}", if dye == chosen { "9" } else { "0" })
+  }
+}
+
 pub fn color(tab: BrowserTab, x: Int, y: Int) -> TestColor {
   tab.color_at(the_sheet(), pixels(tab, x), pixels(tab, y))
 }

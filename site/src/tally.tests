@@ -27,3 +27,27 @@ test "bleeding and drying keep every unit of dye, and the blotter accounts for w
   paint(tab, "Hair dryer", [(270, 180)], hold: 500ms)
   expect tally(tab) == blotted
 }
+
+test "the counts go with the sheet through Undo, Redo and a reload, and a new sheet has none" {
+  set_time_limit(2m)
+  tab = open_studio()
+  tab.click("Ink")
+  tab.type("Size", "1")
+  tab.click(the_sheet())
+  glance()
+  expect tally(tab)[0] == "Soot 5,396 0"
+  paint(tab, "Blotter", [(270, 180)])
+  expect tally(tab)[0] == "Soot 544 4,852"
+  for (button, soot) in [("Undo", "Soot 5,396 0"), ("Redo", "Soot 544 4,852")] {
+    tab.click(button)
+    glance()
+    expect tally(tab)[0] == soot
+  }
+
+  tab.reload()
+  glance()
+  expect tally(tab)[0] == "Soot 544 4,852"
+  for button in ["New sheet", "Start this sheet"] { tab.click(button) }
+  glance()
+  expect tally(tab)[0] == "Soot 0 0"
+}

@@ -1,5 +1,7 @@
 import test_tabs { BrowserTab, css, role }
-import ./painter { color, glance, kept_sheet, open_studio, paint, point, tally, the_sheet }
+import ./painter {
+  color, glance, kept_sheet, mix_only, open_studio, paint, point, tally, the_sheet,
+}
 
 with test_tabs
 
@@ -7,12 +9,6 @@ fn in_hand(tab: BrowserTab) -> List<Text> { tab.texts(css(".tool[aria-pressed=tr
 
 fn shown_controls(tab: BrowserTab) -> Int {
   ["Strength", "Damp", "Graded"].count(control => tab.is_visible(control))
-}
-
-fn mix_only(tab: BrowserTab, chosen: Str) {
-  for dye in ["soot", "rose", "orange", "yellow", "blue"] {
-    tab.type("Drops of {dye}", if dye == chosen { "9" } else { "0" })
-  }
 }
 
 test "Wash starts at size 8 and strength 3, Wet and not graded, and keeps its own size" {

@@ -44,6 +44,26 @@ test "a dried bleed stays as it is, until it's wetted again" {
   expect colors_below(tab, 150, 100).count(is_bare) < dried.count(is_bare)
 }
 
+test "wax seals the dye under it from Wet it all and the Blotter, while the rest bleeds" {
+  set_time_limit(4m)
+  (under_wax, beside_line) = (100 * 540 + 250, 106 * 540 + 150)
+  tab = open_studio()
+  paint(tab, "Ink", [(100, 100), (400, 100)])
+  tab.click("Dry it now")
+  glance()
+  dried = kept_sheet(tab).cells
+  sealed = Cell { dyes: dried[under_wax].dyes, is_waxed: true }
+  expect sealed.dyes[0] > 0 and dried[beside_line] == Cell {}
+  paint(tab, "Wax", [(250, 60), (250, 140)])
+  expect kept_sheet(tab).cells[under_wax] == sealed
+
+  tab.click("Wet it all")
+  wait(5s)
+  paint(tab, "Blotter", [(250, 100)])
+  cells = kept_sheet(tab).cells
+  expect cells[under_wax] == sealed and cells[beside_line].dyes[4] > 0
+}
+
 test "wax doesn't take on wet paper, and the page says why" {
   set_time_limit(2m)
   tab = open_studio()

@@ -1,8 +1,9 @@
 // No tab replaces another tab's painting unless the painter agrees, having been told the truth.
 import test_tabs { BrowserTab, css, wait }
+import ../cell { Cell }
 import ../painter {
-  color, glance, is_asked_to_join, is_bare, is_black, kept_sheet, open_scrap, open_studio, paint,
-  start_lesson, tally, the_sheet, wetness,
+  color, glance, is_asked_to_join, is_bare, is_black, kept_counts, kept_sheet, open_scrap,
+  open_studio, paint, point, start_lesson, tally, the_sheet, wetness,
 }
 import ../ways { Way, prepare_for, try_way }
 
@@ -15,9 +16,9 @@ const question = "The kept painting was painted in another tab, and this tab's s
 fn is_asked_to_replace(tab: BrowserTab) -> Bool { tab.count(css("dialog"), showing: question) == 1 }
 
 // Another tab draws a line, dries it and is closed. Returns its counts of dye.
-fn paint_elsewhere() -> List<Text> {
+fn paint_elsewhere(row: Int = 200) -> List<Text> {
   other = open_studio()
-  paint(other, "Ink", [(100, 200), (400, 200)])
+  paint(other, "Ink", [(100, row), (400, row)])
   other.click("Dry it now")
   glance()
   counts = tally(other)
@@ -114,6 +115,22 @@ test "a stroke that was already down doesn't replace a painting that's kept befo
   expect kept_sheet(tab) == painting and tab.count(css(".alert")) == 1
   try_way(tab, :pointer)
   expect is_asked_to_replace(tab)
+}
+
+test "accepting ends a stroke that's still down, and keeps it at once" {
+  set_time_limit(3m)
+  tab = open_studio()
+  tab.click("Ink")
+  point(tab, 100, 100)
+  tab.pointer_down()
+  _ = paint_elsewhere()
+  try_way(tab, :soak_key)
+  tab.press_in(accept, "enter")
+  glance()
+  expect kept_counts(tab) == tally(tab) and kept_sheet(tab).cells[100 * 540 + 100].dyes[0] > 0
+  point(tab, 200, 100)
+  glance()
+  expect is_bare(color(tab, 150, 100))
 }
 
 test "it asks though this tab never heard of the other's sheet, or that's still being written" {
@@ -274,6 +291,26 @@ test "a yes only counts once the question has said that the kept painting is ano
   tab.click(yes)
   glance()
   expect kept_sheet(tab) != painting and tab.count(css("dialog")) == 0
+}
+
+test "an open question keeps its words when a third tab keeps a sheet, and one answer does for both" {
+  set_time_limit(3m)
+  tab = open_studio()
+  _ = paint_elsewhere()
+  try_way(tab, :pointer)
+  words = tab.texts(css("dialog"))
+  _ = paint_elsewhere(row: 300)
+  expect is_asked_to_replace(tab) and tab.texts(css("dialog")) == words
+  is_agreed = each(false, true)
+  tab.click(if is_agreed { accept } else { decline })
+  glance()
+  expect tab.count(css("dialog")) == 0
+  reload(tab)
+  if is_agreed {
+    expect kept_sheet(tab).cells.all(cell => cell == Cell {}) and tally(tab) == kept_counts(tab)
+  } else {
+    expect is_black(color(tab, 250, 200)) and is_black(color(tab, 250, 300))
+  }
 }
 
 test "a question stops speaking of another tab's painting if the browser then refuses that one" {

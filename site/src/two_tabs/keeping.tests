@@ -116,3 +116,15 @@ test "a tab doesn't warn if it has only water to lose, or if the other's sheet w
   paint(second, "Wax", [(300, 100)])
   expect warnings(first).is_empty() and warnings(second).size == Int(is_refused)
 }
+
+// This is one of README.md's known limits.
+test "after the site's data is cleared, the warning blames another tab until the next change" {
+  set_time_limit(2m)
+  tab = open_scrap()
+  paint(tab, "Wax", [(100, 100)])
+  for key in tab.stored_keys(:local) { tab.store(:local, key, none) }
+  tab.store_file("sheet", none)
+  expect warnings(tab) == [replaced]
+  paint(tab, "Wax", [(300, 100)])
+  expect warnings(tab).is_empty()
+}
