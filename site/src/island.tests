@@ -2,7 +2,7 @@
 import ./cell { Cell }
 import ./dye { no_dyes }
 import ./easel { Easel }
-import ./full_sheet { cell_at, cells_where, draw, full, pass }
+import ./easel_steps { cells_of, cell_at, cells_where, draw, full, pass }
 import ./point { Point }
 import ./tool { Grip, Tool }
 import ./wash { Wash }
@@ -50,7 +50,7 @@ test "Wash keeps off the box and its wax, and stays in it if it's pressed there"
     pass(edit easel, ticks)
     box = cells_where(easel, (x, y) => 230 <= x <= 310 and 130 <= y <= 210)
     expect box.all(it => it.is_dry() and it.dyes == no_dyes)
-    expect cells_where(easel, (_, _) => true).all(it => not it.is_waxed or it.dyes == no_dyes)
+    expect cells_of(easel).all(it => not it.is_waxed or it.dyes == no_dyes)
   }
 
   easel.run(:dry)
@@ -106,14 +106,14 @@ test "wax from edge to edge stops a brush, but makes no island" {
   expect not cell_at(easel, 100, 160).is_dry()
   expect cells_where(easel, (_, y) => y >= 180).all(it => it.is_dry())
   easel.run(:soak)
-  expect is_all_wet(cells_where(easel, (_, _) => true))
+  expect is_all_wet(cells_of(easel))
 }
 
 test "the middle of a border is too large to be an island" {
   var easel = Easel(full)
   draw(edit easel, wax, [(10, 10), (530, 10), (530, 350), (10, 350), (10, 10)])
   easel.run(:soak)
-  expect is_all_wet(cells_where(easel, (_, _) => true))
+  expect is_all_wet(cells_of(easel))
 }
 
 test "Wet it all leaves a damp island just as damp" {
@@ -128,11 +128,7 @@ test "a pen that's dragged off a dry island into a wash leaves no puddle behind 
   var easel = with_box()
   easel.run(:soak)
   draw(edit easel, Grip { tool: :ink, size: 9 }, [(291, 170), (340, 170)], held_ticks: 0)
-  expect cells_where(easel, (_, _) => true)
-      .filter(it => it.dyes != no_dyes)
-      .map(it => it.water)
-      .max()
-    == 2700
+  expect cells_of(easel).filter(it => it.dyes != no_dyes).map(it => it.water).max() == 2700
 }
 
 test "the other tools reach into the box from outside" {

@@ -1,5 +1,5 @@
 import ./easel { Easel }
-import ./packing { unpack }
+import ./easel_steps { cells_of }
 import ./picture { color_of }
 
 test "each lesson explains itself, and ends with a dry painting and the tool lifted" {
@@ -35,7 +35,7 @@ test "the sky fades around a bare sun, and the hills are darkest where they over
     if step is :run(command) { easel.run(command) }
   }
 
-  cells = (unpack(easel.packed()) else panic("an easel's sheet can be unpacked")).cells
+  cells = cells_of(easel)
   places = [(66, 35), (52, 2), (52, 25), (52, 45), (52, 65), (25, 72), (80, 72), (52, 85)]
   [sun, high, middle, low, far, left, right, both] = places.map(
     ((x, y)) => cells[y * height / 100 * width + x * width / 100]

@@ -2,17 +2,18 @@
 import fnv
 import ./cell { Cell }
 import ./easel { Easel }
-import ./full_sheet { cell_at, cells_where, draw, full }
-import ./packing { pack, unpack }
+import ./easel_steps { Spot, cell_at, cells_of, cells_where, draw, easel_with, full, sheet_of }
+import ./paper { Paper }
 import ./point { Point }
 import ./reach { mainland }
 import ./sheet { Sheet }
 import ./tool { Grip, Tool, ToolSize }
 import ./wash { Wash }
-import ./paper { Paper }
 
-// The hashes were taken before there was a Mirror. They only have to change if a tool is meant to.
-test "with Mirror off, every tool paints just as it did" {
+// Each hash is of the whole sheet after one more tool's strokes. They guard every cell of a plain
+// stroke against a change to Mirror or to any other code, so renew one only if a tool is meant to
+// paint differently.
+test "with Mirror off, every tool leaves exactly its recorded marks" {
   var easel = Easel(Paper { ..full, width: 90, height: 60 }), hashes = List<u32>()
   draw(edit easel, Grip { tool: :wax, size: 1 }, [(55, 15), (80, 15), (80, 45), (55, 45), (55, 15)])
   for i, tool in Tool.all {
@@ -30,8 +31,6 @@ const wet_blue = Grip { tool: :wash, size: 8, mix: [0, 0, 0, 0, 9], is_mirrored:
 const damp_blue = Grip { ..wet_blue, wash: Wash { is_damp: true } }
 const left_box = [(80, 130), (160, 130), (160, 210), (80, 210), (80, 130)]
 const right_box = [(380, 130), (460, 130), (460, 210), (380, 210), (380, 130)]
-
-fn all_cells(easel: Easel) -> List<Cell> { cells_where(easel, (_, _) => true) }
 
 fn blue_at(easel: Easel, places: [(Int, Int)]) -> List<Int> {
   places.map(((x, y)) => Int(cell_at(easel, x, y).dyes[4]))
@@ -51,7 +50,7 @@ test "Wash leaves one coat where its two sides overlap or cross" {
   var easel = Easel(full)
   draw(edit easel, damp_blue, [(each(100, 260, 270), 100), (400, 100)], held_ticks: 5)
   expect blue_at(easel, [(139, 100), (269, 100), (270, 100), (400, 100)]) == [540, 540, 540, 540]
-  expect all_cells(easel).all(cell => cell.dyes[4] <= 540)
+  expect cells_of(easel).all(cell => cell.dyes[4] <= 540)
 }
 
 test "one loop of wax makes two islands" {
@@ -157,11 +156,6 @@ test "wax that slides on the mirrored side alone is reported" {
   expect easel.has_wax_slid() == is_mirrored
 }
 
-// A hundredth of the way across a small sheet and its margin. None is on a line between cells.
-type Percent = Int where 0 <= it <= 100
-
-fn place(x: Percent, y: Percent) -> Point { Point(F64(x) * 0.6713 - 3.01, F64(y) * 0.4717 - 3.01) }
-
 // A damp sheet with a little ink, a lopsided island and a fence.
 fn lopsided() -> Sheet {
   var easel = Easel(Paper { ..full, width: 61, height: 40 })
@@ -169,15 +163,14 @@ fn lopsided() -> Sheet {
   draw(edit easel, thin, [(4, 4), (36, 4), (22, 34), (4, 34), (4, 4)])
   draw(edit easel, thin, [(50, -1), (45, 41)])
   draw(edit easel, Grip { tool: :ink, size: 5 }, [(-1, 25), (62, 20)], held_ticks: 0)
-  unpack(easel.packed()) else panic("an easel's sheet can be unpacked")
+  sheet_of(easel)
 }
 
 fn after_stroke(sheet: Sheet, grip: Grip, path: [Point]) -> List<Cell> {
-  var easel = Easel(sheet.paper)
-  expect easel.restore(pack(sheet))
+  var easel = easel_with(sheet)
   easel.run(:press(grip, path[0]))
   for point in path { easel.run(:drag(point)) }
-  all_cells(easel)
+  cells_of(easel)
 }
 
 // The cell under a place, if it's on an island.
@@ -206,10 +199,12 @@ fn after_far_side(sheet: Sheet, grip: Grip, path: [Point]) -> List<Cell> {
 test "a mirrored stroke does what two plain ones would, each by itself" (
   size: ToolSize,
   wash: Wash,
-  corners: [(Percent, Percent); 3],
+  corners: [Spot; 3],
 ) {
   set_time_limit(5m)
-  path = corners.map(((x, y)) => place(x, y))
+
+  // This box takes in the sheet and a margin, and has no spot on a line between two cells.
+  path = corners.map(spot => spot.between(Point(-3.01, -3.01), Point(64.12, 44.16)))
   sheet = lopsided()
   before = sheet.cells
   for tool in Tool.all {

@@ -1,9 +1,14 @@
 import ./cell { Cell }
+import ./easel_steps { Spot }
 import ./paper { Kind, Paper }
 import ./tool { Tool, ToolSize }
 
 const scrap = Paper { kind: :cotton, seed: 7, width: 60, height: 40 }
 const middle = Point(30.5, 20.5)
+
+// The corners of a box that takes in the scrap and a margin.
+const top_left = Point(-3.0, -3.0)
+const bottom_right = Point(64.0, 44.0)
 
 fn draw_line(edit sheet: Sheet, grip: Grip, from: Point, to: Point) {
   var stroke = Stroke.start(edit sheet, grip, from)
@@ -36,17 +41,12 @@ fn distance_from_line(x: F64, y: F64, from: Point, to: Point) -> F64 {
   (x - from.x - dx * share).hypot(y - from.y - dy * share)
 }
 
-// A hundredth of the way across the scrap and its margin.
-type Percent = Int where 0 <= it <= 100
-
-fn place(x: Percent, y: Percent) -> Point { Point(F64(x) * 0.67 - 3.0, F64(y) * 0.47 - 3.0) }
-
 test "a stroke in any direction marks the cells along it, and no others" (
   size: ToolSize,
-  start: (Percent, Percent),
-  end: (Percent, Percent),
+  start: Spot,
+  end: Spot,
 ) {
-  (from, to) = (place(start.0, start.1), place(end.0, end.1))
+  (from, to) = (start.between(top_left, bottom_right), end.between(top_left, bottom_right))
   for tool in [Tool.water, :ink, :wash, :wax] {
     grip = Grip { tool, size }
     var sheet = Sheet(scrap)
@@ -65,10 +65,10 @@ test "a stroke in any direction marks the cells along it, and no others" (
 test "Wash lays a whole coat to within three cells of its outline, along any path" (
   kind: Kind,
   size: ToolSize,
-  corners: [(Percent, Percent); 4],
+  corners: [Spot; 4],
 ) {
   grip = Grip { tool: :wash, size, mix: [0, 0, 0, 0, 9] }
-  path = corners.map(((x, y)) => place(x, y))
+  path = corners.map(spot => spot.between(top_left, bottom_right))
   var sheet = Sheet(Paper { ..scrap, kind })
   var stroke = Stroke.start(edit sheet, grip, path[0])
   for corner in path { stroke.drag(edit sheet, corner) }

@@ -1,6 +1,6 @@
 import ./cell { Cell }
 import ./easel { Easel }
-import ./full_sheet { cell_at, cells_where, draw, full, pass }
+import ./easel_steps { cells_of, cell_at, cells_where, draw, full, pass }
 import ./ink { Ink }
 import ./paper { Kind }
 import ./picture { color_of }
@@ -17,8 +17,6 @@ fn damp(mix: Mix, strength: Strength = 3) -> Grip {
   Grip { ..wet(mix), wash: Wash { strength, is_damp: true } }
 }
 
-fn all_cells(easel: Easel) -> List<Cell> { cells_where(easel, (_, _) => true) }
-
 test "a coat is 20 units a drop, times the strength, on top of the dye that's there" {
   var easel = Easel(full)
   draw(edit easel, wet([1, 2, 0, 4, 9]), across, held_ticks: 0)
@@ -34,14 +32,14 @@ test "a wet brush that's held still makes no puddle, and doesn't replace the dye
   pass(edit easel, 300)
   expect easel.report().on_sheet == pressed.on_sheet
     and easel.report().wet_cells > pressed.wet_cells
-  expect all_cells(easel).all(cell => cell.water <= 5800)
+  expect cells_of(easel).all(cell => cell.water <= 5800)
 }
 
 test "Wet leaves just the water that a moving Water brush does" {
   var washed = Easel(full), wetted = Easel(full)
   draw(edit washed, wet([0; 5]), [(-60, 100), (600, 130)], held_ticks: 0)
   draw(edit wetted, Grip { tool: :water, size: 8 }, [(-60, 100), (600, 130)], held_ticks: 0)
-  expect all_cells(washed) == all_cells(wetted) and washed.report().on_sheet == [0; 5]
+  expect cells_of(washed) == cells_of(wetted) and washed.report().on_sheet == [0; 5]
 }
 
 test "Wet wakes a dry line of ink" {
@@ -98,11 +96,11 @@ test "a Damp stroke that crosses itself and then rests leaves one flat coat" {
   expect middle_of(easel).all(cell => not cell.is_dry())
   pass(edit easel, 200)
   easel.run(:lift)
-  lifted = all_cells(easel).map(cell => cell.dyes)
+  lifted = cells_of(easel).map(cell => cell.dyes)
   expect middle_of(easel).all(cell => cell.dyes == [0, 0, 0, 0, 540])
   expect lifted.all(dyes => dyes[4] <= 540) and cell_at(easel, 250, 40) == Cell {}
   pass(edit easel, 400)
-  expect easel.report().is_still() and all_cells(easel).map(cell => cell.dyes) == lifted
+  expect easel.report().is_still() and cells_of(easel).map(cell => cell.dyes) == lifted
 }
 
 fn middle_of(easel: Easel) -> List<Cell> {
@@ -130,11 +128,11 @@ test "Damp glazes a dry line of ink without smearing it" {
   var easel = Easel(full)
   draw(edit easel, Grip { tool: :ink, size: 4 }, across)
   easel.run(:dry)
-  before = all_cells(easel)
+  before = cells_of(easel)
   draw(edit easel, damp(yellow), across)
   pass(edit easel, 400)
   expect easel.report().is_still() and cell_at(easel, 250, 100).dyes[3] == 540
-  for i, cell in all_cells(easel) {
+  for i, cell in cells_of(easel) {
     for d in [0, 1, 2, 4] { expect cell.dyes[d] == before[i].dyes[d] }
   }
 }
@@ -142,10 +140,10 @@ test "Damp glazes a dry line of ink without smearing it" {
 test "neither Wet nor Damp takes water from a puddle" {
   var easel = Easel(Paper { ..full, width: 20, height: 20 })
   draw(edit easel, Grip { tool: :water, size: 8 }, [(10, 10)], held_ticks: 60)
-  before = all_cells(easel)
+  before = cells_of(easel)
   easel.run(:press(if each(false, true) { damp(blue) } else { wet(blue) }, Point(10.0, 10.0)))
   expect before.all(cell => cell.water > 5800)
-  expect all_cells(easel) == before.map(cell => Cell { ..cell, dyes: [0, 0, 0, 0, 540] })
+  expect cells_of(easel) == before.map(cell => Cell { ..cell, dyes: [0, 0, 0, 0, 540] })
 }
 
 test "a full cell takes what fits, and only that is counted" {
@@ -155,7 +153,7 @@ test "a full cell takes what fits, and only that is counted" {
   expect cell_at(easel, 270, 180).dyes[4] == 64_800
   draw(edit easel, damp(blue, strength: 9), [(270, 180)])
   expect cell_at(easel, 270, 180).dyes[4] == 65_535
-  expect easel.report().on_sheet[4] == all_cells(easel).sum(cell => Int(cell.dyes[4]))
+  expect easel.report().on_sheet[4] == cells_of(easel).sum(cell => Int(cell.dyes[4]))
 }
 
 fn graded(mix: Mix, strength: Strength) -> Grip {
@@ -182,7 +180,7 @@ test "a graded stroke may be pressed off the sheet, however far" {
   expect coat.in_row(0, 360)[4] == units
 }
 
-// The ticket's rule, worked out in another way than the code's.
+// README.md's rule for a flat or graded coat, worked out in another way than the code's.
 fn expected_coat(mix: Mix, wash: Wash, rows_away: Int, height: Int) -> List<Int> {
   share = if wash.is_graded { max(1.0 - F64(rows_away) / (F64(height) / 2.0), 0.0) } else { 1.0 }
   mix.map(drops => (F64(20 * drops * wash.strength) * share + 1e-6).to_int_clamped())
@@ -218,6 +216,6 @@ test "however a stroke is moved or held, it comes to exactly one coat once it ha
   }
 
   if wash.is_damp {
-    expect all_cells(easel).map(cell => cell.dyes.map(units => Int(units))) == coats
+    expect cells_of(easel).map(cell => cell.dyes.map(units => Int(units))) == coats
   }
 }

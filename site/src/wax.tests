@@ -1,9 +1,8 @@
 // Loops of wax, drawn as a painter draws them, and by the commands that the page sends.
 import math { tau }
 import random
-import ./cell { Cell }
 import ./easel { Easel }
-import ./packing { pack, unpack }
+import ./easel_steps { cells_of, easel_with }
 import ./paper { Kind, Paper }
 import ./point { Point }
 import ./sheet { Sheet }
@@ -31,10 +30,6 @@ fn with_loop(kind: Kind, size: ToolSize, sides: Int, spike: F64, seed: Int) -> E
   for i in 1..=sides { easel.run(:drag(corners[i % sides])) }
   easel.run(:lift)
   easel
-}
-
-fn cells_of(easel: Easel) -> List<Cell> {
-  (unpack(easel.packed()) else panic("an easel's sheet can be unpacked")).cells
 }
 
 // Whether each cell can be reached from the middle without touching wax. It may step across a
@@ -105,14 +100,13 @@ test "a loop of the thinnest wax keeps an inky puddle in, or out" {
 // The same sheet, with this much water on all of the paper outside its loop.
 fn flooded_outside(easel: Easel, level: u16) -> Easel {
   island = island_of(easel)
-  var cells = cells_of(easel), flooded = Easel(easel.report().paper)
+  var cells = cells_of(easel)
   for i, edit cell in cells {
     if not island[i] and not cell.is_waxed { cell.water = level }
   }
 
   sheet = Sheet.restored(easel.report().paper, cells, [0; 5]) else panic("the wax is still dry")
-  expect flooded.restore(pack(sheet))
-  flooded
+  easel_with(sheet)
 }
 
 test "a pen makes no puddle on a dry island, though there's a wash outside the wax" {
