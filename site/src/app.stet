@@ -5,6 +5,7 @@ import widgets/tooltips
 import ./desk { Desk }
 import ./device { KeptFiles, Stopwatch, ThisDevice }
 import ./drawer
+import ./editions
 import ./inkwell { Inkwell }
 import ./invitation { Invitation }
 import ./keys
@@ -24,9 +25,10 @@ const config = site.Config { base: "./", wasm: ["site/src/easel"] }
 
 // Nothing can get round the drawer's care not to write over a painting.
 claim never uses Storage.set_file except [drawer.put_away]
+claim never uses editions.begin except [drawer.take_over, drawer.put_away]
 
 // And only a question, or New sheet's dialog, can give up another tab's.
-claim never uses drawer.give_up_kept except [studio.ask_for_kept, studio.start_sheet]
+claim never uses editions.give_up_kept except [studio.ask_for_kept, studio.start_sheet]
 
 // Nor can anything get round the question that comes before joining a lesson.
 claim never uses studio.join_lesson except [studio.change, studio.ask_to_join]

@@ -1,6 +1,6 @@
 // The dialog in which the painter chooses a new sheet.
 import widgets/dialog
-import ./drawer
+import ./editions
 import ./kit
 import ./paper { Kind, Paper, Seed }
 import ./strip { Strip }
@@ -17,7 +17,7 @@ pub view PaperShop(on.close) {
   var seed: Seed? = Seed.of(1 + Random.below(9999))
 
   // This tab may not have heard yet of a sheet that another has kept.
-  task look_again { drawer.look_for_other_tabs() }
+  task look_again { editions.refresh() }
 
   fn start() {
     chosen = @seed else return
@@ -29,7 +29,7 @@ pub view PaperShop(on.close) {
       <hgroup>
         <h2>"Choose a paper"</h2>
         <p>
-          if drawer.is_replaced {
+          if editions.is_replaced {
             "The new sheet replaces the kept painting. It was painted in another tab, so Undo here won't bring it back."
           } else {
             "The new sheet replaces the kept one, and Undo brings that back only during this visit."

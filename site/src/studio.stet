@@ -7,6 +7,7 @@ import ./canvas { Layers }
 import ./device { Stopwatch }
 import ./drawer
 import ./easel { Command, Easel, Report }
+import ./editions
 import ./lesson { Lesson }
 import ./paper { Paper }
 import ./saving
@@ -74,7 +75,7 @@ pub fn change(command: Command) -> ignorable Bool {
     }
 
     join_lesson()
-  } else if drawer.needs_consent() {
+  } else if drawer.look() == :needs_consent {
     ask_to_replace()
     return false
   }
@@ -86,7 +87,8 @@ pub fn change(command: Command) -> ignorable Bool {
 
 // The report is a frame behind, so it may not show what the painter has only just done.
 fn is_painting_at_stake() -> Bool {
-  drawer.has_other_tab_kept()
+  editions.refresh()
+  editions.was_ever_replaced
     or @report.has_painting
     or @is_touched
     or @pending.any(request => request is :undo | :redo)
@@ -97,7 +99,7 @@ action ask_to_join() {
   skip if running
 
   loop {
-    way_back = if drawer.is_replaced {
+    way_back = if editions.is_replaced {
       "It was painted in another tab, so Undo here won't bring it back."
     } else {
       "Undo brings it back only during this visit."
@@ -129,7 +131,7 @@ action ask_to_replace() {
 // Asks the painter to give up the kept painting. The words depend on whose it is, so if that
 // changes before they've answered, the question goes and this gives none.
 fn ask_for_kept(title: Text, detail: Text, painting: Text) -> Bool? {
-  was_replaced = drawer.is_replaced
+  was_replaced = editions.is_replaced
   answer = await race(
     () => some(
       await dialog.confirm(
@@ -141,11 +143,11 @@ fn ask_for_kept(title: Text, detail: Text, painting: Text) -> Bool? {
       )
     ),
     () => {
-      await until drawer.is_replaced != was_replaced
+      await until editions.is_replaced != was_replaced
       none
     },
   )
-  if answer == true and not drawer.give_up_kept(was_told: was_replaced) { none } else { answer }
+  if answer == true and not editions.give_up_kept(was_told: was_replaced) { none } else { answer }
 }
 
 fn join_lesson() {
@@ -165,7 +167,7 @@ pub fn redo() {
 // New sheet's dialog has already asked about the kept painting. Returns false, and starts nothing,
 // if that turns out to be another tab's and the dialog didn't say so.
 pub fn start_sheet(paper: Paper) -> Bool {
-  if not drawer.give_up_kept(was_told: drawer.is_replaced) { return false }
+  if not editions.give_up_kept(was_told: editions.is_replaced) { return false }
   leave_lesson()
   change(:new_sheet(paper))
 }
@@ -252,7 +254,7 @@ fn answer(edit easel: Easel, request: Request) {
 }
 
 fn bring_back(edit easel: Easel, command: Command) {
-  if drawer.needs_consent() {
+  if drawer.look() == :needs_consent {
     ask_to_replace()
   } else {
     easel.run(command)
