@@ -4,25 +4,15 @@ import browser
 import widgets/dialog
 import widgets/toasts
 import ./canvas { Layers }
-import ./device { Stopwatch }
 import ./drawer
 import ./easel { Command, Easel, Report }
 import ./editions
+import ./keeper
 import ./lesson { Lesson }
+import ./pace
 import ./paper { Paper }
 import ./saving
 import ./teacher
-
-const tick_milliseconds = 10.0
-
-// A hidden tab gets no frames, so a longer gap than this isn't made up for.
-const longest_gap_milliseconds = 250.0
-
-// On a slow device the ink slows down, so that the brush can still keep up with the hand.
-const microseconds_for_ticks = 8000
-
-// How often a sheet that's still drying is put in the drawer.
-const keep_every_milliseconds = 5000.0
 
 pub var report = Report { paper: first_paper() }
 
@@ -30,12 +20,6 @@ pub var report = Report { paper: first_paper() }
 type Request = run(Command) | undo | redo | save
 
 var pending: List<Request> = []
-var kept_at = 0.0
-
-// Whether the painter has done anything to their sheet since it was last put in the drawer.
-var is_touched = false
-
-var is_hidden = false
 
 // Until the drawer has been read, there's no telling what's in it.
 var is_set_up = false
@@ -43,13 +27,6 @@ var is_set_up = false
 pub live is_asking = ask_to_join.running or ask_to_replace.running
 
 live is_still = @report.is_still() and not teacher.is_painting
-
-task follow_visibility {
-  loop {
-    @is_hidden = not Window.is_visible()
-    await Window.wait_for(["visibilitychange"])
-  }
-}
 
 // A phone that's held upright gets a narrower sheet, so that the ink isn't too small to see.
 fn first_paper() -> Paper {
@@ -62,7 +39,7 @@ fn first_paper() -> Paper {
 pub fn send(command: Command) {
   if teacher.has_the_sheet { return }
   @pending.push(:run(command))
-  @is_touched = true
+  keeper.note_touch()
 }
 
 // Sends a command that Undo can take back. That's also how the painter joins a lesson. If it
@@ -90,7 +67,7 @@ fn is_painting_at_stake() -> Bool {
   editions.refresh()
   editions.was_ever_replaced
     or @report.has_painting
-    or @is_touched
+    or keeper.is_touched
     or @pending.any(request => request is :undo | :redo)
     or not @is_set_up
 }
@@ -195,37 +172,13 @@ pub fn run(canvas: HTMLCanvasElement) {
     was_still = @is_still
     await until not @is_still or not @pending.is_empty() or layers.is_stale()
 
-    now = await next_turn() else sheet_time
+    now = await pace.next_turn(() => not @pending.is_empty()) else sheet_time
     for request in replace(edit @pending, []) { answer(edit easel, request) }
-    sheet_time = if was_still { now } else { catch_up(edit easel, sheet_time, now) }
+    sheet_time = if was_still { now } else { pace.catch_up(edit easel, sheet_time, now) }
 
     @report = easel.report()
     layers.show(easel)
-    if @is_touched or not was_still { keep(easel, now) }
-  }
-}
-
-// Waits for a frame, and gives its time. A hidden tab gets none and may never be shown again, so
-// there the painter's last commands go ahead without one, and are kept.
-fn next_turn() -> F64? {
-  await race(
-    () => some(await Window.next_frame()),
-    () => {
-      await until @is_hidden and not @pending.is_empty()
-      none
-    },
-  )
-}
-
-// Puts the painter's sheet in the drawer after each stroke, and now and then as it dries.
-fn keep(easel: Easel, now: F64) {
-  if @report.is_pressed and not teacher.has_the_sheet { return }
-  is_due = not teacher.has_the_sheet and (@is_still or now - @kept_at > keep_every_milliseconds)
-  if @is_touched and not drawer.take_over() { return }
-  if @is_touched or is_due {
-    drawer.put_away(easel.packed())
-    @kept_at = now
-    @is_touched = false
+    if keeper.is_touched or not was_still { keeper.keep_if_due(easel, @report, now) }
   }
 }
 
@@ -258,7 +211,7 @@ fn bring_back(edit easel: Easel, command: Command) {
     ask_to_replace()
   } else {
     easel.run(command)
-    @is_touched = true
+    keeper.note_touch()
   }
 }
 
@@ -266,18 +219,4 @@ fn obey(edit easel: Easel, command: Command) {
   is_told = command is not :press(_, _) and easel.has_wax_slid()
   easel.run(command)
   if easel.has_wax_slid() and not is_told { toasts.show("Wax slides off wet paper. Dry it first.") }
-}
-
-// Runs the ticks that are due between two times, and returns the time that the sheet has got to.
-fn catch_up(edit easel: Easel, since: F64, now: F64) -> F64 {
-  started = Stopwatch.microseconds()
-  var time = max(since, now - longest_gap_milliseconds)
-  while time + tick_milliseconds <= now {
-    if Stopwatch.microseconds() - started > microseconds_for_ticks { return now }
-    for command in teacher.next_commands() { easel.run(command) }
-    easel.run(:tick)
-    time += tick_milliseconds
-  }
-
-  time
 }
