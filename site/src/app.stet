@@ -2,6 +2,7 @@ import site
 import widgets/dialog
 import widgets/toasts
 import widgets/tooltips
+import ./consent
 import ./desk { Desk }
 import ./device { KeptFiles, Stopwatch, ThisDevice }
 import ./drawer
@@ -28,10 +29,10 @@ claim never uses Storage.set_file except [drawer.put_away]
 claim never uses editions.begin except [drawer.take_over, drawer.put_away]
 
 // And only a question, or New sheet's dialog, can give up another tab's.
-claim never uses editions.give_up_kept except [studio.ask_for_kept, studio.start_sheet]
+claim never uses editions.give_up_kept except [consent.ask, studio.start_sheet]
 
 // Nor can anything get round the question that comes before joining a lesson.
-claim never uses studio.join_lesson except [studio.change, studio.ask_to_join]
+claim never uses studio.join_lesson except [studio.change, studio.offer_to_join]
 
 view Page() {
   <main class="studio dark" on.keydown={keys.hear(event)}>

@@ -1,5 +1,6 @@
 // The dialog in which the painter chooses a new sheet.
 import widgets/dialog
+import ./consent
 import ./editions
 import ./kit
 import ./paper { Kind, Paper, Seed }
@@ -28,13 +29,7 @@ pub view PaperShop(on.close) {
     <form on.submit={start()}>
       <hgroup>
         <h2>"Choose a paper"</h2>
-        <p>
-          if editions.is_replaced {
-            "The new sheet replaces the kept painting. It was painted in another tab, so Undo here won't bring it back."
-          } else {
-            "The new sheet replaces the kept one, and Undo brings that back only during this visit."
-          }
-        </p>
+        <p>{consent.cost_of_new_sheet}</p>
       </hgroup>
       <div class="papers">
         for choice in Kind.all {

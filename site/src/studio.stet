@@ -1,9 +1,9 @@
 // Runs the easel. A var can't hold an Easel, so it lives in `run`, and the rest of the page sends
 // it commands and reads its report.
 import browser
-import widgets/dialog
 import widgets/toasts
 import ./canvas { Layers }
+import ./consent
 import ./drawer
 import ./easel { Command, Easel, Report }
 import ./editions
@@ -24,7 +24,7 @@ var pending: List<Request> = []
 // Until the drawer has been read, there's no telling what's in it.
 var is_set_up = false
 
-pub live is_asking = ask_to_join.running or ask_to_replace.running
+pub live is_asking = offer_to_join.running or offer_to_replace.running
 
 live is_still = @report.is_still() and not teacher.is_painting
 
@@ -47,13 +47,13 @@ pub fn send(command: Command) {
 pub fn change(command: Command) -> ignorable Bool {
   if teacher.has_the_sheet {
     if is_painting_at_stake() {
-      ask_to_join()
+      offer_to_join()
       return false
     }
 
     join_lesson()
   } else if drawer.look() == :needs_consent {
-    ask_to_replace()
+    offer_to_replace()
     return false
   }
 
@@ -72,59 +72,17 @@ fn is_painting_at_stake() -> Bool {
     or not @is_set_up
 }
 
-action ask_to_join() {
+action offer_to_join() {
   skip if running
 
-  loop {
-    way_back = if editions.is_replaced {
-      "It was painted in another tab, so Undo here won't bring it back."
-    } else {
-      "Undo brings it back only during this visit."
-    }
-
-    is_agreed = await ask_for_kept(
-      "Join this lesson?",
-      "The kept painting will be replaced by the lesson's sheet. {way_back}",
-      "my painting",
-    ) else continue
-    if is_agreed { join_lesson() }
-    return
-  }
+  if await consent.ask_to_join() { join_lesson() }
 }
 
-action ask_to_replace() {
+action offer_to_replace() {
   skip if running
-
-  is_agreed = await ask_for_kept(
-    "Replace another tab's painting?",
-    "The kept painting was painted in another tab, and this tab's sheet would replace it. Undo won't bring that painting back. If you keep it, reloading this page shows it.",
-    "that painting",
-  ) else return
 
   // This leaves no mark, and has the sheet kept as it is.
-  if is_agreed { send(:lift) }
-}
-
-// Asks the painter to give up the kept painting. The words depend on whose it is, so if that
-// changes before they've answered, the question goes and this gives none.
-fn ask_for_kept(title: Text, detail: Text, painting: Text) -> Bool? {
-  was_replaced = editions.is_replaced
-  answer = await race(
-    () => some(
-      await dialog.confirm(
-        title,
-        detail: detail,
-        accept: "Replace {painting}",
-        decline: "Keep {painting}",
-        is_destructive: true,
-      )
-    ),
-    () => {
-      await until editions.is_replaced != was_replaced
-      none
-    },
-  )
-  if answer == true and not editions.give_up_kept(was_told: was_replaced) { none } else { answer }
+  if await consent.ask_to_replace() { send(:lift) }
 }
 
 fn join_lesson() {
@@ -208,7 +166,7 @@ fn answer(edit easel: Easel, request: Request) {
 
 fn bring_back(edit easel: Easel, command: Command) {
   if drawer.look() == :needs_consent {
-    ask_to_replace()
+    offer_to_replace()
   } else {
     easel.run(command)
     keeper.note_touch()
