@@ -226,7 +226,7 @@ These are only tested:
 The compiler checks that only `drawer.put_away` writes the kept sheet, and it's proved to write only
 when its latest look found no other tab's painting that you haven't given up. That proof relies on
 Stet's experimental model of a page, and that the look is right is only tested. The compiler also
-checks that only a question or New sheet's dialog can give one up, and that only `studio.change` and
+checks that only a question or New sheet's dialog can give one up, and that only `studio.begin_change` and
 its question call `studio.join_lesson`.
 
 ## Where the brief was silent

@@ -32,7 +32,7 @@ claim never uses editions.begin except [drawer.take_over, drawer.put_away]
 claim never uses editions.give_up_kept except [consent.ask, studio.start_sheet]
 
 // Nor can anything get round the question that comes before joining a lesson.
-claim never uses studio.join_lesson except [studio.change, studio.offer_to_join]
+claim never uses studio.join_lesson except [studio.begin_change, studio.offer_to_join]
 
 view Page() {
   <main class="studio dark" on.keydown={keys.hear(event)}>

@@ -2,8 +2,8 @@
 //
 // Whether a change needs their consent is checked at three moments:
 //
-// - `studio.change` checks as a tool or a button is pressed, so that what raises the question
-//   leaves no mark.
+// - `studio.begin_change` checks as a tool or a button is pressed, so that what raises the
+//   question leaves no mark.
 // - `studio.bring_back` checks for Undo and Redo at the next frame, since only then is it known
 //   that there's something to bring back.
 // - The drawer checks again whenever `keeper` gives it the sheet, since another tab may have kept

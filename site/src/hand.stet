@@ -72,19 +72,19 @@ task release_when_away {
 fn press(by: Holder, at: Point) {
   if is_bystander(by) { return }
   @place = at
-  if studio.change(:press(kit.grip, at)) { @holder = by }
+  if studio.begin_change(:press(kit.grip, at)) { @holder = by }
 }
 
 fn move(by: Holder, to: Point) {
   if is_bystander(by) { return }
   @place = to
-  if @holder == by { studio.send(:drag(to)) }
+  if @holder == by { studio.continue_stroke(to) }
 }
 
 fn release(by: Holder) {
   if @holder != by { return }
   @holder = none
-  studio.send(:lift)
+  studio.end_stroke()
 }
 
 fn is_bystander(other: Holder) -> Bool { @holder is not none and @holder != other }

@@ -37,8 +37,8 @@ pub fn hear(event: KeyEvent) {
     :pick(tool) => kit.pick_tool(tool)
     :resize(by) => kit.resize(kit.grip.size + by)
     :mirror => kit.switch_mirror()
-    :soak => studio.change(:soak)
-    :dry => if studio.report.wet_cells > 0 { studio.change(:dry) }
+    :soak => studio.begin_change(:soak)
+    :dry => if studio.report.wet_cells > 0 { studio.begin_change(:dry) }
     :undo => if studio.report.can_undo { studio.undo() }
     :redo => if studio.report.can_redo { studio.redo() }
     :save => studio.save_picture()

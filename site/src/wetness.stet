@@ -6,11 +6,11 @@ pub view Wetness() {
   live percent = studio.report.wet_percent()
 
   <div class="wetness" role="group" aria-label="The whole sheet">
-    <button on.click={studio.change(:soak)}><Icon name={icons.droplets}/>"Wet it all"</button>
+    <button on.click={studio.begin_change(:soak)}><Icon name={icons.droplets}/>"Wet it all"</button>
     <span id="wetness">
       if @percent == 0 { "Dry" } else { "{@percent}% wet" }
     </span>
-    <button disabled={@percent == 0} on.click={studio.change(:dry)}>
+    <button disabled={@percent == 0} on.click={studio.begin_change(:dry)}>
       <Icon name={icons.wind}/>
       "Dry it now"
     </button>
