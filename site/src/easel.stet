@@ -5,6 +5,8 @@ import ./area { is_at_most_damp, is_fenced, is_island, is_no_wetter_than, is_on_
 import ./cell { Cell }
 import ./dab { Dab }
 import ./dye { dye_count, no_dyes }
+import ./footprint { is_fair_drag, is_fair_press }
+import ./island { bare_cell_under, has_kept_to_its_area, has_spared_islands, is_hand_on_island, only_wax_moves_areas }
 import ./mirror { Wing }
 import ./packing { pack, unpack }
 import ./paper { Paper }
@@ -13,10 +15,7 @@ import ./point { Point }
 import ./reach { mainland }
 import ./sheet { Sheet, Totals, is_fair_tick }
 import ./spread { most_evaporated }
-import ./stroke {
-  Stroke, bare_cell_under, has_kept_to_its_area, has_spared_islands, is_hand_on_island,
-  only_wax_moves_areas, is_fair_drag, is_fair_press, wash_water,
-}
+import ./stroke { Stroke, wash_water }
 import ./tool { Grip, Tool, is_fair_use }
 import ./wash { has_taken, laid_on, units_in_coat }
 

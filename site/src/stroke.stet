@@ -1,16 +1,16 @@
-// Turns the movements of a hand into dabs.
+// Turns the movements of a hand into dabs. footprint.stet says where they may fall, and island.stet
+// says which cells they may change.
 import math { tau }
-import ./area { are_connected, is_fenced, is_on_island }
 import ./cell { Touch, damp }
-import ./dab { Dab, is_in_reach }
+import ./dab { Dab }
 import ./dye { dye_count }
+import ./footprint { Paces, is_fair_drag, is_fair_press, is_under_wing, walked }
 import ./ink { dyes_of }
+import ./island { has_kept_to_its_area, is_open_to, reach_from }
 import ./mirror { Wing }
-import ./paper { Side }
 import ./point { Point }
-import ./reach { area_around, mainland }
 import ./sheet { Sheet }
-import ./tool { Grip, Tool, is_fair_use }
+import ./tool { Grip }
 import ./wash { Coat, has_taken, units_in_coat }
 
 // The water that a pen leaves on dry paper, that a moving brush leaves, and that a puddle holds.
@@ -47,151 +47,6 @@ pub type Stroke {
     (@reaches[Int(wing)] is not none) == (@grip.tool.is_wet() and @grip.has(wing))
   }
 
-// Whether cell `i` is under a tool, or under its mirrored place if it's mirrored.
-pub spec fn is_under(grip: Grip, at: Point, i: Int, width: Side) -> Bool {
-  is_under_wing(:hand, grip, at, i, width)
-    or (grip.is_mirrored and is_under_wing(:mirror, grip, at, i, width))
-}
-
-pub spec fn is_under_wing(wing: Wing, grip: Grip, at: Point, i: Int, width: Side) -> Bool {
-  center = if wing == :mirror { Point(F64(width) - at.x, at.y) } else { at }
-  is_in_reach(i % width, i / width, center, grip.radius())
-}
-
-// Whether a tool has only done its own job, and only to the cells under it.
-pub spec fn is_fair_press(grip: Grip, at: Point, before: Sheet, after: Sheet) -> Bool {
-  after.paper == before.paper and every i in 0..after.cells.size {
-    is_fair_use(grip.tool, before.cells[i], after.cells[i])
-      and (after.cells[i] == before.cells[i] or is_under(grip, at, i, before.paper.width))
-  }
-}
-
-// The same for a tool that's drawn from one place toward another.
-pub spec fn is_fair_drag(grip: Grip, from: Point, to: Point, before: Sheet, after: Sheet) -> Bool {
-  width = before.paper.width
-  after.paper == before.paper and every i in 0..after.cells.size {
-    is_fair_use(grip.tool, before.cells[i], after.cells[i])
-      and (after.cells[i] == before.cells[i]
-        or (grip.tool == :wash and is_under(grip, to, i, width))
-        or any paces: Paces {
-          is_under(grip, walked(paces, grip.radius() / 4.0, from, to), i, width)
-        })
-  }
-}
-
-// The cell under a wing when the hand is at a place, unless that's on wax or off the sheet.
-pub spec fn bare_cell_under(wing: Wing, hand: Point, sheet: Sheet) -> Int? {
-  (column, row) = try sheet.paper.cell_under(hand)
-  width = sheet.paper.width
-  at = row * width + (if wing == :mirror { width - 1 - column } else { column })
-  if 0 <= at < sheet.cells.size and not sheet.cells[at].is_waxed { at } else { none }
-}
-
-pub spec fn is_hand_on_island(hand: Point, sheet: Sheet) -> Bool {
-  bare_cell_under(:hand, hand, sheet) is some(at)
-    and is_on_island(at, sheet.cells, sheet.paper.width)
-}
-
-// Whether a wing of Water, Ink or Wash that was pressed at `origin` may change cell `i`. One that
-// would begin on an island without the hand counts as pressed on wax.
-pub spec fn is_open_to(wing: Wing, origin: Point, i: Int, sheet: Sheet) -> Bool {
-  if bare_cell_under(wing, origin, sheet) is some(start)
-      and (is_hand_on_island(origin, sheet)
-        or not is_on_island(start, sheet.cells, sheet.paper.width)) {
-    are_connected(start, i, sheet.cells, sheet.paper.width)
-  } else {
-    not is_on_island(i, sheet.cells, sheet.paper.width)
-  }
-}
-
-// Whether a stroke of Water, Ink or Wash has changed only the cells that are open to it.
-pub spec fn has_kept_to_its_area(grip: Grip, origin: Point, before: Sheet, after: Sheet) -> Bool {
-  if grip.tool is :water | :ink | :wash {
-    after.cells.size == before.cells.size and every i in 0..after.cells.size {
-      after.cells[i] == before.cells[i]
-        or is_open_to(:hand, origin, i, before)
-        or (grip.is_mirrored and is_open_to(:mirror, origin, i, before))
-    }
-  }
-}
-
-// Whether it has changed no island, unless the hand pressed on one. Mirror makes no difference.
-pub spec fn has_spared_islands(grip: Grip, origin: Point, before: Sheet, after: Sheet) -> Bool {
-  if grip.tool is :water | :ink | :wash and not is_hand_on_island(origin, before) {
-    after.cells.size == before.cells.size and every i in 0..after.cells.size {
-      after.cells[i] == before.cells[i] or not is_on_island(i, before.cells, before.paper.width)
-    }
-  }
-}
-
-// Whether its reaches are right for the wax on this sheet.
-pub spec fn Stroke.fits(self, sheet: Sheet) -> Bool {
-  every wing: Wing {
-    if @reaches[Int(wing)] is some(reach) {
-      reach.size == sheet.cells.size and every i in 0..reach.size {
-        if reach[i] { is_open_to(wing, @origin, i, sheet) }
-      }
-    }
-  }
-}
-
-pub spec fn Stroke.has_stayed_in_reach(self, earlier: Stroke, before: Sheet, after: Sheet) -> Bool {
-  identical(@origin, earlier.origin)
-    and @reaches == earlier.reaches
-    and (if @grip.tool.is_wet() {
-      after.cells.size == before.cells.size and every i in 0..after.cells.size {
-        after.cells[i] == before.cells[i] or @may_change(:hand, i) or @may_change(:mirror, i)
-      }
-    })
-}
-
-pub spec fn Stroke.may_change(self, wing: Wing, i: Int) -> Bool {
-  @reaches[Int(wing)] is some(reach) and (if 0 <= i < reach.size { reach[i] })
-}
-
-// Whether Wash has added just the dye that it has laid since its coat was `earlier`, and no puddle.
-pub spec fn Stroke.has_washed(self, earlier: Coat?, before: Sheet, after: Sheet) -> Bool {
-  if @grip.tool == :wash {
-    has_taken(earlier, @coat, before.cells, after.cells) and every i in 0..after.cells.size {
-      after.cells[i].water
-        <= max(before.cells[i].water, if @grip.wash.is_damp { damp } else { wash_water })
-    }
-  }
-}
-
-pub proof fn only_wax_moves_areas(origin: Point, before: Sheet, after: Sheet) {
-  require after.paper == before.paper
-  require every i in 0..after.cells.size { after.cells[i].is_waxed == before.cells[i].is_waxed }
-  claim every i in 0..after.cells.size {
-    every wing: Wing {
-      is_open_to(wing, origin, i, after) == is_open_to(wing, origin, i, before)
-    }
-  }
-
-  prove every area: List<Bool> {
-    is_fenced(area, after.cells, after.paper.width)
-      == is_fenced(area, before.cells, before.paper.width)
-  }
-}
-
-// Whether the hand is a quarter of the tool's radius away from it, or more. Wash mayn't lag at all.
-pub spec fn Stroke.lags_behind(self, hand: Point) -> Bool {
-  if @grip.tool == :wash { return not identical(@at, hand) }
-  @at.distance_to(hand) >= @grip.radius() / 4.0
-}
-
-// Unlike an Int, this count has no limit.
-pub spec data Paces { count: Int }
-
-// Where so many paces of this length lead, each straight toward `to`.
-pub spec fn walked(paces: Paces, length: F64, from: Point, to: Point) -> Point {
-  decreases paces.count
-
-  if paces.count <= 0 { return from }
-  at = walked(Paces { count: paces.count - 1 }, length, from, to)
-  if at.distance_to(to) >= length { at.toward(to, length / at.distance_to(to)) } else { at }
-}
-
 pub fn Stroke.start(edit sheet: Sheet, grip: Grip, at: Point) -> Stroke {
   claim result.grip == grip and identical(result.at, at)
   claim is_fair_press(grip, at, old sheet, sheet)
@@ -204,36 +59,6 @@ pub fn Stroke.start(edit sheet: Sheet, grip: Grip, at: Point) -> Stroke {
   var stroke = Stroke { grip, origin: at, reaches, at, coat }
   stroke.dab(edit sheet)
   stroke
-}
-
-// Only a stroke of wax can move the bounds of an area, so this holds until the tool is lifted.
-fn reach_from(grip: Grip, wing: Wing, origin: Point, sheet: Sheet) -> List<Bool>? {
-  claim (result is not none) == (grip.tool.is_wet() and grip.has(wing))
-  claim if result is some(reach) {
-    reach.size == sheet.cells.size and every i in 0..reach.size {
-      if reach[i] { is_open_to(wing, origin, i, sheet) }
-    }
-  }
-
-  if not grip.tool.is_wet() or not grip.has(wing) { return none }
-  width = sheet.paper.width
-  start = start_of(wing, origin, sheet) else return mainland(sheet.cells, width)
-
-  // The mirrored wing may only begin on an island if the hand does too.
-  if wing == :mirror {
-    land = mainland(sheet.cells, width)
-    is_from_island = start_of(:hand, origin, sheet) is some(at) and not land[at]
-    if not land[start] and not is_from_island { return land }
-  }
-
-  area_around(start, sheet.cells, width)
-}
-
-// The cell in which a wing is pressed, unless that's on wax or off the sheet.
-fn start_of(wing: Wing, origin: Point, sheet: Sheet) -> Int? {
-  (column, row) = try sheet.paper.cell_under(origin)
-  at = row * sheet.paper.width + wing.column(column, sheet.paper.width)
-  if sheet.cells[at].is_waxed { none } else { at }
 }
 
 // The dabs are evenly spaced however fast the hand goes, so a line of wax has no gaps.
@@ -357,4 +182,48 @@ fn Stroke.water_toward(self, sheet: Sheet, wing: Wing, heading: F64) -> u16? {
   }
 
   sheet.cells[place].water
+}
+
+// The rest of this file has the terms in which claims speak of a Stroke's fields.
+
+// Whether its reaches are right for the wax on this sheet.
+pub spec fn Stroke.fits(self, sheet: Sheet) -> Bool {
+  every wing: Wing {
+    if @reaches[Int(wing)] is some(reach) {
+      reach.size == sheet.cells.size and every i in 0..reach.size {
+        if reach[i] { is_open_to(wing, @origin, i, sheet) }
+      }
+    }
+  }
+}
+
+// Whether a wet tool has kept its reaches since it was `earlier`, and changed no cell beyond them.
+pub spec fn Stroke.has_stayed_in_reach(self, earlier: Stroke, before: Sheet, after: Sheet) -> Bool {
+  identical(@origin, earlier.origin)
+    and @reaches == earlier.reaches
+    and (if @grip.tool.is_wet() {
+      after.cells.size == before.cells.size and every i in 0..after.cells.size {
+        after.cells[i] == before.cells[i] or @may_change(:hand, i) or @may_change(:mirror, i)
+      }
+    })
+}
+
+pub spec fn Stroke.may_change(self, wing: Wing, i: Int) -> Bool {
+  @reaches[Int(wing)] is some(reach) and (if 0 <= i < reach.size { reach[i] })
+}
+
+// Whether Wash has added just the dye that it has laid since its coat was `earlier`, and no puddle.
+pub spec fn Stroke.has_washed(self, earlier: Coat?, before: Sheet, after: Sheet) -> Bool {
+  if @grip.tool == :wash {
+    has_taken(earlier, @coat, before.cells, after.cells) and every i in 0..after.cells.size {
+      after.cells[i].water
+        <= max(before.cells[i].water, if @grip.wash.is_damp { damp } else { wash_water })
+    }
+  }
+}
+
+// Whether the hand is a quarter of the tool's radius away from it, or more. Wash mayn't lag at all.
+pub spec fn Stroke.lags_behind(self, hand: Point) -> Bool {
+  if @grip.tool == :wash { return not identical(@at, hand) }
+  @at.distance_to(hand) >= @grip.radius() / 4.0
 }
