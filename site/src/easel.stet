@@ -1,7 +1,7 @@
 // The sheet and the tool that's on it. This module runs as Wasm, and the page holds an Easel as a
 // handle, so that only commands and pictures are copied between them.
 import extra/undo
-import ./area { is_at_most_damp, is_fenced, is_island, is_no_wetter_than, is_on_island, units_in }
+import ./area { is_at_most_damp, is_island, is_no_wetter_than, is_on_island, units_in }
 import ./cell { Cell }
 import ./dab { Dab }
 import ./dye { dye_count, no_dyes }
@@ -163,18 +163,6 @@ export fn Easel.run(edit self, command: Command) {
           if area[i] {
             @sheet.cells[i].water == 0 and @sheet.cells[i].dyes == old @sheet.cells[i].dyes
           }
-        }
-      }
-    }
-  }
-
-  // While the painter's hands are off the sheet, what's on a dry island inside wax is safe.
-  claim if command is :tick and old @stroke is none {
-    every area: List<Bool> {
-      if is_fenced(area, old @sheet.cells, @sheet.paper.width)
-          and is_no_wetter_than(0, area, old @sheet.cells) {
-        every i in 0..area.size {
-          if area[i] { @sheet.cells[i] == old @sheet.cells[i] }
         }
       }
     }

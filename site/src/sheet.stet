@@ -199,7 +199,7 @@ pub spec fn is_fair_tick(before: Sheet, after: Sheet, loss: u16) -> Bool {
     and (if is_at_most_damp(was) {
       every i in 0..now.size { now[i].dyes == was[i].dyes and now[i].water <= was[i].water }
     })
-    // A dry island inside wax stays dry, however wet it is outside.
+    // A dry area that wax fences off stays dry, however wet it is outside.
     and (every area: List<Bool> {
       if is_fenced(area, was, width) and is_no_wetter_than(0, area, was) {
         is_no_wetter_than(0, area, now)
