@@ -6,7 +6,10 @@ import ./cell { Cell }
 import ./dab { Dab }
 import ./dye { dye_count, no_dyes }
 import ./footprint { is_fair_drag, is_fair_press }
-import ./island { bare_cell_under, has_kept_to_its_area, has_spared_islands, is_hand_on_island, only_wax_moves_areas }
+import ./island {
+  bare_cell_under, has_kept_to_its_area, has_spared_islands, is_hand_on_island,
+  only_wax_moves_areas,
+}
 import ./mirror { Wing }
 import ./packing { pack, unpack }
 import ./paper { Paper }
@@ -90,6 +93,9 @@ export fn Easel.restore(edit self, contents: [u8]) -> Bool {
 }
 
 export fn Easel.run(edit self, command: Command) {
+  // Each command does its own job to the sheet, and nothing else.
+  claim is_fair_outcome(command, old @stroke, old @sheet, @sheet)
+
   // Short of swapping the sheet, nothing but the blotter takes any dye off it.
   claim if not command.swaps_sheet() and not @holds(:blotter) {
     every d in 0..dye_count { units_in(@sheet.cells, d) >= units_in(old @sheet.cells, d) }
@@ -100,18 +106,8 @@ export fn Easel.run(edit self, command: Command) {
     every d in 0..dye_count { units_in(@sheet.cells, d) <= units_in(old @sheet.cells, d) }
   }
 
-  // Each command does its own job to the sheet, and nothing else.
-  claim is_fair_outcome(command, old @stroke, old @sheet, @sheet)
-
   // The tool that was pressed stays with the hand, until it's lifted or the sheet is swapped.
-  claim match command {
-    :press(grip, at) => @stroke is some(stroke) and stroke.grip == grip and identical(stroke.at, at)
-    :drag(to) => @stroke?.grip == old @stroke?.grip
-      and not (@stroke is some(stroke) and stroke.lags_behind(to))
-    :tick | :soak | :dry | :join | :remember =>
-      @stroke?.grip == old @stroke?.grip and identical(@stroke?.at, old @stroke?.at)
-    :lift | :new_sheet(_) | :lesson_sheet(_) | :undo | :redo => @stroke is none
-  }
+  claim has_followed_hand(command, old @stroke, @stroke)
 
   // And it remembers where it was pressed.
   claim if @stroke is some(stroke) {
@@ -121,6 +117,9 @@ export fn Easel.run(edit self, command: Command) {
       identical(some(stroke.origin), old @stroke?.origin)
     }
   }
+
+  // A dry island stays dry, and its dye unchanged, unless Water, Ink or Wash begins on it.
+  claim if not command.swaps_sheet() { has_left_dry_islands(@stroke, old @sheet, @sheet) }
 
   // Wash adds to each cell just what it counts as laid there, from the press until the lift.
   claim if @stroke is some(stroke) {
@@ -141,31 +140,7 @@ export fn Easel.run(edit self, command: Command) {
   claim if not command.swaps_sheet()
       and command is not :soak
       and is_at_most_damp(old @sheet.cells) {
-    if @stroke is some(stroke) {
-      if stroke.grip.tool == :wash and stroke.grip.wash.is_damp {
-        earlier = if command is :press(_, _) { none } else { old @stroke?.coat }
-        is_at_most_damp(@sheet.cells)
-          and has_taken(earlier, stroke.coat, old @sheet.cells, @sheet.cells)
-      }
-    } else {
-      is_at_most_damp(@sheet.cells)
-        and every i in 0..@sheet.cells.size { @sheet.cells[i].dyes == old @sheet.cells[i].dyes }
-    }
-  }
-
-  // A dry island stays dry, and its dye unchanged, unless Water, Ink or Wash begins on it.
-  claim if not command.swaps_sheet() {
-    every area: List<Bool> {
-      if is_island(area, old @sheet.cells, @sheet.paper.width)
-          and is_no_wetter_than(0, area, old @sheet.cells)
-          and not is_painting_in(area, @stroke, old @sheet) {
-        every i in 0..area.size {
-          if area[i] {
-            @sheet.cells[i].water == 0 and @sheet.cells[i].dyes == old @sheet.cells[i].dyes
-          }
-        }
-      }
-    }
+    has_kept_damp_dye_still(command, old @stroke, @stroke, old @sheet, @sheet)
   }
 
   // Until the painter joins in, a lesson changes neither their sheet nor what Undo and Redo hold.
@@ -256,8 +231,45 @@ spec fn is_fair_outcome(command: Command, stroke: Stroke?, before: Sheet, after:
   }
 }
 
-// What a command may do with a stroke's coat. The stroke `was` on the paper before it, and is
-// `now`.
+// What a command may do with the tool. The stroke `was` on the paper before it, and is `now`.
+spec fn has_followed_hand(command: Command, was: Stroke?, now: Stroke?) -> Bool {
+  match command {
+    :press(grip, at) => now is some(stroke) and stroke.grip == grip and identical(stroke.at, at)
+    :drag(to) => now?.grip == was?.grip and not (now is some(stroke) and stroke.lags_behind(to))
+    :tick | :soak | :dry | :join | :remember =>
+      now?.grip == was?.grip and identical(now?.at, was?.at)
+    :lift | :new_sheet(_) | :lesson_sheet(_) | :undo | :redo => now is none
+  }
+}
+
+// Whether each dry island that the stroke isn't painting in is still dry, with the dye that it had.
+spec fn has_left_dry_islands(stroke: Stroke?, before: Sheet, after: Sheet) -> Bool {
+  after.paper == before.paper and every area: List<Bool> {
+    if is_island(area, before.cells, before.paper.width)
+        and is_no_wetter_than(0, area, before.cells)
+        and not is_painting_in(area, stroke, before) {
+      every i in 0..area.size {
+        if area[i] {
+          after.cells[i].water == 0 and after.cells[i].dyes == before.cells[i].dyes
+        }
+      }
+    }
+  }
+}
+
+// Whether the stroke is one of Water, Ink or Wash that began in the area, with either of its wings,
+// and whose hand pressed on an island.
+spec fn is_painting_in(area: [Bool], stroke: Stroke?, sheet: Sheet) -> Bool {
+  stroke is some(held) and held.grip.tool is :water | :ink | :wash and any wing: Wing {
+    (wing == :hand or held.grip.is_mirrored)
+      and is_hand_on_island(held.origin, sheet)
+      and bare_cell_under(wing, held.origin, sheet) is some(start)
+      and 0 <= start < area.size
+      and area[start]
+  }
+}
+
+// What a command may do with a stroke's coat, with `was` and `now` as above.
 spec fn is_fair_wash(
   command: Command,
   was: Stroke?,
@@ -275,15 +287,24 @@ spec fn is_fair_wash(
   }
 }
 
-// Whether the stroke is one of Water, Ink or Wash that began in the area, with either of its wings,
-// and whose hand pressed on an island.
-spec fn is_painting_in(area: [Bool], stroke: Stroke?, sheet: Sheet) -> Bool {
-  stroke is some(held) and held.grip.tool is :water | :ink | :wash and any wing: Wing {
-    (wing == :hand or held.grip.is_mirrored)
-      and is_hand_on_island(held.origin, sheet)
-      and bare_cell_under(wing, held.origin, sheet) is some(start)
-      and 0 <= start < area.size
-      and area[start]
+// Whether the sheet is still no more than damp, and its dye has only changed by a Damp stroke's
+// coat. It asks nothing of any other stroke.
+spec fn has_kept_damp_dye_still(
+  command: Command,
+  was: Stroke?,
+  now: Stroke?,
+  before: Sheet,
+  after: Sheet,
+) -> Bool {
+  if now is some(stroke) {
+    if stroke.grip.tool == :wash and stroke.grip.wash.is_damp {
+      earlier = if command is :press(_, _) { none } else { was?.coat }
+      is_at_most_damp(after.cells) and has_taken(earlier, stroke.coat, before.cells, after.cells)
+    }
+  } else {
+    is_at_most_damp(after.cells)
+      and after.cells.size == before.cells.size
+      and every i in 0..after.cells.size { after.cells[i].dyes == before.cells[i].dyes }
   }
 }
 
