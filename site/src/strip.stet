@@ -1,7 +1,7 @@
 // A test strip, which is a small wet sheet with a line of ink across it, or else a dry one with
 // coats of Wash. It follows the same rules as the large sheet.
 import browser
-import ./canvas { Layers }
+import ./canvas { Display }
 import ./easel { Easel }
 import ./ink { Mix }
 import ./paper { Kind, Paper, Seed }
@@ -41,46 +41,46 @@ fn strip_of(kind: Kind, seed: Seed) -> Paper { Paper { kind, seed, width: 116, h
 
 fn bleed(canvas: HTMLCanvasElement, paper: Paper, mix: Mix) {
   var easel = Easel(paper)
-  var layers = Layers(canvas)
+  var display = Display(canvas)
   middle = paper.center().x
   easel.run(:soak)
   easel.run(:press(Grip { tool: :ink, mix }, Point(middle, 0.0)))
   easel.run(:drag(Point(middle, F64(paper.height))))
   easel.run(:lift)
-  await let_dry(edit easel, edit layers, frames)
-  await keep_showing(easel, edit layers)
+  await let_dry(edit easel, edit display, frames)
+  await keep_showing(easel, edit display)
 }
 
 // Each coat begins a third of the way further along, and runs off the end.
 fn glaze(canvas: HTMLCanvasElement, paper: Paper, mix: Mix, wash: Wash) {
   var easel = Easel(paper)
-  var layers = Layers(canvas)
+  var display = Display(canvas)
   grip = Grip { tool: :wash, size: 6, mix, wash }
   (width, middle) = (F64(paper.width), paper.center().y)
   for coat in 0..3 {
     easel.run(:press(grip, Point(width * F64(coat) / 3.0 + grip.radius(), middle)))
     easel.run(:drag(Point(width, middle)))
     easel.run(:lift)
-    await let_dry(edit easel, edit layers, frames_per_coat)
+    await let_dry(edit easel, edit display, frames_per_coat)
   }
 
-  await keep_showing(easel, edit layers)
+  await keep_showing(easel, edit display)
 }
 
-fn let_dry(edit easel: Easel, edit layers: Layers, wet_frames: Int) {
+fn let_dry(edit easel: Easel, edit display: Display, wet_frames: Int) {
   for _ in 0..wet_frames {
     for _ in 0..ticks_per_frame { easel.run(:tick) }
-    layers.show(easel)
+    display.show(easel)
     _ = await Window.next_frame()
   }
 
   easel.run(:dry)
-  layers.show(easel)
+  display.show(easel)
 }
 
-fn keep_showing(easel: Easel, edit layers: Layers) {
+fn keep_showing(easel: Easel, edit display: Display) {
   loop {
-    await until layers.is_stale()
-    layers.show(easel)
+    await until display.is_stale()
+    display.show(easel)
   }
 }

@@ -2,7 +2,7 @@
 // requests, which are carried out at the next frame, and reads the easel's report.
 import browser
 import widgets/toasts
-import ./canvas { Layers }
+import ./canvas { Display }
 import ./consent
 import ./drawer
 import ./easel { Command, Easel, Report }
@@ -135,19 +135,19 @@ fn join_lesson() {
 
 pub fn run(canvas: HTMLCanvasElement) {
   var easel = await set_up()
-  var layers = Layers(canvas)
+  var display = Display(canvas)
   var sheet_time = 0.0
-  layers.show(easel)
+  display.show(easel)
   loop {
     was_still = @is_still
-    await until not @is_still or not @pending.is_empty() or layers.is_stale()
+    await until not @is_still or not @pending.is_empty() or display.is_stale()
 
     now = await pace.next_turn(() => not @pending.is_empty()) else sheet_time
     for request in replace(edit @pending, []) { carry_out(edit easel, request) }
     sheet_time = if was_still { now } else { pace.catch_up(edit easel, sheet_time, now) }
 
     @report = easel.report()
-    layers.show(easel)
+    display.show(easel)
     if keeper.is_touched or not was_still { keeper.keep_if_due(easel, @report, now) }
   }
 }
