@@ -2,7 +2,7 @@
 import ./dye { Dye }
 import ./ink { Ink, max_drops }
 import ./kit
-import ./strip { CoatStrip, Strip }
+import ./strip { Strip }
 import ./studio
 import ./swatch { DyeName, InkDrop }
 
@@ -27,7 +27,7 @@ pub view Inkwell() {
   <section>
     if kit.tool == :wash {
       <h2>"One, two and three coats"</h2>
-      <CoatStrip kind={@paper.kind} seed={@paper.seed} mix={kit.mix} wash={kit.wash}/>
+      <Strip kind={@paper.kind} seed={@paper.seed} mix={kit.mix} wash={kit.wash}/>
     } else {
       <h2>"What's hiding in it"</h2>
       <Strip kind={@paper.kind} seed={@paper.seed} mix={kit.mix}/>
