@@ -1,7 +1,7 @@
 import test_tabs { BrowserTab, TestColor, css, wait }
 import ./painter {
-  color, glance, is_black, is_blue, is_orange, is_waxy, kept_sheet, open_studio, paint, point,
-  the_sheet,
+  color, glance, is_bare, is_black, is_blue, is_orange, is_waxy, kept_sheet, open_studio, paint,
+  point, the_sheet,
 }
 import ./picture { color_of, grain_of }
 import ./png_reader { read_png }
@@ -31,6 +31,23 @@ test "the saved picture is a full-size PNG of what's on the sheet" {
 
   paint(tab, "Ink", [(100, 100), (200, 100)])
   expect saved(tab).size != blank.size and tab.has_text(css(".toasts"), "wet patches")
+}
+
+test "README.md's first painting comes out as it says" {
+  set_time_limit(3m)
+  tab = open_studio(with_lesson: true)
+  tab.click("Use your own sheet")
+  expect tab.texts(css("[aria-pressed=true]")) == ["Water", "Black"]
+  paint(tab, "Water", [(120, 180), (420, 180)])
+  paint(tab, "Ink", [(270, 60), (270, 300)])
+  wait(3s)
+  tab.click("Dry it now")
+  glance()
+  expect is_black(color(tab, 270, 80)) and is_bare(color(tab, 277, 80))
+  fringe = List.filled_by(20, i => color(tab, 274 + 2 * i, 180))
+  expect fringe.any(is_orange) and fringe.any(is_blue)
+  _ = saved(tab)
+  expect tab.downloads()[0].name == "ink-on-wet-paper.png" and tab.is_visible("Saved.")
 }
 
 test "a saved picture has a stroke that no frame had shown yet" {
